@@ -1,0 +1,37 @@
+# Notes
+
+## Open questions
+- **Does a recommendation count the bundles that are being sewn?** The brief doesn't say. Here it does, at their cut counts, since otherwise two sewers in a row would be sent to fill the same gap. "Ready" never counts them.
+- **May a release be undone?** Here a supervisor can take one back, to mend a slip, and its pieces can then be released again. The app can't tell whether they really came back from assembly.
+- **May a sewer hold several bundles?** The brief only limits a bundle to one sewer, so here they may.
+
+## Rules that always hold
+Who may do what:
+- A visitor sees nothing. People join only by invitation.
+- A **sewer** sees the board, including who is sewing what. They claim waiting bundles, and finish, put back or recount their own.
+- A **supervisor** can do all that, and also keeps the dye lots, enters and removes bundles, puts back or recounts anyone's bundle, releases sets, takes releases back, and invites or disables sewers.
+- An **admin** is a supervisor who also gives out roles.
+- Once a bundle is finished, only its sewer and the supervisors are shown who sewed it.
+- Only supervisors are shown other people's email addresses.
+
+Bundles:
+- A bundle has only one sewer. Nobody can claim one that's taken, or claim one for someone else.
+- Only a bundle's sewer can finish it, and a finished bundle stays finished.
+- A bundle's part, size, dye lot and cut count never change, and only a waiting bundle can be removed.
+- A bundle never has more good pieces than were cut, or fewer than have been released from it.
+
+Sets:
+- A set takes two cups, one band and two straps of the same size and dye lot.
+- Only good, finished pieces that haven't been released count toward the sets that are ready.
+- No piece is in two releases, even if they're made at the same moment.
+- A release is never edited or erased. It can only be taken back, once.
+- No waiting bundle would add more sets than the one that's recommended.
+
+## Other rules that you'd notice
+- Among bundles that add equally many sets, the first is the one that would add the most if the other two parts' waiting bundles were sewn too. After that, the oldest is first.
+- A sewer may claim any waiting bundle, and not just the recommended one.
+- A size is a band number and cup letters, such as 34B or 75DD. A dye lot's code is up to 16 letters, digits and hyphens. Case and spaces don't matter in either, so "34 b" is 34B.
+- A bundle holds 1 to 9,999 pieces of one part. Its number is never used again, even if it's removed.
+- A bundle can be finished with no good pieces.
+- A release takes pieces from the lowest-numbered bundles first. It's all or nothing: if too few sets are ready, none are released.
+- A closed dye lot takes no new bundles, and its odd pieces leave the board. Its ready sets and unfinished bundles stay there. It can be reopened.
