@@ -8,7 +8,8 @@ pub State is saved_state.Stored {
   staff_role = Role.supervisor.rank()  // The lowest rank for an export that takes `Staff`.
 
   fn rules(before: State, after: State, edit tx: saved_state.Tx) {
-    State { names, lots } = after  // A new table won't compile until it's listed here.
+    // A new table won't compile until it's listed here.
+    State { names, lots, bundles, last_bundle_number: _ } = after
     is_supervisor = tx.role >= Role.supervisor.rank()
 
     only_own_name = names.all_changes(before.names, (member_id, _, _) => member_id == tx.user_id)
@@ -17,5 +18,32 @@ pub State is saved_state.Stored {
     lots_are_kept = lots.all_changes(before.lots, (_, _, lot) => is_supervisor and lot is not none)
     kept_lots = tx.keeps_rule("only a supervisor changes a lot, and none is erased", lots_are_kept)
     proved require kept_lots
+
+    entries_are_in_order = bundles.all_changes(before.bundles, (_, was, now) => match (was, now) {
+      (some(earlier), some(later)) => earlier.is_cut_like(later)
+      (some(bundle), none) | (none, some(bundle)) => is_supervisor and bundle.stage == :waiting
+      (none, none) => true
+    })
+
+    kept_entries = tx.keeps_rule(
+      "only a supervisor enters or removes a bundle, while it waits, and its cut never changes",
+      entries_are_in_order,
+    )
+    proved require kept_entries
   }
+
+  // These are about how rows agree, so a new release also tests them on the rows that it finds.
+  fn invariants(before: State, after: State, edit checks: saved_state.Checks) {
+    lots_exist = after.bundles.all_new_values(
+      before.bundles,
+      bundle => bundle.kit.lot,
+      lot => after.lots.has(lot),
+    )
+    kept_lots_exist = checks.keeps_rule("a bundle's dye lot exists", lots_exist)
+    proved require kept_lots_exist
+  }
+}
+
+fn Bundle.is_cut_like(self, other: Bundle) -> Bool {
+  @kit == other.kit and @part == other.part and @cut == other.cut
 }

@@ -1,11 +1,20 @@
-// What the server saves. rules.stet has the rules that every change follows.
+// What the server saves. rules.stet has the rules that every change follows, and access.stet says
+// who may see and do what.
+part access
 part rules
 
+import calls
+import server/backend { User }
 import server/members
 import server/saved_state
 import server/store
+import ../share/codes { BraSize }
 import ../share/color { Color }
+import ../share/sets { Part }
+import ../share/stages { Stage }
+import ./lots
 import ./roles { Role }
+import ./tickets { Ticket }
 
 // A form shows the message that follows each `where`.
 pub type UserName = Text
@@ -17,10 +26,35 @@ pub type Shade = Text
 // Fabric that was colored in one bath. Two lots may have the same shade, and still don't match.
 pub data Lot { shade: Shade, color: Color, is_closed: Bool = false }
 
+// A size in a dye lot. Pieces only make a set with others of their kit.
+pub data Kit { lot: Text, size: BraSize }
+
+pub type CutCount = Int where 1 <= it <= 9_999, "Enter a count from 1 to 9,999."
+
+// Cut pieces of one part. `since` is when it reached its stage, and `released` is how many of its
+// good pieces have gone to assembly.
+pub data Bundle {
+  kit: Kit,
+  part: Part,
+  cut: CutCount,
+  stage: Stage = :waiting,
+  since: Moment,
+  sewer_id: Text? = none,
+  good: Size = 0,
+  released: Size = 0,
+}
+  where released <= good <= cut
+    and (stage == :finished or good == 0)
+    and (stage == :waiting) == (sewer_id is none)
+
 pub type State {
   // By user id. Show these to others, and not email addresses.
   pub names: store.Table<Text, UserName> = store.Table(),
   pub lots: store.Table<Text, Lot> = store.Table(),  // by code
+
+  // By number. This is private, so it's only read through access.stet.
+  bundles: store.Table<Int, Bundle> = store.Table(),
+  last_bundle_number: Int = 0,
 }
 
 pub State is store.Tables
@@ -34,4 +68,11 @@ pub const store_options: saved_state.Options = saved_state.Options {
     names: :confirmed_emails,
     top_role: Role.admin.rank(),  // so that an admin who leaves can be removed by another
   },
+}
+
+// Returns the new bundle's number.
+pub fn State.add_bundle(edit self, kit: Kit, part: Part, cut: CutCount, now: Moment) -> Int {
+  @last_bundle_number += 1
+  @bundles.insert(@last_bundle_number, Bundle { kit, part, cut, since: now })
+  @last_bundle_number
 }

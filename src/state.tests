@@ -2,10 +2,16 @@
 // would notice if a rule were weakened or removed.
 
 const rose = Lot { shade: "Rose", color: "#c9748a" }
+const kit = Kit { lot: "R-1", size: "34B" }
+const waiting = Bundle { kit, part: :cup, cut: 10, since: Moment.epoch() }
+const sewing = Bundle { ..waiting, stage: :sewing, sewer_id: "ann" }
+const finished = Bundle { ..sewing, stage: :finished, good: 8 }
 
+// Bundle 1 is waiting, Ann is sewing bundle 2, and she has finished bundle 3.
 fn sample_state() -> State {
   var sample = State {}
   sample.lots.insert("R-1", rose)
+  for i, bundle in [waiting, sewing, finished] { sample.bundles.insert(i + 1, bundle) }
   sample
 }
 
@@ -28,4 +34,27 @@ test "only a supervisor changes a lot, and none is erased" {
   expect is_allowed("sue", db => db.lots.put("R-2", rose))
   expect not is_allowed("ann", db => db.lots.put("R-2", rose))
   expect not is_allowed("sue", db => db.lots.remove("R-1"))
+}
+
+test "only a supervisor enters or removes a bundle, and only while it waits" {
+  expect is_allowed("sue", db => db.bundles.put(9, waiting))
+  expect is_allowed("sue", db => db.bundles.remove(1))
+  expect not is_allowed("ann", db => db.bundles.put(9, waiting))
+  expect not is_allowed("ann", db => db.bundles.remove(1))
+  expect not is_allowed("sue", db => db.bundles.put(9, finished))
+  expect not is_allowed("sue", db => db.bundles.remove(each(2, 3)))
+}
+
+test "a bundle's cut never changes" {
+  changed = each(
+    Bundle { ..waiting, cut: 11 },
+    Bundle { ..waiting, part: :strap },
+    Bundle { ..waiting, kit: Kit { ..kit, size: "36B" } },
+  )
+  expect not is_allowed("sue", db => db.bundles.put(1, changed))
+}
+
+test "a bundle's dye lot exists" {
+  stray = Bundle { ..waiting, kit: Kit { ..kit, lot: "R-9" } }
+  expect not is_allowed("sue", db => db.bundles.put(9, stray))
 }

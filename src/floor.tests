@@ -1,0 +1,31 @@
+// Helpers that put bundles on the floor, for the scenes in other files.
+import server/scenarios { TestClient }
+import ../share/sets { Part }
+import ./account { signed_in }
+import ./bundles { CutCount, Cutting }
+import ./lots
+
+// Signs the admin in, and adds two dye lots of one shade, R-1 and R-2.
+pub fn open_floor() -> TestClient {
+  admin = signed_in("admin")
+  for code in ["R-1", "R-2"] { admin.send(Server.lots.add(code, "Rose", "#c9748a")) }
+  admin
+}
+
+// Enters one bundle, and returns its number.
+pub fn cut(
+  boss: TestClient,
+  count: CutCount,
+  part: Part,
+  size: Str = "34B",
+  lot: Str = "R-1",
+) -> Int {
+  var cutting = Cutting { lot, size }
+  match part {
+    :cup => cutting.cups = count
+    :band => cutting.bands = count
+    :strap => cutting.straps = count
+  }
+
+  boss.send(Server.bundles.enter(cutting))[0].number
+}

@@ -1,0 +1,18 @@
+// A bundle as the page shows it.
+import ../share/sets { Part }
+import ../share/stages { Stage }
+import ./lots { DyeLot }
+
+// `sewer` is a name. It's none if the bundle is waiting, or if the caller isn't to know.
+pub data Ticket {
+  key number: Int,
+  lot: DyeLot,
+  size: Text,
+  part: Part,
+  cut: Size,
+  stage: Stage,
+  since: Moment,
+  sewer: Text?,
+  good: Size,
+  released: Size,
+}
