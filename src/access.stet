@@ -8,6 +8,11 @@ pub fn Caller.of(user: User) -> Caller {
   Caller { id: user.id, is_supervisor: user.role >= Role.supervisor.rank() }
 }
 
+// In a mutation the caller comes from the transaction, since that's who the rules are about.
+pub fn Caller.making(tx: saved_state.Tx) -> Caller {
+  Caller { id: tx.user_id, is_supervisor: tx.role >= Role.supervisor.rank() }
+}
+
 // ## Seeing bundles
 
 // Everyone sees who is sewing a bundle. But a finished one has a count of spoiled pieces, so then
@@ -46,6 +51,42 @@ pub fn State.ticket(self, caller: Caller, number: Int) -> Ticket {
 }
 
 // ## Changing bundles
+
+pub type Step = start | finish | put_back | recount
+type Refusal = taken | not_claimed | not_finished | already_finished | not_yours
+
+// The first row that matches wins.
+table refusal(step: Step, stage: Stage, is_theirs: Bool, is_supervisor: Bool) -> Refusal? {
+  :recount  | :finished | false | false => :not_yours
+  :recount  | :finished | _     | _     => none
+  :recount  | _         | _     | _     => :not_finished
+  _         | :finished | _     | _     => :already_finished
+  :start    | :waiting  | _     | _     => none
+  :start    | :sewing   | _     | _     => :taken
+  _         | :waiting  | _     | _     => :not_claimed
+  _         | :sewing   | true  | _     => none
+  :put_back | :sewing   | false | true  => none
+  _         | :sewing   | false | _     => :not_yours
+}
+
+// Returns the bundle if the caller may take this step with it, and otherwise says why they may not.
+pub fn State.bundle_for(self, caller: Caller, step: Step, number: Int) -> Bundle {
+  bundle = @saved_bundle(number)
+  is_theirs = bundle.sewer_id == caller.id
+  reason = refusal(step, bundle.stage, is_theirs, caller.is_supervisor) else return bundle
+  holder = if is_theirs { "You" } else { @ticket(caller, number).sewer else "Someone else" }
+  fail match reason {
+    :taken => calls.invalid("{holder} already claimed bundle {number}.")
+    :not_claimed => calls.invalid("Bundle {number} is waiting. It may have been put back.")
+    :not_finished => calls.invalid("Bundle {number} hasn't been finished.")
+    :already_finished => calls.invalid("Bundle {number} is already finished.")
+    :not_yours => calls.forbidden("Bundle {number} isn't yours. {holder} claimed it.")
+  }
+}
+
+pub fn State.put_bundle(edit self, number: Int, take bundle: Bundle) {
+  @bundles.put(number, bundle)
+}
 
 pub fn State.remove_bundle(edit self, number: Int) {
   bundle = @bundles.get(number) else return

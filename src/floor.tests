@@ -1,9 +1,12 @@
 // Helpers that put bundles on the floor, for the scenes in other files.
+import calls { Edit, ExportCall }
 import server/scenarios { TestClient }
 import ../share/sets { Part }
 import ./account { signed_in }
 import ./bundles { CutCount, Cutting }
 import ./lots
+import ./sewing { GoodCount, Recount }
+import ./tickets { Ticket }
 
 // Signs the admin in, and adds two dye lots of one shade, R-1 and R-2.
 pub fn open_floor() -> TestClient {
@@ -28,4 +31,18 @@ pub fn cut(
   }
 
   boss.send(Server.bundles.enter(cutting))[0].number
+}
+
+// Has someone claim a bundle and finish it.
+pub fn sew(sewer: TestClient, number: Int, good: GoodCount) {
+  sewer.send(Server.sewing.start(number))
+  sewer.send(Server.sewing.finish(number, good))
+}
+
+pub fn ticket_of(viewer: TestClient, number: Int) -> Ticket {
+  viewer.send(Server.sewing.ticket(number))
+}
+
+pub fn recounting(number: Int, was: GoodCount, now: GoodCount) -> ExportCall<Recount> {
+  Server.sewing.recount(number, Edit.of(Recount { good: was }, Recount { good: now }))
 }

@@ -30,6 +30,31 @@ pub State is saved_state.Stored {
       entries_are_in_order,
     )
     proved require kept_entries
+
+    has_one_sewer = bundles.all_changes(before.bundles, (_, was, now) => {
+      sewer_id = now?.sewer_id else return true
+      if was?.sewer_id is some(earlier) { sewer_id == earlier } else { sewer_id == tx.user_id }
+    })
+
+    kept_one_sewer = tx.keeps_rule("a bundle has only one sewer, who claimed it", has_one_sewer)
+    proved require kept_one_sewer
+
+    steps_are_allowed = bundles.all_changes(before.bundles, (_, was, now) => {
+      (some(earlier), some(later)) = (was, now) else return true
+      is_theirs = earlier.sewer_id == tx.user_id
+      match (earlier.stage, later.stage) {
+        (:waiting, :finished) | (:finished, :waiting) | (:finished, :sewing) => false
+        (:waiting, _) => true
+        (:sewing, :finished) => is_theirs
+        (_, _) => is_theirs or is_supervisor
+      }
+    })
+
+    kept_steps = tx.keeps_rule(
+      "only its sewer finishes a bundle, and only they or a supervisor put it back or recount it",
+      steps_are_allowed,
+    )
+    proved require kept_steps
   }
 
   // These are about how rows agree, so a new release also tests them on the rows that it finds.

@@ -58,3 +58,25 @@ test "a bundle's dye lot exists" {
   stray = Bundle { ..waiting, kit: Kit { ..kit, lot: "R-9" } }
   expect not is_allowed("sue", db => db.bundles.put(9, stray))
 }
+
+test "a bundle has only one sewer, who claimed it" {
+  expect is_allowed("ann", db => db.bundles.put(1, sewing))
+  expect not is_allowed(each("bo", "sue"), db => db.bundles.put(1, sewing))
+  expect not is_allowed(each("ann", "bo", "sue"), db => {
+    db.bundles.put(2, Bundle { ..sewing, sewer_id: "bo" })
+  })
+}
+
+test "only its sewer finishes a bundle, and it stays finished" {
+  expect is_allowed("ann", db => db.bundles.put(2, finished))
+  expect not is_allowed(each("bo", "sue"), db => db.bundles.put(2, finished))
+  expect not is_allowed("ann", db => db.bundles.put(1, finished))
+  reopened = each(waiting, sewing)
+  expect not is_allowed(each("ann", "sue"), db => db.bundles.put(3, reopened))
+}
+
+test "only its sewer or a supervisor puts a bundle back or recounts it" {
+  (number, changed) = each((2, waiting), (3, Bundle { ..finished, good: 9 }))
+  expect is_allowed(each("ann", "sue"), db => db.bundles.put(number, changed))
+  expect not is_allowed("bo", db => db.bundles.put(number, changed))
+}

@@ -1,0 +1,61 @@
+// What a sewer does with a bundle. Changes are saved one at a time, so of two people who claim the
+// same bundle, the second finds it taken.
+import calls { Edit, Seen }
+import server/backend { Tx, User }
+import ./state { Bundle, Caller, State }
+import ./tickets { Ticket }
+
+pub type GoodCount = Int where 0 <= it <= 9_999, "Enter how many pieces are good, from 0 up."
+
+export query ticket(user: User, db: State, number: Int) -> Ticket {
+  db.ticket(Caller.of(user), number)
+}
+
+export mutation start(edit db: State, edit tx: Tx, number: Int) {
+  bundle = db.bundle_for(Caller.making(tx), :start, number)
+  db.put_bundle(number, Bundle { ..bundle, stage: :sewing, since: tx.now, sewer_id: tx.user_id })
+}
+
+export mutation finish(edit db: State, edit tx: Tx, number: Int, good: GoodCount) {
+  bundle = db.bundle_for(Caller.making(tx), :finish, number)
+  check_count(bundle, good)
+  db.put_bundle(number, Bundle { ..bundle, stage: :finished, since: tx.now, good })
+}
+
+// This takes the ticket that was shown, so that a supervisor who means to free one sewer's bundle
+// doesn't take it from another who has claimed it since.
+export mutation put_back(edit db: State, edit tx: Tx, seen: Seen<Ticket>) {
+  (caller, number) = (Caller.making(tx), seen.value.number)
+  bundle = db.bundle_for(caller, :put_back, number)
+  seen.check_unchanged(db.ticket(caller, number))
+  db.put_bundle(number, Bundle { ..bundle, stage: :waiting, since: tx.now, sewer_id: none })
+}
+
+pub data Recount { good: GoodCount }
+
+// Corrects a finished bundle's count of good pieces.
+export mutation recount(
+  edit db: State,
+  edit tx: Tx,
+  number: Int,
+  change: Edit<Recount>,
+) -> Recount {
+  bundle = db.bundle_for(Caller.making(tx), :recount, number)
+  counted = change.over(Recount { good: bundle.good })
+  check_count(bundle, counted.good)
+  db.put_bundle(number, Bundle { ..bundle, good: counted.good })
+  counted
+}
+
+fn check_count(bundle: Bundle, good: GoodCount) {
+  claim succeeds == (bundle.released <= good <= bundle.cut)
+
+  if good > bundle.cut {
+    fail calls.invalid("This bundle only has {bundle.part.counted(bundle.cut)}.", field: "good")
+  }
+
+  if good < bundle.released {
+    gone = bundle.part.counted(bundle.released)
+    fail calls.invalid("Assembly already has {gone} from this bundle.", field: "good")
+  }
+}
