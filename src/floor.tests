@@ -46,3 +46,10 @@ pub fn ticket_of(viewer: TestClient, number: Int) -> Ticket {
 pub fn recounting(number: Int, was: GoodCount, now: GoodCount) -> ExportCall<Recount> {
   Server.sewing.recount(number, Edit.of(Recount { good: was }, Recount { good: now }))
 }
+
+// Enters and finishes a bundle of each part, which make exactly that many sets of 34B in R-1.
+pub fn stock(boss: TestClient, sets: Int) {
+  for part in Part.all {
+    sew(boss, cut(boss, sets * part.per_set, part), sets * part.per_set)
+  }
+}

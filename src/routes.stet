@@ -6,6 +6,7 @@ import ./account_mail
 import ./bundles
 import ./lots
 import ./people
+import ./releases
 import ./reset
 import ./sewing
 import ./state { database }
@@ -23,6 +24,7 @@ pub fn add(edit router: backend.Router) {
   bundles.add_routes(edit router)
   lots.add_routes(edit router)
   people.add_routes(edit router)
+  releases.add_routes(edit router)
   reset.add_routes(edit router)
   sewing.add_routes(edit router)
   backend.add_sign_out(edit router, database)

@@ -9,7 +9,7 @@ pub State is saved_state.Stored {
 
   fn rules(before: State, after: State, edit tx: saved_state.Tx) {
     // A new table won't compile until it's listed here.
-    State { names, lots, bundles, last_bundle_number: _ } = after
+    State { names, lots, bundles, last_bundle_number: _, releases, picks } = after
     is_supervisor = tx.role >= Role.supervisor.rank()
 
     only_own_name = names.all_changes(before.names, (member_id, _, _) => member_id == tx.user_id)
@@ -55,6 +55,29 @@ pub State is saved_state.Stored {
       steps_are_allowed,
     )
     proved require kept_steps
+
+    releases_are_kept = releases.all_changes(before.releases, (_, was, now) => {
+      later = now else return false
+      is_supervisor and match was {
+        none => later.made.user_id == tx.user_id
+        some(earlier) => earlier == Release { ..later, taken_back: none }
+      }
+    })
+
+    kept_releases = tx.keeps_rule(
+      "only a supervisor makes a release, and all that can happen to it is to be taken back once",
+      releases_are_kept,
+    )
+    proved require kept_releases
+
+    picks_are_kept = picks.all_changes(before.picks, (_, was, now) => {
+      later = now else return false
+      earlier = was else return not later.is_returned
+      later == Pick { ..earlier, is_returned: true } and after.is_taken_back(later.release)
+    })
+
+    kept_picks = tx.keeps_rule("a release keeps its pieces until it's taken back", picks_are_kept)
+    proved require kept_picks
   }
 
   // These are about how rows agree, so a new release also tests them on the rows that it finds.
@@ -66,9 +89,57 @@ pub State is saved_state.Stored {
     )
     kept_lots_exist = checks.keeps_rule("a bundle's dye lot exists", lots_exist)
     proved require kept_lots_exist
+
+    // A bundle's type keeps `released` within its good pieces. So if that's the sum of what the
+    // releases hold, no piece is in two of them.
+    picks_add_up = after.picks.totals_match(
+      before.picks,
+      key: pick => pick.bundle,
+      amount: pick => if pick.is_returned { 0 } else { pick.pieces },
+      totals: after.bundles,
+      totals_before: before.bundles,
+      total: bundle => bundle.released,
+    )
+    kept_picks_add_up = checks.keeps_rule("no piece is in two releases", picks_add_up)
+    proved require kept_picks_add_up
+
+    picks_match = after.picks.all_new_values(
+      before.picks,
+      pick => (pick.release, pick.bundle, pick.part),
+      ((release, bundle, part)) => after.fits(bundle, release, part),
+    )
+    kept_picks_match = checks.keeps_rule("a release's pieces share its size and lot", picks_match)
+    proved require kept_picks_match
+
+    // This one is checked on every change, and only proved of `State.release`.
+    sets_are_whole = each_set_has(before, after, 2, :cup)
+      and each_set_has(before, after, 1, :band)
+      and each_set_has(before, after, 2, :strap)
+    checks.guard_rule("a released set has two cups, one band and two straps", sets_are_whole)
   }
 }
 
 fn Bundle.is_cut_like(self, other: Bundle) -> Bool {
   @kit == other.kit and @part == other.part and @cut == other.cut
+}
+
+fn State.is_taken_back(self, release: Int) -> Bool {
+  @releases.get(release)?.taken_back is not none
+}
+
+// Whether the bundle holds this part, in the release's size and lot.
+fn State.fits(self, bundle_number: Int, release_number: Int, part: Part) -> Bool {
+  bundle = @bundles.get(bundle_number) else return false
+  bundle.part == part and @releases.get(release_number)?.kit == bundle.kit
+}
+
+fn each_set_has(before: State, after: State, count: u8, part: Part) -> Bool {
+  after.picks.totals_match(
+    before.picks,
+    key: pick => pick.release,
+    amount: pick => if pick.part == part { pick.pieces } else { 0 },
+    totals: after.releases,
+    totals_before: before.releases,
+    total: release => release.sets * count,
+  )
 }

@@ -1,6 +1,7 @@
 // What the server saves. rules.stet has the rules that every change follows, and access.stet says
 // who may see and do what.
 part access
+part picking
 part rules
 
 import calls
@@ -10,7 +11,7 @@ import server/saved_state
 import server/store
 import ../share/codes { BraSize }
 import ../share/color { Color }
-import ../share/sets { Part }
+import ../share/sets { Part, Pieces }
 import ../share/stages { Stage }
 import ./lots
 import ./roles { Role }
@@ -47,14 +48,42 @@ pub data Bundle {
     and (stage == :finished or good == 0)
     and (stage == :waiting) == (sewer_id is none)
 
+// The good pieces that are still on the shelf.
+fn Bundle.left(self) -> Size { @good - @released }
+
+// A bundle leaves the floor once it's finished and has no pieces left, so the board's work doesn't
+// grow with the factory's history.
+data BundleIndexes { on_floor: store.Index<(Text, Text)> }
+
+BundleIndexes is store.Indexes<Int, Bundle> {
+  fn add_keys(edit self, _number: Int, bundle: Bundle) {
+    if bundle.stage != :finished or bundle.left() > 0 {
+      @on_floor.add((bundle.kit.lot, bundle.kit.size))
+    }
+  }
+}
+
+pub type SetCount = Int where 1 <= it <= 1_000_000, "Enter how many sets to release, from 1 up."
+
+// Who did something, and when.
+pub data Stamp { user_id: Text, at: Moment }
+
+// Sets that a supervisor has sent to assembly.
+pub data Release { kit: Kit, sets: SetCount, made: Stamp, taken_back: Stamp? = none }
+
+// The pieces that one release took from one bundle. They're returned if it's taken back.
+pub data Pick { release: Int, bundle: Int, part: Part, pieces: Size, is_returned: Bool = false }
+
 pub type State {
   // By user id. Show these to others, and not email addresses.
   pub names: store.Table<Text, UserName> = store.Table(),
   pub lots: store.Table<Text, Lot> = store.Table(),  // by code
 
   // By number. This is private, so it's only read through access.stet.
-  bundles: store.Table<Int, Bundle> = store.Table(),
+  bundles: store.Table<Int, Bundle, store.InMemory, BundleIndexes> = store.Table(),
   last_bundle_number: Int = 0,
+  pub releases: store.Table<Int, Release> = store.Table(),   // by number
+  pub picks: store.Table<(Int, Int), Pick> = store.Table(),  // by release, and then by bundle
 }
 
 pub State is store.Tables

@@ -7,11 +7,16 @@ const waiting = Bundle { kit, part: :cup, cut: 10, since: Moment.epoch() }
 const sewing = Bundle { ..waiting, stage: :sewing, sewer_id: "ann" }
 const finished = Bundle { ..sewing, stage: :finished, good: 8 }
 
-// Bundle 1 is waiting, Ann is sewing bundle 2, and she has finished bundle 3.
+// Bundle 1 is waiting, Ann is sewing bundle 2, and she has finished the rest. Sue has released one
+// set, from bundles 3, 4 and 5.
 fn sample_state() -> State {
   var sample = State {}
   sample.lots.insert("R-1", rose)
   for i, bundle in [waiting, sewing, finished] { sample.bundles.insert(i + 1, bundle) }
+  sample.bundles.insert(4, Bundle { ..finished, part: :band })
+  sample.bundles.insert(5, Bundle { ..finished, part: :strap })
+  sample.bundles.insert(6, finished)
+  _ = sample.release(kit, 1, by_sue) catch e { panic("{e}") }
   sample
 }
 
@@ -42,7 +47,7 @@ test "only a supervisor enters or removes a bundle, and only while it waits" {
   expect not is_allowed("ann", db => db.bundles.put(9, waiting))
   expect not is_allowed("ann", db => db.bundles.remove(1))
   expect not is_allowed("sue", db => db.bundles.put(9, finished))
-  expect not is_allowed("sue", db => db.bundles.remove(each(2, 3)))
+  expect not is_allowed("sue", db => db.bundles.remove(each(2, 6)))
 }
 
 test "a bundle's cut never changes" {
@@ -72,11 +77,66 @@ test "only its sewer finishes a bundle, and it stays finished" {
   expect not is_allowed(each("bo", "sue"), db => db.bundles.put(2, finished))
   expect not is_allowed("ann", db => db.bundles.put(1, finished))
   reopened = each(waiting, sewing)
-  expect not is_allowed(each("ann", "sue"), db => db.bundles.put(3, reopened))
+  expect not is_allowed(each("ann", "sue"), db => db.bundles.put(6, reopened))
 }
 
 test "only its sewer or a supervisor puts a bundle back or recounts it" {
-  (number, changed) = each((2, waiting), (3, Bundle { ..finished, good: 9 }))
+  (number, changed) = each((2, waiting), (3, Bundle { ..finished, good: 9, released: 2 }))
   expect is_allowed(each("ann", "sue"), db => db.bundles.put(number, changed))
   expect not is_allowed("bo", db => db.bundles.put(number, changed))
+}
+
+// ## Releases
+
+const by_sue = Stamp { user_id: "sue", at: Moment.epoch() }
+const one_set = Release { kit, sets: 1, made: by_sue }
+
+// Records a pick without any of `release`'s checks.
+fn force_pick(edit db: State, release: Int, bundle: Int, part: Part, pieces: Size) {
+  db.picks.put((release, bundle), Pick { release, bundle, part, pieces })
+  _ = db.bundles.update(bundle, row => { row.released += pieces })
+}
+
+// Records release 2, as one set from the cups in bundle 3, the bands in 4 and the straps in 5.
+fn force_release(edit db: State, release: Release = one_set, straps: Size = 2) {
+  db.releases.put(2, release)
+  force_pick(edit db, 2, 3, :cup, 2)
+  force_pick(edit db, 2, 4, :band, 1)
+  force_pick(edit db, 2, 5, :strap, straps)
+}
+
+test "only a supervisor makes a release, and only in their own name" {
+  by_ann = Release { ..one_set, made: Stamp { ..by_sue, user_id: "ann" } }
+  expect is_allowed("sue", db => force_release(edit db))
+  expect not is_allowed(each("ann", "sue"), db => force_release(edit db, release: by_ann))
+}
+
+test "a release isn't edited" {
+  backdated = Release { ..one_set, made: Stamp { ..by_sue, at: Moment.epoch() + 1h } }
+  expect not is_allowed("sue", db => db.releases.put(1, backdated))
+}
+
+test "a release keeps its pieces until it's taken back" {
+  is_taken_back = each(false, true)
+  expect is_taken_back == is_allowed("sue", db => {
+    if is_taken_back {
+      db.releases.put(1, Release { ..one_set, taken_back: by_sue })
+    }
+
+    _ = db.picks.update((1, 3), pick => { pick.is_returned = true })
+    _ = db.bundles.update(3, bundle => { bundle.released = 0 })
+  })
+}
+
+test "no piece is in two releases" {
+  expect not is_allowed("sue", db => {
+    force_release(edit db)
+    _ = db.bundles.update(3, bundle => { bundle.released = 2 })
+  })
+}
+
+test "a released set has the right pieces, in its own size and lot" {
+  expect not is_allowed("sue", db => force_release(edit db, straps: each(1, 3)))
+  other = Release { ..one_set, kit: each(Kit { ..kit, size: "36B" }, Kit { ..kit, lot: "R-2" }) }
+  expect not is_allowed("sue", db => force_release(edit db, release: other))
 }

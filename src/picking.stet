@@ -1,0 +1,90 @@
+// Taking finished pieces off the shelf for a release, and putting them back.
+part of state
+
+// Releases that many sets, and returns the release's number. If too few are ready it fails, and so
+// nothing is saved.
+pub fn State.release(edit self, kit: Kit, sets: SetCount, made: Stamp) -> Int {
+  claim if succeeds {
+    picked(self, old self, result, :cup) == 2 * sets
+      and picked(self, old self, result, :band) == sets
+      and picked(self, old self, result, :strap) == 2 * sets
+  }
+
+  ready = @on_shelf(kit).sets()
+  if sets > ready { fail calls.invalid(too_few(ready), field: "sets") }
+
+  number = @releases.size() + 1  // No release is ever erased.
+  @releases.insert(number, Release { kit, sets, made })
+  @pick(number, kit, :cup, sets)
+  @pick(number, kit, :band, sets)
+  @pick(number, kit, :strap, sets)
+  number
+}
+
+// How many pieces of one part a release has gained since `before`.
+spec fn picked(after: State, before: State, release: Int, part: Part) -> Int? {
+  after.picks.sum_change(before.picks, pick => if pick.release == release and pick.part == part {
+    pick.pieces
+  } else {
+    0
+  })
+}
+
+table too_few(ready: Size) -> Text {
+  0    => "No sets are ready now, so nothing was released."
+  1    => "Only 1 set is ready now, so nothing was released."
+  else => "Only {ready} sets are ready now, so nothing was released."
+}
+
+fn State.on_shelf(self, kit: Kit) -> Pieces {
+  var pieces = Pieces {}
+  for bundle in @bundles.all_with_key(it => it.on_floor, (kit.lot, kit.size)).values() {
+    pieces = pieces.plus(Pieces.only(bundle.part, bundle.left()))
+  }
+
+  pieces
+}
+
+// Takes enough of one part for the sets, from the lowest-numbered bundles first.
+fn State.pick(edit self, release: Int, kit: Kit, part: Part, sets: SetCount) {
+  var needed: Size = sets * part.per_set
+  for number in @bundles.all_with_key(it => it.on_floor, (kit.lot, kit.size)).keys() {
+    invariant every other: Part {
+      picked(self, old self, release, other)
+        == if other == part { sets * part.per_set - needed } else { 0 }
+    }
+
+    bundle = @saved_bundle(number)
+    pieces = min(needed, bundle.left())
+    if bundle.kit != kit or bundle.part != part or pieces == 0 { continue }
+    @bundles.put(number, Bundle { ..bundle, released: bundle.released + pieces })
+    @picks.insert((release, number), Pick { release, bundle: number, part, pieces })
+    needed -= pieces
+  }
+
+  if needed > 0 { panic("the pieces were counted before they were picked") }
+}
+
+pub fn State.saved_release(self, number: Int) -> Release {
+  @releases.get(number) else fail calls.not_found("There's no release {number}.")
+}
+
+// Returns each piece to the bundle that it came from.
+pub fn State.take_back(edit self, number: Int, stamp: Stamp) {
+  release = @saved_release(number)
+  if release.taken_back is not none {
+    fail calls.invalid("Release {number} has already been taken back.")
+  }
+
+  @releases.put(number, Release { ..release, taken_back: stamp })
+  for key in @picks.all().under(number).keys() {
+    pick = @picks.get(key) else panic("it was just listed")
+    if pick.release != number or pick.is_returned {
+      panic("a standing release holds its own picks")
+    }
+
+    bundle = @saved_bundle(pick.bundle)
+    @bundles.put(pick.bundle, Bundle { ..bundle, released: bundle.released - pick.pieces })
+    @picks.put(key, Pick { ..pick, is_returned: true })
+  }
+}

@@ -1,0 +1,70 @@
+// Sending sets to assembly, and the record of what was sent.
+import server/backend { Staff, Tx }
+import ../share/codes { BraSize }
+import ../share/sets { Part }
+import ./account
+import ./lots { DyeLot }
+import ./state { Kit, Release, Stamp, State }
+
+pub type SetCount = state.SetCount
+
+// Who did something, by name, and when.
+pub data Signed { name: Text, at: Moment }
+
+pub data Slip {
+  key number: Int,
+  lot: DyeLot,
+  size: Text,
+  sets: Int,
+  made: Signed,
+  taken_back: Signed?,
+}
+
+pub data PickLine { key bundle: Int, part: Part, pieces: Int }
+
+// A release, with the bundles that its pieces come from.
+pub data PickList { slip: Slip, lines: List<PickLine> }
+
+// Returns the release's number.
+export mutation release(
+  _: Staff,
+  edit db: State,
+  edit tx: Tx,
+  lot: Text,
+  size: BraSize,
+  sets: SetCount,
+) -> Int {
+  db.release(Kit { lot, size }, sets, Stamp { user_id: tx.user_id, at: tx.now })
+}
+
+// A release never changes, so its number says all that the supervisor saw.
+export mutation take_back(_: Staff, edit db: State, edit tx: Tx, number: Int) {
+  db.take_back(number, Stamp { user_id: tx.user_id, at: tx.now })
+}
+
+export query pick_list(_: Staff, db: State, number: Int) -> PickList {
+  picks = db.picks.all().under(number).values().sorted_by(pick => Int(pick.part))
+  PickList {
+    slip: slip(db, number, db.saved_release(number)),
+    lines: picks.map(pick => PickLine {
+      bundle: pick.bundle,
+      part: pick.part,
+      pieces: pick.pieces,
+    }),
+  }
+}
+
+fn slip(db: State, number: Int, saved: Release) -> Slip {
+  Slip {
+    number,
+    lot: lots.dye_lot(db, saved.kit.lot),
+    size: saved.kit.size,
+    sets: saved.sets,
+    made: signed(db, saved.made),
+    taken_back: saved.taken_back.map(stamp => signed(db, stamp)),
+  }
+}
+
+fn signed(db: State, stamp: Stamp) -> Signed {
+  Signed { name: account.name_of(db, stamp.user_id), at: stamp.at }
+}
