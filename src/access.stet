@@ -50,6 +50,22 @@ pub fn State.ticket(self, caller: Caller, number: Int) -> Ticket {
   @as_ticket(caller, number, @saved_bundle(number))
 }
 
+// The bundles that are unfinished, or that still have pieces on the shelf.
+pub fn State.floor(self, caller: Caller) -> List<Ticket> {
+  @bundles.all_by(it => it.on_floor).map(row => @as_ticket(caller, row.key(), row.value()))
+}
+
+pub fn State.floor_of_kit(self, caller: Caller, lot: Str, size: Str) -> List<Ticket> {
+  rows = @bundles.all_with_key(it => it.on_floor, (lot, size))
+  rows.map(row => @as_ticket(caller, row.key(), row.value()))
+}
+
+// The caller's own bundles at one stage, latest first.
+pub fn State.own_tickets(self, caller: Caller, stage: Stage, limit: Size) -> List<Ticket> {
+  rows = @bundles.all_by(it => it.sewer).under((caller.id, Int(stage))).reversed().limit(limit)
+  rows.map(row => @as_ticket(caller, row.key(), row.value()))
+}
+
 // ## Changing bundles
 
 pub type Step = start | finish | put_back | recount

@@ -30,7 +30,7 @@ test "only a supervisor can tell what someone's email address is" with scenarios
 // Each lists what a lower role may use after `except`, so a route that's added later is refused.
 const only_for_supervisors = """
   /_calls/* except /_calls/account/* /_calls/reset/* /_calls/session /_calls/sign_out
-  /_calls/sewing/*
+  /_calls/board/* /_calls/sewing/*
   """
 
 const only_for_admins = """

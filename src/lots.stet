@@ -16,7 +16,10 @@ fn DyeLot.new(code: Str, lot: Lot) -> DyeLot {
   DyeLot { code, look: Look { shade: lot.shade, color: lot.color }, is_closed: lot.is_closed }
 }
 
-pub fn dye_lot(db: State, code: Str) -> DyeLot { DyeLot(code, saved_lot(db, code)) }
+// For a code that comes from a saved row.
+pub fn dye_lot(db: State, code: Str) -> DyeLot {
+  DyeLot(code, db.lots.get(code) else panic("no dye lot is ever erased"))
+}
 
 fn saved_lot(db: State, code: Str) -> Lot {
   db.lots.get(code) else fail calls.not_found("There's no such dye lot.")

@@ -53,13 +53,18 @@ fn Bundle.left(self) -> Size { @good - @released }
 
 // A bundle leaves the floor once it's finished and has no pieces left, so the board's work doesn't
 // grow with the factory's history.
-data BundleIndexes { on_floor: store.Index<(Text, Text)> }
+data BundleIndexes {
+  on_floor: store.Index<(Text, Text)>,      // by dye lot and size
+  sewer: store.Index<(Text, Int, Moment)>,  // by sewer, stage and time
+}
 
 BundleIndexes is store.Indexes<Int, Bundle> {
   fn add_keys(edit self, _number: Int, bundle: Bundle) {
     if bundle.stage != :finished or bundle.left() > 0 {
       @on_floor.add((bundle.kit.lot, bundle.kit.size))
     }
+
+    if bundle.sewer_id is some(id) { @sewer.add((id, Int(bundle.stage), bundle.since)) }
   }
 }
 
