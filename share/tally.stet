@@ -9,6 +9,14 @@ pub data Tally {
   waiting: Pieces = Pieces {},
 }
 
+pub fn Tally.at(self, stage: Stage) -> Pieces {
+  match stage {
+    :waiting => @waiting
+    :sewing => @sewing
+    :finished => @finished
+  }
+}
+
 pub fn Tally.add(edit self, stage: Stage, pieces: Pieces) {
   match stage {
     :waiting => @waiting = @waiting.plus(pieces)

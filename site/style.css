@@ -17,3 +17,12 @@ fieldset[name=code] { display: contents }
 .lot-name { display: inline-flex; align-items: center; gap: 0.4em; max-width: 100% }
 .lot-name b { white-space: nowrap }
 .swatch { flex: none; width: 1em; height: 1em; border-radius: 50%; box-shadow: inset 0 0 0 1px color-mix(in srgb, var(--foreground) 35%, transparent) }
+
+:root { --ready: light-dark(#166b45, #6fd6a3); --font-heading: "Iowan Old Style", "Palatino Linotype", Palatino, Georgia, serif }
+
+main.flow > section { border-top: 0; padding-top: 0 }
+button.large { min-height: 3rem; padding-inline: 1.5rem; font-size: 1.05rem }
+.ready-count { color: var(--ready) }
+
+.worth { display: grid }
+.worth strong { font-size: 1.35rem; color: var(--primary-text) }

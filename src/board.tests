@@ -1,7 +1,7 @@
 import server/scenarios { TestClient }
 import ../share/sets { Part }
 import ./account { joined }
-import ./floor { cut, open_floor, sew, stock }
+import ./floor { claiming, cut, open_floor, sew, stock }
 import ./main { play }
 import ./releases
 import ./sewing
@@ -40,7 +40,7 @@ test "a second sewer isn't sent to a gap that the first is filling" {
 
     _ = (cut(boss, 10, :band), cut(boss, 10, :band), cut(boss, 3, :band, size: "36C"))
     expect queue(boss) == [(5, 10, 10), (6, 10, 10), (7, 3, 3)]
-    ann.send(Server.sewing.start(5))
+    ann.send(claiming(5))
     expect queue(boss) == [(7, 3, 3), (6, 0, 0)]
 
     // Ann spoils four bands, which opens the gap again.

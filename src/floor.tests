@@ -1,5 +1,5 @@
 // Helpers that put bundles on the floor, for the scenes in other files.
-import calls { Edit, ExportCall }
+import calls { Edit, ExportCall, Seen }
 import server/scenarios { TestClient }
 import ../share/sets { Part }
 import ./account { signed_in }
@@ -33,9 +33,11 @@ pub fn cut(
   boss.send(Server.bundles.enter(cutting))[0].number
 }
 
+pub fn claiming(number: Int) -> ExportCall<()> { Server.sewing.start(Seen.of(number)) }
+
 // Has someone claim a bundle and finish it.
 pub fn sew(sewer: TestClient, number: Int, good: GoodCount) {
-  sewer.send(Server.sewing.start(number))
+  sewer.send(claiming(number))
   sewer.send(Server.sewing.finish(number, good))
 }
 

@@ -1,7 +1,7 @@
 import tasks
 import server/scenarios { TestClient }
 import ./account { joined }
-import ./floor { cut, open_floor, recounting, sew, stock, ticket_of }
+import ./floor { claiming, cut, open_floor, recounting, sew, stock, ticket_of }
 import ./main { play }
 import ./people { invited }
 import ./sewing
@@ -37,7 +37,7 @@ test "a band of another size or lot, or one that isn't finished, completes no se
     sew(boss, cut(boss, 1, :band, size: "34C"), 1)
     sew(boss, cut(boss, 1, :band, lot: "R-2"), 1)
     band = cut(boss, 1, :band)
-    boss.send(Server.sewing.start(band))
+    boss.send(claiming(band))
     expect boss.send(Server.releases.release("R-1", "34B", 1)) fails e
       and e.message.starts_with("No sets are ready")
     boss.send(Server.sewing.finish(band, 1))

@@ -11,7 +11,10 @@ export query ticket(user: User, db: State, number: Int) -> Ticket {
   db.ticket(Caller.of(user), number)
 }
 
-export mutation start(edit db: State, edit tx: Tx, number: Int) {
+// This takes a Seen so that the page can stop a press on a recommendation that has just changed.
+// A bundle's cut never changes, so here there's nothing more to compare.
+export mutation start(edit db: State, edit tx: Tx, seen: Seen<Int>) {
+  number = seen.value
   bundle = db.bundle_for(Caller.making(tx), :start, number)
   db.put_bundle(number, Bundle { ..bundle, stage: :sewing, since: tx.now, sewer_id: tx.user_id })
 }

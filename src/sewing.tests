@@ -2,7 +2,7 @@ import tasks
 import server/scenarios
 import ./account { joined }
 import ./bundles
-import ./floor { cut, open_floor, recounting, sew, ticket_of }
+import ./floor { claiming, cut, open_floor, recounting, sew, ticket_of }
 import ./main { play }
 
 with scenarios
@@ -12,7 +12,7 @@ test "of four sewers who claim a bundle at once, one gets it and the rest are to
     number = cut(open_floor(), 10, :cup)
     sewers = ["ann", "bo", "cy", "di"].map(name => joined(name))
     simulate(only: [], () => {
-      replies = tasks.map_index(sewers.size, i => sewers[i].post_call(Server.sewing.start(number)))
+      replies = tasks.map_index(sewers.size, i => sewers[i].post_call(claiming(number)))
       winner = ticket_of(sewers[0], number).sewer else panic("someone has it")
       expect replies.count(reply => reply.status() == 200) == 1
       expect replies.count(reply => reply.contains("{winner} already claimed bundle 1.")) == 3
@@ -25,7 +25,7 @@ test "only its sewer finishes a bundle, once, and with no more than was cut" {
     (boss, ann, bo) = (open_floor(), joined("ann"), joined("bo"))
     number = cut(boss, 10, :cup)
     expect ann.send(Server.sewing.finish(number, 9)) fails e and e.message.contains("is waiting")
-    ann.send(Server.sewing.start(number))
+    ann.send(claiming(number))
     for other in [copy boss, bo] {
       expect other.send(Server.sewing.finish(number, 9)) fails e
         and e.message == "Bundle 1 isn't yours. ann claimed it."
@@ -44,11 +44,10 @@ test "a claimed bundle can't be removed, and a removed one can't be claimed" {
   play(() => {
     (boss, ann) = (open_floor(), joined("ann"))
     (first, second) = (cut(boss, 10, :cup), cut(boss, 10, :cup))
-    ann.send(Server.sewing.start(first))
+    ann.send(claiming(first))
     expect boss.send(Server.bundles.remove(first)) fails e and e.message.contains("been claimed")
     boss.send(Server.bundles.remove(second))
-    expect ann.send(Server.sewing.start(second)) fails e
-      and e.message == "Bundle 2 is no longer on the board."
+    expect ann.send(claiming(second)) fails e and e.message == "Bundle 2 is no longer on the board."
   })
 }
 
@@ -56,11 +55,11 @@ test "a supervisor puts a bundle back, but not from a sewer who has claimed it s
   play(() => {
     (boss, ann, bo) = (open_floor(), joined("ann"), joined("bo"))
     number = cut(boss, 10, :cup)
-    ann.send(Server.sewing.start(number))
+    ann.send(claiming(number))
     from_ann = Server.sewing.put_back(Seen.of(ticket_of(boss, number)))
     expect bo.send(from_ann) fails e and e.kind is :forbidden
     boss.send(from_ann)
-    bo.send(Server.sewing.start(number))
+    bo.send(claiming(number))
     expect boss.send(from_ann) fails e and e.code == "changed_elsewhere"
     expect ann.send(Server.sewing.finish(number, 10)) fails e and e.kind is :forbidden
   })

@@ -1,8 +1,89 @@
-// The first screen, which everyone sees.
+// The first screen, which everyone sees: the sets that are ready, and what to sew next.
+import avatar { Avatar }
+import widgets/relative_time { RelativeTime }
+import ../../src/board { Board, LotStock }
+import ../../src/tickets { Ticket }
+import ./kit_card { KitCard, Legend }
 import ./layout { Shell }
+import ./lot_name { LotName }
+import ./recommendation { Recommendation }
 
 view BoardScreen() at "/" in Shell {
+  live floor = await Server.board.overview()
+
   <title>"Board"</title>
-  <h1>"Board"</h1>
-  <p class="empty">"There are no bundles on the floor."</p>
+  <header>
+    <hgroup>
+      <h1>"Board"</h1>
+      <p>"A set is two cups, one band and two straps, in one size and dye lot."</p>
+    </hgroup>
+  </header>
+  <Totals floor={@floor}/>
+  if @floor.next is some(offer) {
+    <div class="stack"><h2>"Sew next"</h2> <Recommendation offer={offer}/></div>
+  }
+  if @floor.lots.is_empty() {
+    <p class="empty">"There are no bundles on the floor."</p>
+  } else {
+    <section>
+      <header><h2>"Sets by dye lot"</h2><Legend/></header>
+      <div class="lot-groups">
+        for stock in @floor.lots key stock.lot.code { <LotGroup stock={stock}/> }
+      </div>
+    </section>
+  }
+  if not @floor.sewing.is_empty() {
+    <section>
+      <h2>"At the machines"</h2>
+      <ul class="list machines">
+        for ticket in @floor.sewing { <MachineRow ticket={ticket}/> }
+      </ul>
+    </section>
+  }
+}
+
+view Totals(floor: Board) {
+  tallies = floor.lots.flat_map(lot => lot.sizes.map(size => size.tally))
+
+  <dl class="stats">
+    <div>
+      <dt>"Sets ready"</dt>
+      <dd class="ready-count">{tallies.sum(tally => Int(tally.ready())).with_commas()}</dd>
+    </div>
+    <div>
+      <dt>"Sets on the way"</dt>
+      <dd>{tallies.sum(tally => Int(tally.on_the_way())).with_commas()}</dd>
+    </div>
+    <div><dt>"Bundles being sewn"</dt> <dd>{floor.sewing.size.with_commas()}</dd></div>
+    <div><dt>"Bundles waiting"</dt> <dd>{floor.waiting_count.with_commas()}</dd></div>
+  </dl>
+}
+
+view LotGroup(stock: LotStock) {
+  <div class="lot-group">
+    <p class="row">
+      <LotName lot={stock.lot}/>
+      if stock.lot.is_closed { <span class="badge">"Closed"</span> }
+    </p>
+    <div class="kits">
+      for kit in stock.sizes {
+        <KitCard lot={stock.lot} size={kit.size} tally={kit.tally}/>
+      }
+    </div>
+  </div>
+}
+
+view MachineRow(ticket: Ticket) {
+  name = ticket.sewer else ""
+
+  <li>
+    <Avatar name={name}/>
+    <div>
+      "{name}: {ticket.part.counted(ticket.cut)} · {ticket.size}"
+      <small>
+        "Bundle {ticket.number}, claimed " <RelativeTime at={ticket.since} is_past={true}/>
+      </small>
+    </div>
+    <LotName lot={ticket.lot}/>
+  </li>
 }
