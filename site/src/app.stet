@@ -7,6 +7,7 @@ import ./board_screen
 import ./lots_screen
 import ./people_screen
 import ./reset_screens
+import ./sewing_screen
 import ./sign_in { SignInForm }
 
 const config = site.Config {}

@@ -1,6 +1,7 @@
 // The first screen, which everyone sees: the sets that are ready, and what to sew next.
 import avatar { Avatar }
 import widgets/relative_time { RelativeTime }
+import ../../share/color
 import ../../src/board { Board, LotStock }
 import ../../src/tickets { Ticket }
 import ./kit_card { KitCard, Legend }
@@ -20,7 +21,7 @@ view BoardScreen() at "/" in Shell {
   </header>
   <Totals floor={@floor}/>
   if @floor.next is some(offer) {
-    <div class="stack"><h2>"Sew next"</h2> <Recommendation offer={offer}/></div>
+    <section><h2>"Sew next"</h2> <Recommendation offer={offer}/></section>
   }
   if @floor.lots.is_empty() {
     <p class="empty">"There are no bundles on the floor."</p>
@@ -60,7 +61,7 @@ view Totals(floor: Board) {
 }
 
 view LotGroup(stock: LotStock) {
-  <div class="lot-group">
+  <div class="lot-group" style.border-color={color.paint(stock.lot.look.color)}>
     <p class="row">
       <LotName lot={stock.lot}/>
       if stock.lot.is_closed { <span class="badge">"Closed"</span> }

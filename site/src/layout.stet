@@ -32,9 +32,10 @@ pub view Shell(children: view()) in Layout {
 
   <div class="shell">
     <header>
-      <a class="brand" href="/"><Icon name={icons.spool}/>"Parts That Make a Set"</a>
+      <a class="brand" href="/"><Icon name={icons.scissors}/>"Parts That Make a Set"</a>
       <nav>
         <NavLink section=""><Icon name={icons.layout_grid}/>"Board"</NavLink>
+        <NavLink section="sewing"><Icon name={icons.spool}/>"My sewing"</NavLink>
         if @is_supervisor {
           <NavLink section="lots"><Icon name={icons.droplets}/>"Dye lots"</NavLink>
           <NavLink section="people"><Icon name={icons.users}/>"People"</NavLink>

@@ -1,14 +1,9 @@
-// The bundle to sew next, and the button that claims one.
-import calls
+// The bundle to sew next, and why.
 import ../../src/ranking { Offer }
+import ./bundle_actions { ClaimButton }
 import ./ticket_card { TicketCard }
-import ../../src/sewing
 
 pub view Recommendation(offer: Offer) {
-  // Another sewer's claim can change the recommendation just before a press. The page then says so,
-  // and doesn't claim a bundle that this sewer never looked at.
-  live decision = calls.deciding_on(offer.ticket.number)
-
   <TicketCard ticket={offer.ticket} class="recommended">
     <div class="worth">
       if offer.adds > 0 {
@@ -22,8 +17,8 @@ pub view Recommendation(offer: Offer) {
         <small>"The parts to match it haven't been cut."</small>
       }
     </div>
-    <button class="primary large" on.click={await Server.sewing.start(@decision.seen)}>
+    <ClaimButton number={offer.ticket.number} class="primary large">
       "Claim this bundle"
-    </button>
+    </ClaimButton>
   </TicketCard>
 }

@@ -1,0 +1,91 @@
+// The buttons that change a bundle, which several screens share.
+import calls
+import editing { Draft }
+import router
+import widgets/dialog
+import widgets/toasts
+import ../../src/sewing { Recount }
+import ../../src/tickets { Ticket }
+import ./layout { Field }
+
+pub view ClaimButton(number: Int, children: view(), ...button) {
+  // Someone else's claim can change the recommendation just before a press. The page then says so,
+  // and doesn't claim a bundle that this sewer never looked at.
+  live decision = calls.deciding_on(number)
+
+  <button
+    on.click={
+      await Server.sewing.start(@decision.seen)
+      router.push("/sewing")
+      Window.scroll_into_view("own-bundles")
+    }
+    ...
+  >
+    children()
+  </button>
+}
+
+pub view PutBackButton(ticket: Ticket) {
+  live decision = calls.deciding_on(ticket)
+
+  <button
+    type="button"
+    class="ghost"
+    aria-label="Put back bundle {ticket.number}"
+    on.click={
+      question = "Put bundle {ticket.number} back?"
+      detail = "{ticket.sewer else "Its sewer"} will no longer have it, and anyone can claim it."
+      if await dialog.confirm(question, detail: detail, accept: "Put it back") {
+        await Server.sewing.put_back(@decision.seen)
+      }
+    }
+  >
+    "Put back"
+  </button>
+}
+
+pub view RecountButton(ticket: Ticket) {
+  var is_open = false
+
+  <button class="ghost" aria-label="Recount bundle {ticket.number}" on.click={@is_open = true}>
+    "Recount"
+  </button>
+  if @is_open {
+    <RecountDialog ticket={ticket} on.close={@is_open = false}/>
+  }
+}
+
+view RecountDialog(ticket: Ticket, on.close) {
+  var draft = Draft.of(Recount { good: ticket.good })
+
+  <dialog.Dialog aria-label="Recount" on.close={on.close()}>
+    <form
+      edits={edit @draft}
+      key={ticket.number}
+      on.submit={
+        await Server.sewing.recount(ticket.number, form)
+        toasts.show("Bundle {ticket.number} has been recounted.", kind: :success)
+        on.close()
+      }
+    >
+      <hgroup>
+        <h2>"Recount bundle {ticket.number}"</h2>
+        <p>"{ticket.part.counted(ticket.cut)} · {ticket.size} · {ticket.lot.code}"</p>
+      </hgroup>
+      <Field
+        label="Good pieces in all"
+        inputmode="numeric"
+        value={edit @draft.good}
+        required
+        autofocus
+      />
+      if ticket.released > 0 {
+        <p class="muted">"Include the {ticket.released} that went to assembly."</p>
+      }
+      <footer>
+        <button type="button" on.click={on.close()}>"Cancel"</button>
+        <button class="primary">"Save count"</button>
+      </footer>
+    </form>
+  </dialog.Dialog>
+}

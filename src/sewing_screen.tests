@@ -1,0 +1,88 @@
+import test_tabs { css }
+import server/scenarios { becomes_true, wait }
+import ./account { joined }
+import ./floor { claiming, cut, open_floor, sew, ticket_of }
+import ./main { play }
+
+with scenarios, test_tabs
+
+test "a sewer claims a bundle, is told of a bad count, finishes it and corrects the count" {
+  play(() => {
+    boss = open_floor()
+    number = cut(boss, 48, :cup)
+    tab = joined("ann").open_tab("/")
+    tab.click("Claim this bundle")
+    expect tab.address() == "/sewing" and tab.is_visible("No bundles are waiting.")
+
+    for (typed, message) in [
+      ("49", "This bundle only has 48 cups."),
+      ("-1", "Enter how many pieces are good, from 0 up."),
+    ] {
+      tab.type("Good cups, out of 48", typed)
+      tab.click("Finish bundle 1")
+      expect tab.is_visible(message)
+    }
+
+    tab.type("Good cups, out of 48", "4")
+    tab.click("Finish bundle 1")
+    expect tab.is_visible("Bundle 1 is finished, with 4 good of 48.")
+    tab.click("Recount bundle 1")
+    tab.type("Good pieces in all", "46")
+    tab.click("Save count")
+    expect tab.texts(css(".finished p")) == ["46 good of 48 cups · 34B"]
+    expect ticket_of(boss, number).good == 46
+  })
+}
+
+test "the queue is best first, and a sewer of one part is recommended that part" {
+  play(() => {
+    (boss, ann) = (open_floor(), joined("ann"))
+    sew(boss, cut(boss, 20, :cup), 20)
+    sew(boss, cut(boss, 14, :strap), 14)
+    _ = (cut(boss, 20, :strap), cut(boss, 3, :band), cut(boss, 9, :band))
+    tab = ann.open_tab("/sewing")
+    expect tab.texts(css(".recommended :is(.bundle-number, strong)")) == ["Bundle 5", "Adds 7 sets"]
+    expect tab.texts(css("tbody td")) == [
+      "4", "3 bands", "34B", "R-1 Rose", "3", "3", "Claim",
+      "3", "20 straps", "34B", "R-1 Rose", "0", "3", "Claim",
+    ]
+    expect not tab.is_visible("You finished")
+
+    tab.click("Straps")
+    expect tab.texts(css(".recommended :is(.bundle-number, strong)"))
+      == ["Bundle 3", "Leads to 3 sets"]
+    tab.click("Claim this bundle")
+    expect ticket_of(boss, 3).sewer == "ann"
+    tab.click("Any part")
+    tab.click("Claim bundle 4")
+    expect ticket_of(boss, 4).sewer == "ann"
+  })
+}
+
+test "a sewer sees only their own bundles, and can put one back" {
+  play(() => {
+    (boss, ann) = (open_floor(), joined("ann"))
+    boss.send(claiming(cut(boss, 10, :cup)))
+    ann.send(claiming(cut(boss, 10, :band)))
+    tab = ann.open_tab("/sewing")
+    expect tab.texts(css(".bundle-number")) == ["Bundle 2"]
+    tab.click("Put back bundle 2")
+    tab.click("Put it back")
+    expect tab.is_visible("You have no bundle. Claim one below.")
+    expect tab.texts(css(".recommended .bundle-number")) == ["Bundle 2"]
+  })
+}
+
+test "a bundle is finished without a complaint, whatever the network does" {
+  play(() => {
+    (boss, ann) = (open_floor(), joined("ann"))
+    ann.send(claiming(cut(boss, 10, :band)))
+    tab = ann.open_tab("/sewing")
+    tab.type("Good bands, out of 10", "9")
+    tab.set_network(each(:lost_request(1), :lost_reply(1), :repeat(5s)))
+    tab.click("Finish bundle 1")
+    wait(45s)
+    expect tab.texts(css(".finished p")) == ["9 good of 10 bands · 34B"]
+    expect not tab.has_text(css("body"), "already finished")
+  })
+}
