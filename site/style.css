@@ -26,3 +26,5 @@ button.large { min-height: 3rem; padding-inline: 1.5rem; font-size: 1.05rem }
 
 .worth { display: grid }
 .worth strong { font-size: 1.35rem; color: var(--primary-text) }
+
+@media print { .screen-only { display: none } }

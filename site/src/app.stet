@@ -4,6 +4,7 @@ import site
 import ./layout { Entrance }
 import ./account_screen
 import ./board_screen
+import ./entry_screen
 import ./lots_screen
 import ./people_screen
 import ./reset_screens

@@ -1,7 +1,9 @@
 // The first screen, which everyone sees: the sets that are ready, and what to sew next.
 import avatar { Avatar }
+import icons { Icon }
 import widgets/relative_time { RelativeTime }
 import ../../share/color
+import ../../src/account
 import ../../src/board { Board, LotStock }
 import ../../src/tickets { Ticket }
 import ./kit_card { KitCard, Legend }
@@ -11,6 +13,7 @@ import ./recommendation { Recommendation }
 
 view BoardScreen() at "/" in Shell {
   live floor = await Server.board.overview()
+  live is_supervisor = await Server.account.is_supervisor()
 
   <title>"Board"</title>
   <header>
@@ -18,6 +21,9 @@ view BoardScreen() at "/" in Shell {
       <h1>"Board"</h1>
       <p>"A set is two cups, one band and two straps, in one size and dye lot."</p>
     </hgroup>
+    if @is_supervisor {
+      <a class="button" href="/bundles/new"><Icon name={icons.plus}/>"Enter bundles"</a>
+    }
   </header>
   <Totals floor={@floor}/>
   if @floor.next is some(offer) {

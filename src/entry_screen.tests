@@ -1,0 +1,62 @@
+import test_tabs { css }
+import server/scenarios { wait }
+import ./account { joined, signed_in }
+import ./board
+import ./floor { open_floor }
+import ./lots
+import ./main { play }
+
+with scenarios, test_tabs
+
+test "a supervisor enters a cutting, gets its tickets, and goes on in the same lot" {
+  play(() => {
+    tab = open_floor().open_tab("/")
+    tab.click("Enter bundles")
+    tab.type("Dye lot", "R-2")
+    for (field, typed) in [
+      ("Size", "B34"), ("Cups", "15"), ("Bands", "8"), ("Straps", "16"), ("Bundles of each", "2"),
+    ] {
+      tab.type(field, typed)
+    }
+
+    expect tab.is_visible("In all: 30 cups, 16 bands, 32 straps. That's 15 sets by itself.")
+    tab.click(css("form button"))
+    expect tab.is_visible("Enter a size such as 34B or 75DD.") and tab.value("Cups") == "15"
+    tab.type("Size", "34b")
+    tab.click(css("form button"))
+    expect tab.texts(css(".ticket h3"))[..3]
+      == ["15 cups · 34B", "8 bands · 34B", "16 straps · 34B"]
+    expect tab.count(css(".ticket .lot-name", text: "R-2 Rose")) == 6
+    expect [tab.value("Dye lot"), tab.value("Size"), tab.value("Cups")] == ["R-2", "", ""]
+  })
+}
+
+test "a cutting is entered once, whatever the network does" {
+  play(() => {
+    boss = open_floor()
+    tab = boss.open_tab("/bundles/new?lot=R-1&size=34B&bands=12")
+    tab.set_network(each(:lost_request(1), :lost_reply(1), :repeat(5s)))
+    tab.click(css("form button"))
+    wait(45s)
+    expect tab.texts(css(".ticket h3")) == ["12 bands · 34B"] and tab.value("Bands") == ""
+    expect boss.send(Server.board.overview()).waiting_count == 1
+  })
+}
+
+test "with no open lot, the supervisor is sent to add one" {
+  play(() => {
+    admin = signed_in("admin")
+    admin.send(Server.lots.add("R-1", "Rose", "#c9748a"))
+    admin.send(Server.lots.set_closed("R-1", true))
+    expect admin.open_tab("/bundles/new").is_visible("Add a dye lot")
+  })
+}
+
+test "a sewer isn't offered the form" {
+  play(() => {
+    tab = joined("ann").open_tab("/")
+    expect not tab.is_visible("Enter bundles")
+    tab.visit("/bundles/new")
+    expect tab.count(css("form")) == 0 and tab.is_visible("Go to the board")
+  })
+}
