@@ -39,6 +39,9 @@ fn State.as_ticket(self, caller: Caller, number: Int, bundle: Bundle) -> Ticket 
     sewer: if shown_sewer(caller, bundle) is some(id) { @names.get(id) } else { none },
     good: bundle.good,
     released: bundle.released,
+    may_put_back: caller.refusal(:put_back, bundle) is none,
+    may_recount: caller.refusal(:recount, bundle) is none,
+    may_remove: caller.is_supervisor and bundle.stage == :waiting,
   }
 }
 
@@ -71,8 +74,13 @@ pub fn State.own_tickets(self, caller: Caller, stage: Stage, limit: Size) -> Lis
 pub type Step = start | finish | put_back | recount
 type Refusal = taken | not_claimed | not_finished | already_finished | not_yours
 
+// Tickets ask this too, so the page offers only what the server would allow.
+fn Caller.refusal(self, step: Step, bundle: Bundle) -> Refusal? {
+  step_rules(step, bundle.stage, is_theirs: bundle.sewer_id == @id, is_supervisor: @is_supervisor)
+}
+
 // The first row that matches wins.
-table refusal(step: Step, stage: Stage, is_theirs: Bool, is_supervisor: Bool) -> Refusal? {
+table step_rules(step: Step, stage: Stage, is_theirs: Bool, is_supervisor: Bool) -> Refusal? {
   :recount  | :finished | false | false => :not_yours
   :recount  | :finished | _     | _     => none
   :recount  | _         | _     | _     => :not_finished
@@ -88,8 +96,8 @@ table refusal(step: Step, stage: Stage, is_theirs: Bool, is_supervisor: Bool) ->
 // Returns the bundle if the caller may take this step with it, and otherwise says why they may not.
 pub fn State.bundle_for(self, caller: Caller, step: Step, number: Int) -> Bundle {
   bundle = @saved_bundle(number)
+  reason = caller.refusal(step, bundle) else return bundle
   is_theirs = bundle.sewer_id == caller.id
-  reason = refusal(step, bundle.stage, is_theirs, caller.is_supervisor) else return bundle
   holder = if is_theirs { "You" } else { @ticket(caller, number).sewer else "Someone else" }
   fail match reason {
     :taken => calls.invalid("{holder} already claimed bundle {number}.")

@@ -15,4 +15,7 @@ pub data Ticket {
   sewer: Text?,
   good: Size,
   released: Size,
+  may_put_back: Bool,
+  may_recount: Bool,
+  may_remove: Bool,
 }

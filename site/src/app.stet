@@ -5,6 +5,7 @@ import ./layout { Entrance }
 import ./account_screen
 import ./board_screen
 import ./entry_screen
+import ./kit_screen
 import ./lots_screen
 import ./people_screen
 import ./reset_screens

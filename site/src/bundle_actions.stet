@@ -4,9 +4,17 @@ import editing { Draft }
 import router
 import widgets/dialog
 import widgets/toasts
+import ../../src/bundles
 import ../../src/sewing { Recount }
 import ../../src/tickets { Ticket }
 import ./layout { Field }
+
+// Whichever of putting back, recounting and removing this person may do.
+pub view CorrectionButton(ticket: Ticket) {
+  if ticket.may_put_back { <PutBackButton ticket={ticket}/> }
+  if ticket.may_recount { <RecountButton ticket={ticket}/> }
+  if ticket.may_remove { <RemoveButton ticket={ticket}/> }
+}
 
 pub view ClaimButton(number: Int, children: view(), ...button) {
   // Someone else's claim can change the recommendation just before a press. The page then says so,
@@ -41,6 +49,22 @@ pub view PutBackButton(ticket: Ticket) {
     }
   >
     "Put back"
+  </button>
+}
+
+view RemoveButton(ticket: Ticket) {
+  <button
+    class="ghost"
+    aria-label="Remove bundle {ticket.number}"
+    on.click={
+      question = "Remove bundle {ticket.number}?"
+      detail = "Its {ticket.part.counted(ticket.cut)} in {ticket.size} will leave the board."
+      if await dialog.confirm(question, detail: detail, accept: "Remove it", is_destructive: true) {
+        await Server.bundles.remove(ticket.number)
+      }
+    }
+  >
+    "Remove"
   </button>
 }
 

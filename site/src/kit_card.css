@@ -20,3 +20,8 @@
 .legend { display: flex; flex-wrap: wrap; gap: 0.25rem 1rem; margin: 0; padding: 0; list-style: none; font-size: 0.85rem; color: var(--muted-foreground) }
 .legend li { display: flex; align-items: center; gap: 0.4rem; margin: 0 }
 .legend span { width: 1.25rem; height: 0.65rem; border-radius: 1rem }
+
+/* The size's link covers its whole card. */
+h3 a { color: inherit; text-decoration: none }
+h3 a::after { content: ""; position: absolute; inset: 0 }
+.kit:hover { border-color: var(--primary) }

@@ -6,10 +6,10 @@ import ../../src/lots { DyeLot }
 import ./bra { Bra }
 
 pub view KitCard(lot: DyeLot, size: Str, tally: Tally) {
-  <article class="card kit" class.has-sets={tally.ready() > 0} aria-label="{size} in {lot.code}">
+  <article class="card kit" class.has-sets={tally.ready() > 0}>
     <header>
       <Bra lot={lot} filled={parts_on_shelf(tally)}/>
-      <h3>{size}</h3>
+      <h3><a href="/sets/{lot.code}/{size}" aria-label="{size} in {lot.code}">{size}</a></h3>
       <p class="ready"><b>{tally.ready().with_commas()}</b> " ready"</p>
     </header>
     for part in Part.all key part { <PartBar part={part} tally={tally}/> }
