@@ -1,9 +1,12 @@
 // Sending sets to assembly, and the record of what was sent.
+import fields
+import extra/data_table { Query, ServerPage }
 import server/backend { Staff, Tx }
 import ../share/codes { BraSize }
 import ../share/sets { Part }
 import ./account
 import ./lots { DyeLot }
+import ./searching
 import ./state { Kit, Release, Stamp, State }
 
 pub type SetCount = state.SetCount
@@ -19,6 +22,8 @@ pub data Slip {
   made: Signed,
   taken_back: Signed?,
 }
+
+pub Slip is fields.Fields
 
 pub data PickLine { key bundle: Int, part: Part, pieces: Int }
 
@@ -52,6 +57,20 @@ export query pick_list(_: Staff, db: State, number: Int) -> PickList {
       pieces: pick.pieces,
     }),
   }
+}
+
+// Newest first.
+export query history(_: Staff, db: State, query: Query) -> ServerPage<Slip> {
+  words = query.search_words()
+  var numbers = List<Int>()
+  for row in db.releases.all().reversed() {
+    kit = row.value().kit
+    if searching.has_words(words, ["{row.key()}", kit.size, kit.lot]) { numbers.push(row.key()) }
+  }
+
+  page = query.page_of(numbers)
+  rows = page.rows.map(number => slip(db, number, db.saved_release(number)))
+  ServerPage { rows, total: page.total, query: page.query }
 }
 
 fn slip(db: State, number: Int, saved: Release) -> Slip {

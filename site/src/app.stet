@@ -8,6 +8,8 @@ import ./entry_screen
 import ./kit_screen
 import ./lots_screen
 import ./people_screen
+import ./pick_list_screen
+import ./releases_screen
 import ./reset_screens
 import ./sewing_screen
 import ./sign_in { SignInForm }

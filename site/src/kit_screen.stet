@@ -8,11 +8,13 @@ import ./bundle_actions { ClaimButton, CorrectionButton }
 import ./kit_card { in_words, parts_on_shelf }
 import ./layout { Shell }
 import ./lot_name { LotName }
+import ./release_dialog { ReleaseDialog }
 
 view KitScreen(lot: Text, size: Text) at "/sets/{lot}/{size}" in Shell {
   live kit = await Server.board.kit(lot, size)
   live is_supervisor = await Server.account.is_supervisor()
   live tally = @kit.tally
+  var is_releasing = false
 
   <title>"{size} in {lot}"</title>
   <header>
@@ -20,7 +22,20 @@ view KitScreen(lot: Text, size: Text) at "/sets/{lot}/{size}" in Shell {
       <Bra lot={@kit.lot} filled={parts_on_shelf(@tally)}/>
       <hgroup><h1>{size}</h1> <p><LotName lot={@kit.lot}/></p></hgroup>
     </div>
+    if @is_supervisor {
+      <button class="primary" disabled={@tally.ready() == 0} on.click={@is_releasing = true}>
+        "Release sets"
+      </button>
+    }
   </header>
+  if @is_releasing {
+    <ReleaseDialog
+      lot={@kit.lot}
+      size={size}
+      ready={@tally.ready()}
+      on.close={@is_releasing = false}
+    />
+  }
   <dl class="stats">
     <div><dt>"Sets ready"</dt> <dd class="ready-count">{@tally.ready().with_commas()}</dd></div>
     <div><dt>"Sets on the way"</dt> <dd>{@tally.on_the_way().with_commas()}</dd></div>

@@ -1,0 +1,55 @@
+// One release, as a list of the pieces to take from each bundle.
+import icons { Icon }
+import locale
+import widgets/dialog
+import ../../share/sets { Part }
+import ../../src/releases { Slip }
+import ./bra { Bra }
+import ./layout { Shell }
+import ./lot_name { LotName }
+
+view PickListScreen(number: Int) at "/releases/{number}" in Shell {
+  live picks = await Server.releases.pick_list(number)
+  live slip = @picks.slip
+
+  <title>"Release {number}"</title>
+  <header>
+    <hgroup>
+      <h1>"Release {number}"</h1>
+      <p>"By {@slip.made.name}, {locale.date_time(@slip.made.at)}"</p>
+    </hgroup>
+    if @slip.taken_back is none {
+      <div class="row screen-only">
+        <button class="ghost" on.click={await take_back(@slip)}>"Take back"</button>
+        <button on.click={Window.print()}><Icon name={icons.printer}/>"Print"</button>
+      </div>
+    }
+  </header>
+  if @slip.taken_back is some(undone) {
+    <p class="alert warning">
+      "{undone.name} took this back on {locale.date_time(undone.at)}. Its pieces belong in their bundles again."
+    </p>
+  }
+  <div class="card slip">
+    <div class="row">
+      <Bra lot={@slip.lot} filled={Part.all}/>
+      <div>
+        <h2>"{@slip.sets.with_noun("set", "sets")} of {@slip.size}"</h2>
+        <LotName lot={@slip.lot}/>
+      </div>
+    </div>
+    <ul class="list">
+      for line in @picks.lines {
+        <li><span><b>{line.part.counted(line.pieces)}</b> " from bundle {line.bundle}"</span></li>
+      }
+    </ul>
+  </div>
+}
+
+fn take_back(slip: Slip) {
+  question = "Take back release {slip.number}?"
+  detail = "Its pieces can then be released again, so only do this if assembly hasn't used them."
+  if await dialog.confirm(question, detail: detail, accept: "Take it back", is_destructive: true) {
+    await Server.releases.take_back(slip.number)
+  }
+}
