@@ -27,6 +27,10 @@ fn shown_sewer(caller: Caller, bundle: Bundle) -> Text? {
   if is_hidden { none } else { bundle.sewer_id }
 }
 
+fn State.sewer_name(self, caller: Caller, bundle: Bundle) -> Text? {
+  @names.get(try shown_sewer(caller, bundle))
+}
+
 fn State.as_ticket(self, caller: Caller, number: Int, bundle: Bundle) -> Ticket {
   Ticket {
     number,
@@ -36,7 +40,7 @@ fn State.as_ticket(self, caller: Caller, number: Int, bundle: Bundle) -> Ticket 
     cut: bundle.cut,
     stage: bundle.stage,
     since: bundle.since,
-    sewer: if shown_sewer(caller, bundle) is some(id) { @names.get(id) } else { none },
+    sewer: @sewer_name(caller, bundle),
     good: bundle.good,
     released: bundle.released,
     may_put_back: caller.refusal(:put_back, bundle) is none,
@@ -67,6 +71,20 @@ pub fn State.floor_of_kit(self, caller: Caller, lot: Str, size: Str) -> List<Tic
 pub fn State.own_tickets(self, caller: Caller, stage: Stage, limit: Size) -> List<Ticket> {
   rows = @bundles.all_by(it => it.sewer).under((caller.id, Int(stage))).reversed().limit(limit)
   rows.map(row => @as_ticket(caller, row.key(), row.value()))
+}
+
+// The numbers of the bundles that have all the words, and are at one of the stages, newest first.
+pub fn State.find_bundles(self, caller: Caller, words: [Text], wanted: [Stage]) -> List<Int> {
+  var numbers = List<Int>()
+  for row in @bundles.all().reversed() {
+    bundle = row.value()
+    if not wanted.has(bundle.stage) { continue }
+    sewer = @sewer_name(caller, bundle) else ""
+    texts: [Text] = ["{row.key()}", bundle.part.many, bundle.kit.size, bundle.kit.lot, sewer]
+    if searching.has_words(words, texts) { numbers.push(row.key()) }
+  }
+
+  numbers
 }
 
 // ## Changing bundles

@@ -1,8 +1,10 @@
 // What a supervisor does with the bundles that come from the cutting room.
 import calls
+import extra/data_table { Query, ServerPage }
 import server/backend { Staff, Tx, User }
 import ../share/codes
 import ../share/sets { Part }
+import ../share/stages { Stage }
 import ./state { Caller, Kit, State }
 import ./tickets { Ticket }
 
@@ -50,3 +52,13 @@ fn open_kit(db: State, cutting: Cutting) -> Kit {
 
 // A bundle's cut never changes, so its number says all that the supervisor saw.
 export mutation remove(_: Staff, edit db: State, number: Int) { db.remove_bundle(number) }
+
+// Every bundle that has been entered, newest first.
+export query list(staff: Staff, db: State, query: Query) -> ServerPage<Ticket> {
+  caller = Caller.of(User.of_staff(staff))
+  ticked = query.filter_values("stage")
+  wanted = Stage.all.filter(stage => ticked.is_empty() or ticked.has(stage.name))
+  page = query.page_of(db.find_bundles(caller, query.search_words(), wanted))
+  rows = page.rows.map(number => db.ticket(caller, number))
+  ServerPage { rows, total: page.total, query: page.query }
+}

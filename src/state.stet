@@ -15,6 +15,7 @@ import ../share/sets { Part, Pieces }
 import ../share/stages { Stage }
 import ./lots
 import ./roles { Role }
+import ./searching
 import ./tickets { Ticket }
 
 // A form shows the message that follows each `where`.

@@ -1,4 +1,5 @@
 // A bundle as the page shows it.
+import fields
 import ../share/sets { Part }
 import ../share/stages { Stage }
 import ./lots { DyeLot }
@@ -19,3 +20,5 @@ pub data Ticket {
   may_recount: Bool,
   may_remove: Bool,
 }
+
+pub Ticket is fields.Fields

@@ -37,6 +37,7 @@ pub view Shell(children: view()) in Layout {
         <NavLink section=""><Icon name={icons.layout_grid}/>"Board"</NavLink>
         <NavLink section="sewing"><Icon name={icons.spool}/>"My sewing"</NavLink>
         if @is_supervisor {
+          <NavLink section="bundles"><Icon name={icons.layers}/>"Bundles"</NavLink>
           <NavLink section="releases"><Icon name={icons.package_check}/>"Releases"</NavLink>
           <NavLink section="lots"><Icon name={icons.droplets}/>"Dye lots"</NavLink>
           <NavLink section="people"><Icon name={icons.users}/>"People"</NavLink>
