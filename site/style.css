@@ -11,7 +11,23 @@
 .sign-in-again::backdrop { background: var(--background) }
 fieldset[name=code] { display: contents }
 
-.account { color: inherit; text-decoration: none; --gap: 0.5rem }
+.entrance { padding-top: 10vh }
+.wordmark { display: flex; align-items: center; justify-content: center; gap: 0.5rem; font: 700 1.6rem var(--font-heading); color: var(--primary-text) }
+
+/* A dialog that's drawn in a table's cell would otherwise be aligned like that cell. */
+dialog { text-align: start; white-space: normal }
+
+.account { flex-wrap: nowrap; color: inherit; text-decoration: none; --gap: 0.5rem }
+.account > span:last-child { max-width: 10rem; overflow: hidden; text-overflow: ellipsis; white-space: nowrap }
+
+/* On a tablet, a supervisor's six links need the room that the names take. */
+@media (max-width: 76rem) { .account > span:last-child { display: none } }
+@media (48rem < width < 66rem) { .brand > span, .shell > header > nav svg { display: none } }
+
+.tiles { display: grid; grid-template-columns: repeat(auto-fill, minmax(min(100%, 21rem), 1fr)); gap: 0.75rem }
+.tiles > li { margin: 0; padding: 0.75rem 1rem; border: 1px solid var(--border); border-radius: var(--radius); background: var(--card) }
+.tiles small { display: block }
+
 .short-form { max-width: 28rem }
 
 .lot-name { display: inline-flex; align-items: center; gap: 0.4em; max-width: 100% }
@@ -27,4 +43,4 @@ button.large { min-height: 3rem; padding-inline: 1.5rem; font-size: 1.05rem }
 .worth { display: grid }
 .worth strong { font-size: 1.35rem; color: var(--primary-text) }
 
-@media print { .screen-only { display: none } }
+@media print { .screen-only, .shell > header { display: none } }

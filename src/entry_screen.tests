@@ -14,20 +14,23 @@ test "a supervisor enters a cutting, gets its tickets, and goes on in the same l
     tab.click("Enter bundles")
     tab.type("Dye lot", "R-2")
     for (field, typed) in [
-      ("Size", "B34"), ("Cups", "15"), ("Bands", "8"), ("Straps", "16"), ("Bundles of each", "2"),
+      ("Size", "B34"), ("Cups in a bundle", "15"), ("Bands in a bundle", "8"),
+      ("Straps in a bundle", "16"), ("Bundles of each", "2"),
     ] {
       tab.type(field, typed)
     }
 
     expect tab.is_visible("In all: 30 cups, 16 bands, 32 straps. That's 15 sets by itself.")
     tab.click(css("form button"))
-    expect tab.is_visible("Enter a size such as 34B or 75DD.") and tab.value("Cups") == "15"
+    expect tab.is_visible("Enter a size such as 34B or 75DD.")
+      and tab.value("Cups in a bundle") == "15"
     tab.type("Size", "34b")
     tab.click(css("form button"))
     expect tab.texts(css(".ticket h3"))[..3]
       == ["15 cups · 34B", "8 bands · 34B", "16 straps · 34B"]
     expect tab.count(css(".ticket .lot-name", text: "R-2 Rose")) == 6
-    expect [tab.value("Dye lot"), tab.value("Size"), tab.value("Cups")] == ["R-2", "", ""]
+    expect [tab.value("Dye lot"), tab.value("Size"), tab.value("Cups in a bundle")]
+      == ["R-2", "", ""]
   })
 }
 
@@ -38,7 +41,8 @@ test "a cutting is entered once, whatever the network does" {
     tab.set_network(each(:lost_request(1), :lost_reply(1), :repeat(5s)))
     tab.click(css("form button"))
     wait(45s)
-    expect tab.texts(css(".ticket h3")) == ["12 bands · 34B"] and tab.value("Bands") == ""
+    expect tab.texts(css(".ticket h3")) == ["12 bands · 34B"]
+      and tab.value("Bands in a bundle") == ""
     expect boss.send(Server.board.overview()).waiting_count == 1
   })
 }

@@ -1,7 +1,7 @@
 // The page. Each screen is a view with an address, in one of the files that's imported here.
 import calls { CallError }
 import site
-import ./layout { Entrance }
+import ./layout { Doorway, Entrance }
 import ./account_screen
 import ./board_screen
 import ./bundles_screen
@@ -22,9 +22,12 @@ const config = site.Config {}
 view ErrorPage(error: CallError) at else in Entrance {
   // If a session has just ended, the layout is already offering a sign-in.
   if error.kind is :signed_out and not Server.session_ended {
-    <SignInForm/>
+    // This stands in for a screen whose Shell was refused, so it has no frame of its own.
+    <Doorway><SignInForm/></Doorway>
   } else {
-    <h1>{error.message}</h1>
-    <a href="/">"Go to the board"</a>
+    <div class="empty">
+      <h1>{error.message}</h1>
+      <a href="/">"Go to the board"</a>
+    </div>
   }
 }

@@ -2,10 +2,10 @@
 import avatar { Avatar }
 import icons { Icon }
 import widgets/relative_time { RelativeTime }
-import ../../share/color
 import ../../src/account
 import ../../src/board { Board, LotStock }
 import ../../src/tickets { Ticket }
+import ./bundle_actions { PutBackButton }
 import ./kit_card { KitCard, Legend }
 import ./layout { Shell }
 import ./lot_name { LotName }
@@ -30,7 +30,17 @@ view BoardScreen() at "/" in Shell {
     <section><h2>"Sew next"</h2> <Recommendation offer={offer}/></section>
   }
   if @floor.lots.is_empty() {
-    <p class="empty">"There are no bundles on the floor."</p>
+    <div class="empty">
+      <p>"There are no bundles on the floor."</p>
+      if @is_supervisor {
+        <p>
+          "To begin, "
+          <a href="/lots">"add a dye lot"</a>
+          ", enter its bundles, and "
+          <a href="/people">"invite your sewers"</a> "."
+        </p>
+      }
+    </div>
   } else {
     <section>
       <header><h2>"Sets by dye lot"</h2><Legend/></header>
@@ -42,7 +52,7 @@ view BoardScreen() at "/" in Shell {
   if not @floor.sewing.is_empty() {
     <section>
       <h2>"At the machines"</h2>
-      <ul class="list machines">
+      <ul class="list tiles machines">
         for ticket in @floor.sewing { <MachineRow ticket={ticket}/> }
       </ul>
     </section>
@@ -67,7 +77,7 @@ view Totals(floor: Board) {
 }
 
 view LotGroup(stock: LotStock) {
-  <div class="lot-group" style.border-color={color.paint(stock.lot.look.color)}>
+  <div class="lot-group">
     <p class="row">
       <LotName lot={stock.lot}/>
       if stock.lot.is_closed { <span class="badge">"Closed"</span> }
@@ -86,11 +96,12 @@ view MachineRow(ticket: Ticket) {
   <li>
     <Avatar name={name}/>
     <div>
-      "{name}: {ticket.part.counted(ticket.cut)} · {ticket.size}"
+      <p>"{name}: {ticket.part.counted(ticket.cut)} · {ticket.size}"</p>
+      <LotName lot={ticket.lot}/>
       <small>
         "Bundle {ticket.number}, claimed " <RelativeTime at={ticket.since} is_past={true}/>
       </small>
     </div>
-    <LotName lot={ticket.lot}/>
+    if ticket.may_put_back { <PutBackButton ticket={ticket}/> }
   </li>
 }

@@ -87,12 +87,18 @@ view CuttingForm(open_lots: [DyeLot], suggested: Cutting, on.enter: List<Ticket>
           </select>
         </label>
       </div>
-      <Field label="Size" placeholder="34B" value={edit @draft.size} required autocomplete="off"/>
+      <Field
+        label="Size"
+        placeholder="Such as 34B"
+        value={edit @draft.size}
+        required
+        autocomplete="off"
+      />
     </div>
     <div class="fields">
-      <Field label="Cups" inputmode="numeric" value={edit @draft.cups}/>
-      <Field label="Bands" inputmode="numeric" value={edit @draft.bands}/>
-      <Field label="Straps" inputmode="numeric" value={edit @draft.straps}/>
+      <Field label="Cups in a bundle" inputmode="numeric" value={edit @draft.cups}/>
+      <Field label="Bands in a bundle" inputmode="numeric" value={edit @draft.bands}/>
+      <Field label="Straps in a bundle" inputmode="numeric" value={edit @draft.straps}/>
     </div>
     <div class="fields">
       <Field label="Bundles of each" inputmode="numeric" value={edit @draft.copies} required/>

@@ -20,7 +20,14 @@ view Layout(children: view()) {
 }
 
 // Goes around the screens that need no account.
-pub view Entrance(children: view()) in Layout { <main class="flow narrow">children()</main> }
+pub view Entrance(children: view()) in Layout { <Doorway>children()</Doorway> }
+
+pub view Doorway(children: view()) {
+  <main class="flow narrow entrance">
+    <p class="wordmark"><Icon name={icons.scissors}/>"Parts That Make a Set"</p>
+    children()
+  </main>
+}
 
 // Goes around the screens that need an account.
 pub view Shell(children: view()) in Layout {
@@ -32,7 +39,9 @@ pub view Shell(children: view()) in Layout {
 
   <div class="shell">
     <header>
-      <a class="brand" href="/"><Icon name={icons.scissors}/>"Parts That Make a Set"</a>
+      <a class="brand" href="/" aria-label="Parts That Make a Set">
+        <Icon name={icons.scissors}/><span>"Parts That Make a Set"</span>
+      </a>
       <nav>
         <NavLink section=""><Icon name={icons.layout_grid}/>"Board"</NavLink>
         <NavLink section="sewing"><Icon name={icons.spool}/>"My sewing"</NavLink>
@@ -46,7 +55,7 @@ pub view Shell(children: view()) in Layout {
       <div class="row">
         <a class="row account" href="/account" aria-label="Your account">
           <Avatar name={@name}/>
-          <span class="wide-only">{@name}</span>
+          <span>{@name}</span>
         </a>
         <button class="ghost small" on.click={Server.sign_out("/")}>"Sign out"</button>
       </div>
@@ -58,7 +67,9 @@ pub view Shell(children: view()) in Layout {
 }
 
 view NavLink(section: Str, children: view()) {
-  live is_current = (router.segments().first() else "") == section
+  // A size's screen is part of the board.
+  live current = router.segments().first() else ""
+  live is_current = @current == section or (@current == "sets" and section == "")
 
   <a href="/{section}" aria-current={if @is_current { "page" }}>
     children()

@@ -36,8 +36,8 @@ view NewLotForm() {
     }
   >
     <h2>"New dye lot"</h2>
-    <Field label="Code" name="code" placeholder="R-2041" required autocomplete="off"/>
-    <Field label="Shade" name="shade" placeholder="Dusty rose" required/>
+    <Field label="Code" name="code" placeholder="Such as R-2041" required autocomplete="off"/>
+    <Field label="Shade" name="shade" placeholder="Such as Dusty rose" required/>
     <Field label="Color on the board" name="color" type="color" value="#c9748a"/>
     <button class="primary">"Add dye lot"</button>
   </form>

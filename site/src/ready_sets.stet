@@ -17,7 +17,7 @@ pub view ReadySets(stock: [LotStock]) {
   if not stock.any(it => it.sizes.any(kit => kit.tally.ready() > 0)) {
     <p class="empty">"No complete sets are ready."</p>
   }
-  <ul class="list ready-sets">
+  <ul class="list tiles ready-sets">
     for group in stock key group.lot.code {
       for kit in group.sizes if kit.tally.ready() > 0 {
         <li>

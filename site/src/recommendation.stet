@@ -11,10 +11,10 @@ pub view Recommendation(offer: Offer) {
         <small>"Its matching parts are finished or being sewn."</small>
       } else if offer.leads_to > 0 {
         <strong>"Leads to {offer.leads_to.with_noun("set", "sets")}"</strong>
-        <small>"No bundle completes a set by itself yet."</small>
+        <small>"Its matching parts are still waiting too."</small>
       } else {
         <strong>"Adds no sets yet"</strong>
-        <small>"The parts to match it haven't been cut."</small>
+        <small>"No spare parts have been cut to match it."</small>
       }
     </div>
     <ClaimButton number={offer.ticket.number} class="primary large">

@@ -17,7 +17,7 @@ view ReleasesScreen(
     await Server.releases.history(Query { search: @search, page: @page, page_size: @page_size })
   live query = Query { search: @search, page: @page, page_size: @page_size }
   live columns = [
-    column("number", "Release", sortable: false),
+    column("release", "Release", sortable: false),
     column("sets", "Sets", sortable: false, numeric: true),
     column("size", "Size", sortable: false),
     column("lot", "Dye lot", sortable: false),
@@ -38,7 +38,7 @@ view ReleasesScreen(
   <h1>"Releases"</h1>
   <section><h2>"Ready for assembly"</h2> <ReadySets stock={@floor.lots}/></section>
   <section>
-    <header><h2>"Released"</h2> <data_table.Search table={@table}/></header>
+    <header><h2>"Released"</h2> <div><data_table.Search table={@table}/></div></header>
     <data_table.Table table={@table} label="Releases" empty="Nothing has been released yet.">
       view cell(slip, field) { <SlipCell slip={slip} field={field}/> }
     </data_table.Table>
@@ -48,7 +48,7 @@ view ReleasesScreen(
 
 view SlipCell(slip: Slip, field: Str) {
   match field {
-    "number" => {
+    "release" => {
       <a class="row-link" href="/releases/{slip.number}">"Release {slip.number}"</a>
       if slip.taken_back is not none { " " <span class="badge warning">"Taken back"</span> }
     }

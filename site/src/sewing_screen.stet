@@ -40,7 +40,7 @@ view SewingScreen() at "/sewing" in Shell {
   if not @work.finished.is_empty() {
     <section>
       <h2>"You finished"</h2>
-      <ul class="list finished">
+      <ul class="list tiles finished">
         for ticket in @work.finished { <FinishedRow ticket={ticket}/> }
       </ul>
     </section>
@@ -87,9 +87,9 @@ view FinishedRow(ticket: Ticket) {
   <li>
     <div>
       <p>"{ticket.good} good of {ticket.part.counted(ticket.cut)} · {ticket.size}"</p>
+      <LotName lot={ticket.lot}/>
       <small>"Bundle {ticket.number}, " <RelativeTime at={ticket.since} is_past={true}/></small>
     </div>
-    <LotName lot={ticket.lot}/>
     <RecountButton ticket={ticket}/>
   </li>
 }
