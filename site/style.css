@@ -28,7 +28,7 @@ dialog { text-align: start; white-space: normal }
 .tiles > li { margin: 0; padding: 0.75rem 1rem; border: 1px solid var(--border); border-radius: var(--radius); background: var(--card) }
 .tiles small { display: block }
 
-.short-form { max-width: 28rem }
+.narrow-card { max-width: 28rem }
 
 .lot-name { display: inline-flex; align-items: center; gap: 0.4em; max-width: 100% }
 .lot-name b { white-space: nowrap }

@@ -45,3 +45,18 @@ test "a recount below what has been released is explained" {
     expect tab.is_visible("Assembly already has 4 cups from this bundle.")
   })
 }
+
+test "a pick list leads to a bundle's ticket, whose sewer another sewer isn't shown" {
+  play(() => {
+    (boss, maria) = (open_floor(), joined("maria"))
+    sew(maria, cut(boss, 20, :cup), 18)
+    stock(boss, 3)
+    _ = boss.send(Server.releases.release("R-1", "34B", 2))
+    tab = boss.open_tab("/releases/1")
+    tab.click("bundle 1")
+    expect tab.is_visible("20 cups · 34B")
+    expect tab.texts(css(".progress")) == ["18 good of 20, 4 released, sewn by maria"]
+    expect joined("bo").open_tab("/bundles/1").texts(css(".progress"))
+      == ["18 good of 20, 4 released"]
+  })
+}

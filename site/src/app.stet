@@ -4,6 +4,7 @@ import site
 import ./layout { Doorway, Entrance }
 import ./account_screen
 import ./board_screen
+import ./bundle_screen
 import ./bundles_screen
 import ./entry_screen
 import ./kit_screen

@@ -59,7 +59,9 @@ view BundlesScreen(
 
 view BundleCell(ticket: Ticket, field: Str) {
   match field {
-    "number" => <b><span class="narrow-only">"Bundle "</span> "{ticket.number}"</b>
+    "number" => <a href="/bundles/{ticket.number}">
+      <b><span class="narrow-only">"Bundle "</span> "{ticket.number}"</b>
+    </a>
     "pieces" => "{ticket.part.counted(ticket.cut)}"
     "size" => <a href="/sets/{ticket.lot.code}/{ticket.size}">{ticket.size}</a>
     "lot" => <LotName lot={ticket.lot}/>

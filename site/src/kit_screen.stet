@@ -9,6 +9,7 @@ import ./kit_card { in_words, parts_on_shelf }
 import ./layout { Shell }
 import ./lot_name { LotName }
 import ./release_dialog { ReleaseDialog }
+import ./ticket_card { progress }
 
 view KitScreen(lot: Text, size: Text) at "/sets/{lot}/{size}" in Shell {
   live kit = await Server.board.kit(lot, size)
@@ -95,13 +96,4 @@ view BundleRow(ticket: Ticket) {
       </ClaimButton>
     }
   </li>
-}
-
-fn progress(ticket: Ticket) -> Text {
-  match ticket.stage {
-    :waiting => "{ticket.cut} waiting"
-    :sewing => "{ticket.cut} with {ticket.sewer else "a sewer"}"
-    :finished if ticket.released == 0 => "{ticket.good} good of {ticket.cut}"
-    :finished => "{ticket.good} good of {ticket.cut}, {ticket.released} released"
-  }
 }

@@ -40,7 +40,13 @@ view PickListScreen(number: Int) at "/releases/{number}" in Shell {
     </div>
     <ul class="list">
       for line in @picks.lines {
-        <li><span><b>{line.part.counted(line.pieces)}</b> " from bundle {line.bundle}"</span></li>
+        <li>
+          <span>
+            <b>{line.part.counted(line.pieces)}</b>
+            " from "
+            <a href="/bundles/{line.bundle}">"bundle {line.bundle}"</a>
+          </span>
+        </li>
       }
     </ul>
   </div>

@@ -17,3 +17,13 @@ pub view TicketCard(ticket: Ticket, children: view(), ...article) {
     <div class="stub">children()</div>
   </article>
 }
+
+// How far along a bundle is, in a few words.
+pub fn progress(ticket: Ticket) -> Text {
+  match ticket.stage {
+    :waiting => "{ticket.cut} waiting"
+    :sewing => "{ticket.cut} with {ticket.sewer else "a sewer"}"
+    :finished if ticket.released == 0 => "{ticket.good} good of {ticket.cut}"
+    :finished => "{ticket.good} good of {ticket.cut}, {ticket.released} released"
+  }
+}
