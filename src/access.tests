@@ -1,9 +1,15 @@
+import calls { Edit, Seen }
 import server/access_test { Customer }
-import server/scenarios { anonymous }
+import server/scenarios { Reply, TestClient, anonymous }
 import server/two_worlds
 import ./account { joined, signed_in }
+import ./bundles { Cutting }
+import ./floor { claiming, cut, open_floor, recounting, ticket_of }
+import ./lots { Look }
 import ./main { play }
 import ./people { invited }
+import ./releases
+import ./sewing
 
 // Everyone works on the same board, so this only tests the roles. It finds each export by itself,
 // and fails if someone can use one that's above their role, or after they've left.
@@ -17,14 +23,46 @@ test "each route refuses those whom it isn't for" with scenarios {
 test "only a supervisor can tell what someone's email address is" with scenarios {
   set_time_limit(5m)
   two_worlds.run(play, worlds => {
-    (admin, (bo, _)) = (signed_in("admin"), invited("bo"))
+    (admin, (bo, _)) = (open_floor(), invited("bo"))
     _ = worlds.secretly_either(
       owner: admin,
       outsiders: [bo, anonymous()],
       () => admin.post_call(Server.people.invite("Ann", "ann@example.com", :sewer)),
       () => admin.post_call(Server.people.invite("Ann", "amy@example.com", :sewer)),
     )
+    try_writes(bo, cut(admin, 10, :cup))
   })
+}
+
+test "a sewer can't tell which of the others finished a bundle" with scenarios {
+  set_time_limit(5m)
+  two_worlds.run(play, worlds => {
+    (admin, ann, amy, bo) = (open_floor(), joined("ann"), joined("amy"), joined("bo"))
+    number = cut(admin, 10, :cup)
+    _ = worlds.secretly_either(
+      owner: admin,
+      outsiders: [bo, anonymous()],
+      () => finish_as(ann, number),
+      () => finish_as(amy, number),
+    )
+    try_writes(bo, number)
+  })
+}
+
+fn finish_as(sewer: TestClient, number: Int) -> Reply {
+  sewer.send(claiming(number))
+  sewer.post_call(Server.sewing.finish(number, 7))
+}
+
+// Sends the writes whose arguments two_worlds can't make up, since a refusal could tell a secret.
+fn try_writes(sewer: TestClient, number: Int) {
+  look = Look { shade: "Rose", color: "#c9748a" }
+  _ = sewer.post_call(Server.lots.add("R-3", look.shade, look.color))
+  _ = sewer.post_call(Server.lots.change_look("R-1", Edit.of(look, look)))
+  _ = sewer.post_call(Server.bundles.enter(Cutting { lot: "R-1", size: "34B", cups: 1 }))
+  _ = sewer.post_call(Server.releases.release("R-1", "34B", 1))
+  _ = sewer.post_call(Server.sewing.put_back(Seen.of(ticket_of(sewer, number))))
+  _ = sewer.post_call(recounting(number, 7, 0))
 }
 
 // Each lists what a lower role may use after `except`, so a route that's added later is refused.
