@@ -56,6 +56,8 @@ fn State.pick(edit self, release: Int, kit: Kit, part: Part, sets: SetCount) {
 
     bundle = @saved_bundle(number)
     pieces = min(needed, bundle.left())
+
+    // The index only gives this kit's bundles, but the proof needs to see that tested.
     if bundle.kit != kit or bundle.part != part or pieces == 0 { continue }
     @bundles.put(number, Bundle { ..bundle, released: bundle.released + pieces })
     @picks.insert((release, number), Pick { release, bundle: number, part, pieces })

@@ -10,73 +10,51 @@ pub State is saved_state.Stored {
   fn rules(before: State, after: State, edit tx: saved_state.Tx) {
     // A new table won't compile until it's listed here.
     State { names, lots, bundles, last_bundle_number: _, releases, picks } = after
-    is_supervisor = tx.role >= Role.supervisor.rank()
+    author = Author { id: tx.user_id, is_supervisor: tx.role >= Role.supervisor.rank() }
 
-    only_own_name = names.all_changes(before.names, (member_id, _, _) => member_id == tx.user_id)
-    tx.guard_rule("only a supervisor sets someone else's name", only_own_name or is_supervisor)
+    only_own_name = names.all_changes(before.names, (member_id, _, _) => member_id == author.id)
+    tx.guard_rule(
+      "only a supervisor sets someone else's name",
+      only_own_name or author.is_supervisor,
+    )
 
-    lots_are_kept = lots.all_changes(before.lots, (_, _, lot) => is_supervisor and lot is not none)
-    kept_lots = tx.keeps_rule("only a supervisor changes a lot, and none is erased", lots_are_kept)
+    kept_lots = tx.keeps_rule(
+      "only a supervisor changes a lot, and none is erased",
+      lots.all_changes(before.lots, (_, _, now) => author.is_supervisor and now is not none),
+    )
     proved require kept_lots
 
-    entries_are_in_order = bundles.all_changes(before.bundles, (_, was, now) => match (was, now) {
-      (some(earlier), some(later)) => earlier.is_cut_like(later)
-      (some(bundle), none) | (none, some(bundle)) => is_supervisor and bundle.stage == :waiting
-      (none, none) => true
-    })
-
-    kept_entries = tx.keeps_rule(
+    kept_cuts = tx.keeps_rule(
       "only a supervisor enters or removes a bundle, while it waits, and its cut never changes",
-      entries_are_in_order,
+      bundles.all_changes(before.bundles, (_, was, now) => keeps_its_cut(author, was, now)),
     )
-    proved require kept_entries
+    proved require kept_cuts
 
-    has_one_sewer = bundles.all_changes(before.bundles, (_, was, now) => {
-      sewer_id = now?.sewer_id else return true
-      if was?.sewer_id is some(earlier) { sewer_id == earlier } else { sewer_id == tx.user_id }
-    })
-
-    kept_one_sewer = tx.keeps_rule("a bundle has only one sewer, who claimed it", has_one_sewer)
+    kept_one_sewer = tx.keeps_rule(
+      "a bundle has only one sewer, who claimed it",
+      bundles.all_changes(before.bundles, (_, was, now) => has_one_sewer(author, was, now)),
+    )
     proved require kept_one_sewer
-
-    steps_are_allowed = bundles.all_changes(before.bundles, (_, was, now) => {
-      (some(earlier), some(later)) = (was, now) else return true
-      is_theirs = earlier.sewer_id == tx.user_id
-      match (earlier.stage, later.stage) {
-        (:waiting, :finished) | (:finished, :waiting) | (:finished, :sewing) => false
-        (:waiting, _) => true
-        (:sewing, :finished) => is_theirs
-        (_, _) => is_theirs or is_supervisor
-      }
-    })
 
     kept_steps = tx.keeps_rule(
       "only its sewer finishes a bundle, and only they or a supervisor put it back or recount it",
-      steps_are_allowed,
+      bundles.all_changes(before.bundles, (_, was, now) => is_fair_step(author, was, now)),
     )
     proved require kept_steps
 
-    releases_are_kept = releases.all_changes(before.releases, (_, was, now) => {
-      later = now else return false
-      is_supervisor and match was {
-        none => later.made.user_id == tx.user_id
-        some(earlier) => earlier == Release { ..later, taken_back: none }
-      }
-    })
-
     kept_releases = tx.keeps_rule(
       "only a supervisor makes a release, and all that can happen to it is to be taken back once",
-      releases_are_kept,
+      releases.all_changes(
+        before.releases,
+        (_, was, now) => is_made_or_taken_back(author, was, now),
+      ),
     )
     proved require kept_releases
 
-    picks_are_kept = picks.all_changes(before.picks, (_, was, now) => {
-      later = now else return false
-      earlier = was else return not later.is_returned
-      later == Pick { ..earlier, is_returned: true } and after.is_taken_back(later.release)
-    })
-
-    kept_picks = tx.keeps_rule("a release keeps its pieces until it's taken back", picks_are_kept)
+    kept_picks = tx.keeps_rule(
+      "a release keeps its pieces until it's taken back",
+      picks.all_changes(before.picks, (_, was, now) => is_picked_or_returned(after, was, now)),
+    )
     proved require kept_picks
   }
 
@@ -119,12 +97,47 @@ pub State is saved_state.Stored {
   }
 }
 
-fn Bundle.is_cut_like(self, other: Bundle) -> Bool {
-  @kit == other.kit and @part == other.part and @cut == other.cut
+// Whoever is making a change.
+data Author { id: Text, is_supervisor: Bool }
+
+// In each of these, `was` is none for a row that's being added, and `now` for one that's removed.
+
+fn keeps_its_cut(author: Author, was: Bundle?, now: Bundle?) -> Bool {
+  match (was, now) {
+    (some(a), some(b)) => a.kit == b.kit and a.part == b.part and a.cut == b.cut
+    (some(bundle), none) | (none, some(bundle)) => author.is_supervisor and bundle.stage == :waiting
+    (none, none) => true
+  }
 }
 
-fn State.is_taken_back(self, release: Int) -> Bool {
-  @releases.get(release)?.taken_back is not none
+fn has_one_sewer(author: Author, was: Bundle?, now: Bundle?) -> Bool {
+  sewer_id = now?.sewer_id else return true
+  if was?.sewer_id is some(earlier) { sewer_id == earlier } else { sewer_id == author.id }
+}
+
+fn is_fair_step(author: Author, was: Bundle?, now: Bundle?) -> Bool {
+  (some(earlier), some(later)) = (was, now) else return true
+  is_theirs = earlier.sewer_id == author.id
+  match (earlier.stage, later.stage) {
+    (:waiting, :finished) | (:finished, :waiting) | (:finished, :sewing) => false
+    (:waiting, _) => true
+    (:sewing, :finished) => is_theirs
+    (_, _) => is_theirs or author.is_supervisor
+  }
+}
+
+fn is_made_or_taken_back(author: Author, was: Release?, now: Release?) -> Bool {
+  later = now else return false
+  if not author.is_supervisor { return false }
+  earlier = was else return later.made.user_id == author.id
+  earlier == Release { ..later, taken_back: none } and later.taken_back?.user_id == author.id
+}
+
+fn is_picked_or_returned(after: State, was: Pick?, now: Pick?) -> Bool {
+  later = now else return false
+  earlier = was else return not later.is_returned
+  later == Pick { ..earlier, is_returned: true }
+    and after.releases.get(later.release)?.taken_back is not none
 }
 
 // Whether the bundle holds this part, in the release's size and lot.

@@ -111,6 +111,11 @@ test "only a supervisor makes a release, and only in their own name" {
   expect not is_allowed(each("ann", "sue"), db => force_release(edit db, release: by_ann))
 }
 
+test "a release is taken back in the supervisor's own name" {
+  undone = Release { ..one_set, taken_back: Stamp { ..by_sue, user_id: "ann" } }
+  expect not is_allowed(each("ann", "sue"), db => db.releases.put(1, undone))
+}
+
 test "a release isn't edited" {
   backdated = Release { ..one_set, made: Stamp { ..by_sue, at: Moment.epoch() + 1h } }
   expect not is_allowed("sue", db => db.releases.put(1, backdated))
