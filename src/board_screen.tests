@@ -89,3 +89,13 @@ test "a sewer whose claim is overtaken is told who has the bundle" {
     expect becomes_true(5s, () => bo.is_visible("ann already claimed bundle 1."))
   })
 }
+
+test "a part is only drawn filled once there's enough of it finished for a set" {
+  play(() => {
+    boss = open_floor()
+    sew(boss, cut(boss, 10, :cup), 1)
+    sew(boss, cut(boss, 10, :band), 1)
+    boss.send(claiming(cut(boss, 10, :strap)))
+    expect boss.open_tab("/").attribute(css(".kit path.filled"), "data-part") == "band"
+  })
+}

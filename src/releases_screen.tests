@@ -1,5 +1,6 @@
 import test_tabs { css }
 import server/scenarios { becomes_true, kill, start, wait }
+import ../share/sets { Part }
 import ./account { joined }
 import ./floor { cut, open_floor, sew, stock, ticket_of }
 import ./main { play }
@@ -104,5 +105,23 @@ test "a sewer isn't offered a release" {
     tab = joined("ann").open_tab("/sets/R-1/34B")
     expect tab.texts(css(".ready-count")) == ["3"]
     expect not tab.is_visible("Release sets") and not tab.is_visible("Releases")
+  })
+}
+
+test "one size in two lots is released apart, and a second supervisor signs for taking it back" {
+  play(() => {
+    boss = open_floor()
+    stock(boss, 3)
+    for part in Part.all { sew(boss, cut(boss, 10, part, lot: "R-2"), 10) }
+    tab = boss.open_tab("/releases")
+    expect tab.texts(css(".ready-sets a")) == ["3 sets of 34B", "5 sets of 34B"]
+    tab.click("Release 34B in R-2")
+    tab.click(css("dialog .primary"))
+    expect tab.texts(css(".slip :is(h2, .lot-name)")) == ["5 sets of 34B", "R-2 Rose"]
+
+    invited("sue", :supervisor).0.send(Server.releases.take_back(1))
+    tab.reload()
+    expect tab.has_text(css("hgroup"), "By Admin")
+      and tab.has_text(css(".alert"), "sue took this back")
   })
 }

@@ -86,3 +86,16 @@ test "a bundle is finished without a complaint, whatever the network does" {
     expect not tab.has_text(css("body"), "already finished")
   })
 }
+
+test "a sewer's latest eight finished bundles are listed, newest first" {
+  play(() => {
+    (boss, ann) = (open_floor(), joined("ann"))
+    for number in List.filled_by(10, _ => cut(boss, 10, :band)).reversed() {
+      sew(ann, number, 10)
+      wait(1m)
+    }
+
+    listed = ann.open_tab("/sewing").texts(css(".finished small")).map(it => Text(it.cut(',').0))
+    expect listed == [1, 2, 3, 4, 5, 6, 7, 8].map(number => "Bundle {number}")
+  })
+}
