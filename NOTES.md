@@ -29,9 +29,11 @@ Sets:
 
 ## Other rules that you'd notice
 - Among bundles that add equally many sets, the first is the one that would add the most if the other two parts' waiting bundles were sewn too. After that, the oldest is first.
-- A sewer may claim any waiting bundle, and not just the recommended one.
+- A sewer may claim any waiting bundle, and not just the recommended one. If they choose one part on their own screen, they're recommended the best bundle of that part.
+- A disabled sewer's bundles stay claimed until a supervisor puts them back.
+- "On the way" is the further sets that the bundles being sewn would complete. "Short of" is what would still have to be cut to use up every piece, counting the unfinished bundles as all good.
 - A size is a band number and cup letters, such as 34B or 75DD. A dye lot's code is up to 16 letters, digits and hyphens. Case and spaces don't matter in either, so "34 b" is 34B.
-- A bundle holds 1 to 9,999 pieces of one part. Its number is never used again, even if it's removed.
+- A bundle holds 1 to 9,999 pieces of one part, and one entry makes up to 50 bundles of each part. Its number is never used again, even if it's removed.
 - A bundle can be finished with no good pieces.
 - A release takes pieces from the lowest-numbered bundles first. It's all or nothing: if too few sets are ready, none are released.
-- A closed dye lot takes no new bundles, and its odd pieces leave the board. Its ready sets and unfinished bundles stay there. It can be reopened.
+- A closed dye lot takes no new bundles, and its odd pieces leave the board. Its ready sets and unfinished bundles stay there. It can be reopened. No lot can be erased, and its code never changes.
