@@ -10,7 +10,7 @@ const finished = Bundle { ..sewing, stage: :finished, good: 8 }
 // Bundle 1 is waiting, Ann is sewing bundle 2, and she has finished the rest. Sue has released one
 // set, from bundles 3, 4 and 5.
 fn sample_state() -> State {
-  var sample = State {}
+  var sample = State { last_bundle_number: 6 }
   sample.lots.insert("R-1", rose)
   for i, bundle in [waiting, sewing, finished] { sample.bundles.insert(i + 1, bundle) }
   sample.bundles.insert(4, Bundle { ..finished, part: :band })
@@ -20,34 +20,50 @@ fn sample_state() -> State {
   sample
 }
 
-// Whether the rules let this user make this edit. Sue is a supervisor, and the rest are sewers.
-fn is_allowed(user_id: Str, make_edit: fn(edit State)) -> Bool {
+// The first rule that this user's edit breaks. Sue is a supervisor, and the rest are sewers.
+fn broken_rule(user_id: Str, make_edit: fn(edit State), before: State) -> Text? {
   role: Role = if user_id == "sue" { :supervisor } else { :sewer }
-  before = sample_state()
   var after = copy before, tx = saved_state.fake_tx(user_id, Moment.epoch(), role.rank())
   make_edit(edit after)
   saved_state.run_rules(before, after, edit tx)
-  tx.broken_rule is none
+  tx.broken_rule.map(rule => Text(rule.text()))
+}
+
+fn is_allowed(user_id: Str, make_edit: fn(edit State), before: State? = none) -> Bool {
+  broken_rule(user_id, make_edit, before else sample_state()) is none
+}
+
+// A bad edit often breaks several rules, so each test gives some words from the one that it means.
+fn breaks(words: Str, user_id: Str, make_edit: fn(edit State), before: State? = none) -> Bool {
+  broken_rule(user_id, make_edit, before else sample_state())?.contains(words) == true
 }
 
 test "only a supervisor sets someone else's name" {
   expect is_allowed(each("ann", "sue"), db => db.names.put("ann", "Ann"))
-  expect not is_allowed("bo", db => db.names.put("ann", "Ann"))
+  expect breaks("someone else's name", "bo", db => db.names.put("ann", "Ann"))
 }
 
 test "only a supervisor changes a lot, and none is erased" {
   expect is_allowed("sue", db => db.lots.put("R-2", rose))
-  expect not is_allowed("ann", db => db.lots.put("R-2", rose))
-  expect not is_allowed("sue", db => db.lots.remove("R-1"))
+  expect breaks("changes a lot", "ann", db => db.lots.put("R-2", rose))
+  expect breaks("none is erased", "sue", db => db.lots.remove("R-1"))
+}
+
+// ## Bundles
+
+// Saves any bundle at all under the next number.
+fn force_entry(edit db: State, bundle: Bundle) {
+  db.last_bundle_number += 1
+  db.bundles.put(db.last_bundle_number, bundle)
 }
 
 test "only a supervisor enters or removes a bundle, and only while it waits" {
-  expect is_allowed("sue", db => db.bundles.put(9, waiting))
+  expect is_allowed("sue", db => force_entry(edit db, waiting))
   expect is_allowed("sue", db => db.bundles.remove(1))
-  expect not is_allowed("ann", db => db.bundles.put(9, waiting))
-  expect not is_allowed("ann", db => db.bundles.remove(1))
-  expect not is_allowed("sue", db => db.bundles.put(9, finished))
-  expect not is_allowed("sue", db => db.bundles.remove(each(2, 6)))
+  expect breaks("enters or removes", "ann", db => force_entry(edit db, waiting))
+  expect breaks("enters or removes", "ann", db => db.bundles.remove(1))
+  expect breaks("while it waits", "sue", db => force_entry(edit db, finished))
+  expect breaks("while it waits", "sue", db => db.bundles.remove(each(2, 6)))
 }
 
 test "a bundle's cut never changes" {
@@ -56,34 +72,35 @@ test "a bundle's cut never changes" {
     Bundle { ..waiting, part: :strap },
     Bundle { ..waiting, kit: Kit { ..kit, size: "36B" } },
   )
-  expect not is_allowed("sue", db => db.bundles.put(1, changed))
+  expect breaks("its cut never changes", "sue", db => db.bundles.put(1, changed))
 }
 
 test "a bundle's dye lot exists" {
   stray = Bundle { ..waiting, kit: Kit { ..kit, lot: "R-9" } }
-  expect not is_allowed("sue", db => db.bundles.put(9, stray))
+  expect breaks("dye lot exists", "sue", db => force_entry(edit db, stray))
 }
 
 test "a bundle has only one sewer, who claimed it" {
   expect is_allowed("ann", db => db.bundles.put(1, sewing))
-  expect not is_allowed(each("bo", "sue"), db => db.bundles.put(1, sewing))
-  expect not is_allowed(each("ann", "bo", "sue"), db => {
+  expect breaks("who claimed it", each("bo", "sue"), db => db.bundles.put(1, sewing))
+  expect breaks("only one sewer", each("ann", "bo", "sue"), db => {
     db.bundles.put(2, Bundle { ..sewing, sewer_id: "bo" })
   })
 }
 
 test "only its sewer finishes a bundle, and it stays finished" {
+  rule = "only its sewer finishes"
   expect is_allowed("ann", db => db.bundles.put(2, finished))
-  expect not is_allowed(each("bo", "sue"), db => db.bundles.put(2, finished))
-  expect not is_allowed("ann", db => db.bundles.put(1, finished))
+  expect breaks(rule, each("bo", "sue"), db => db.bundles.put(2, finished))
+  expect breaks(rule, "ann", db => db.bundles.put(1, finished))
   reopened = each(waiting, sewing)
-  expect not is_allowed(each("ann", "sue"), db => db.bundles.put(6, reopened))
+  expect breaks(rule, each("ann", "sue"), db => db.bundles.put(6, reopened))
 }
 
 test "only its sewer or a supervisor puts a bundle back or recounts it" {
   (number, changed) = each((2, waiting), (3, Bundle { ..finished, good: 9, released: 2 }))
   expect is_allowed(each("ann", "sue"), db => db.bundles.put(number, changed))
-  expect not is_allowed("bo", db => db.bundles.put(number, changed))
+  expect breaks("put it back or recount it", "bo", db => db.bundles.put(number, changed))
 }
 
 // ## Releases
@@ -98,50 +115,66 @@ fn force_pick(edit db: State, release: Int, bundle: Int, part: Part, pieces: Siz
 }
 
 // Records release 2, as one set from the cups in bundle 3, the bands in 4 and the straps in 5.
-fn force_release(edit db: State, release: Release = one_set, straps: Size = 2) {
+fn force_release(
+  edit db: State,
+  release: Release = one_set,
+  cups: Size = 2,
+  bands: Size = 1,
+  straps: Size = 2,
+) {
   db.releases.put(2, release)
-  force_pick(edit db, 2, 3, :cup, 2)
-  force_pick(edit db, 2, 4, :band, 1)
+  force_pick(edit db, 2, 3, :cup, cups)
+  force_pick(edit db, 2, 4, :band, bands)
   force_pick(edit db, 2, 5, :strap, straps)
 }
 
 test "only a supervisor makes a release, and only in their own name" {
   by_ann = Release { ..one_set, made: Stamp { ..by_sue, user_id: "ann" } }
   expect is_allowed("sue", db => force_release(edit db))
-  expect not is_allowed(each("ann", "sue"), db => force_release(edit db, release: by_ann))
+  expect breaks(
+    "makes a release",
+    each("ann", "sue"),
+    db => force_release(edit db, release: by_ann),
+  )
 }
 
 test "a release is taken back in the supervisor's own name" {
   undone = Release { ..one_set, taken_back: Stamp { ..by_sue, user_id: "ann" } }
-  expect not is_allowed(each("ann", "sue"), db => db.releases.put(1, undone))
+  expect breaks("taken back once", each("ann", "sue"), db => db.releases.put(1, undone))
 }
 
-test "a release isn't edited" {
+test "a release isn't edited or erased" {
   backdated = Release { ..one_set, made: Stamp { ..by_sue, at: Moment.epoch() + 1h } }
-  expect not is_allowed("sue", db => db.releases.put(1, backdated))
+  expect breaks("all that can happen to it", "sue", db => db.releases.put(1, backdated))
+  expect breaks("all that can happen to it", "sue", db => db.releases.remove(1))
 }
 
 test "a release keeps its pieces until it's taken back" {
-  is_taken_back = each(false, true)
-  expect is_taken_back == is_allowed("sue", db => {
-    if is_taken_back {
-      db.releases.put(1, Release { ..one_set, taken_back: by_sue })
-    }
-
-    _ = db.picks.update((1, 3), pick => { pick.is_returned = true })
-    _ = db.bundles.update(3, bundle => { bundle.released = 0 })
+  expect breaks("keeps its pieces", "sue", db => force_return(edit db, 3))
+  expect breaks("keeps its pieces", "sue", db => db.picks.remove((1, 3)))
+  expect is_allowed("sue", db => {
+    db.releases.put(1, Release { ..one_set, taken_back: by_sue })
+    force_return(edit db, 3)
   })
 }
 
+// Returns what release 1 took from this bundle.
+fn force_return(edit db: State, bundle: Int) {
+  _ = db.picks.update((1, bundle), pick => { pick.is_returned = true })
+  _ = db.bundles.update(bundle, row => { row.released = 0 })
+}
+
 test "no piece is in two releases" {
-  expect not is_allowed("sue", db => {
+  expect breaks("in two releases", "sue", db => {
     force_release(edit db)
     _ = db.bundles.update(3, bundle => { bundle.released = 2 })
   })
 }
 
 test "a released set has the right pieces, in its own size and lot" {
-  expect not is_allowed("sue", db => force_release(edit db, straps: each(1, 3)))
+  expect breaks("two cups", "sue", db => force_release(edit db, cups: each(1, 3)))
+  expect breaks("one band", "sue", db => force_release(edit db, bands: each(0, 2)))
+  expect breaks("two straps", "sue", db => force_release(edit db, straps: each(1, 3)))
   other = Release { ..one_set, kit: each(Kit { ..kit, size: "36B" }, Kit { ..kit, lot: "R-2" }) }
-  expect not is_allowed("sue", db => force_release(edit db, release: other))
+  expect breaks("its size and lot", "sue", db => force_release(edit db, release: other))
 }
