@@ -9,7 +9,7 @@ pub State is saved_state.Stored {
 
   fn rules(before: State, after: State, edit tx: saved_state.Tx) {
     // A new table won't compile until it's listed here.
-    State { names, lots, bundles, last_bundle_number: _, releases, picks } = after
+    State { names, lots, bundles, last_bundle_number, releases, picks } = after
     author = Author { id: tx.user_id, is_supervisor: tx.role >= Role.supervisor.rank() }
 
     only_own_name = names.all_changes(before.names, (member_id, _, _) => member_id == author.id)
@@ -29,6 +29,26 @@ pub State is saved_state.Stored {
       bundles.all_changes(before.bundles, (_, was, now) => keeps_its_cut(author, was, now)),
     )
     proved require kept_cuts
+
+    has_fresh_numbers = bundles.all_changes(before.bundles, (number, was, _) => {
+      was is not none or number > before.last_bundle_number
+    })
+
+    kept_numbers = tx.keeps_rule(
+      "a bundle's number is never used again",
+      has_fresh_numbers and last_bundle_number >= before.last_bundle_number,
+    )
+    proved require kept_numbers
+
+    kept_closed_lots = tx.keeps_rule(
+      "a closed lot takes no new bundles",
+      bundles.all_new_values(
+        before.bundles,
+        bundle => bundle.kit.lot,
+        code => lots.get(code)?.is_closed != true,
+      ),
+    )
+    proved require kept_closed_lots
 
     kept_one_sewer = tx.keeps_rule(
       "a bundle has only one sewer, who claimed it",
@@ -67,6 +87,14 @@ pub State is saved_state.Stored {
     )
     kept_lots_exist = checks.keeps_rule("a bundle's dye lot exists", lots_exist)
     proved require kept_lots_exist
+
+    // So a number above the last one has never been on a ticket.
+    are_counted = after.bundles.all_changes(before.bundles, (number, was, _) => {
+      was is not none or number <= after.last_bundle_number
+    })
+
+    kept_last_number = checks.keeps_rule("no bundle's number is above the last one", are_counted)
+    proved require kept_last_number
 
     // A bundle's type keeps `released` within its good pieces. So if that's the sum of what the
     // releases hold, no piece is in two of them.

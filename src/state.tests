@@ -80,6 +80,21 @@ test "a bundle's dye lot exists" {
   expect breaks("dye lot exists", "sue", db => force_entry(edit db, stray))
 }
 
+test "a bundle's number is never used again" {
+  var removed = sample_state()
+  removed.bundles.remove(1)
+  expect breaks("never used again", "sue", db => db.bundles.put(1, waiting), before: removed)
+  expect breaks("never used again", "sue", db => { db.last_bundle_number -= 1 })
+  expect breaks("above the last one", "sue", db => db.bundles.put(7, waiting))
+}
+
+test "a closed lot takes no new bundles, but those that it has can still be sewn" {
+  var closed = sample_state()
+  closed.lots.put("R-1", Lot { ..rose, is_closed: true })
+  expect breaks("a closed lot", "sue", db => force_entry(edit db, waiting), before: copy closed)
+  expect is_allowed("ann", db => db.bundles.put(1, sewing), before: closed)
+}
+
 test "a bundle has only one sewer, who claimed it" {
   expect is_allowed("ann", db => db.bundles.put(1, sewing))
   expect breaks("who claimed it", each("bo", "sue"), db => db.bundles.put(1, sewing))
