@@ -81,7 +81,7 @@ pub fn State.take_back(edit self, number: Int, stamp: Stamp) {
   @releases.put(number, Release { ..release, taken_back: stamp })
   for key in @picks.all().under(number).keys() {
     pick = @picks.get(key) else panic("it was just listed")
-    if pick.release != number or pick.is_returned {
+    if key != (pick.release, pick.bundle) or pick.is_returned {
       panic("a standing release holds its own picks")
     }
 

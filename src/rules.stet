@@ -96,6 +96,11 @@ pub State is saved_state.Stored {
     kept_last_number = checks.keeps_rule("no bundle's number is above the last one", are_counted)
     proved require kept_last_number
 
+    // The rules below go by a pick's fields, while a pick list and a take-back find it by its key.
+    are_filed = after.picks.all_changes(before.picks, (key, _, now) => is_filed_under(key, now))
+    kept_pick_keys = checks.keeps_rule("a pick is filed under its release and bundle", are_filed)
+    proved require kept_pick_keys
+
     // A bundle's type keeps `released` within its good pieces. So if that's the sum of what the
     // releases hold, no piece is in two of them.
     picks_add_up = after.picks.totals_match(
@@ -166,6 +171,11 @@ fn is_picked_or_returned(after: State, was: Pick?, now: Pick?) -> Bool {
   earlier = was else return not later.is_returned
   later == Pick { ..earlier, is_returned: true }
     and after.releases.get(later.release)?.taken_back is not none
+}
+
+fn is_filed_under(key: (Int, Int), now: Pick?) -> Bool {
+  pick = now else return true
+  key == (pick.release, pick.bundle)
 }
 
 // Whether the bundle holds this part, in the release's size and lot.

@@ -179,6 +179,14 @@ fn force_return(edit db: State, bundle: Int) {
   _ = db.bundles.update(bundle, row => { row.released = 0 })
 }
 
+test "a pick is filed under its release and bundle" {
+  expect breaks("is filed under", "sue", db => {
+    force_release(edit db)
+    db.picks.remove((2, 3))
+    db.picks.put(each((9, 3), (2, 6)), Pick { release: 2, bundle: 3, part: :cup, pieces: 2 })
+  })
+}
+
 test "no piece is in two releases" {
   expect breaks("in two releases", "sue", db => {
     force_release(edit db)
