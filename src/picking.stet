@@ -73,13 +73,24 @@ pub fn State.saved_release(self, number: Int) -> Release {
 
 // Returns each piece to the bundle that it came from.
 pub fn State.take_back(edit self, number: Int, stamp: Stamp) {
+  claim if succeeds {
+    every key: (Int, Int) {
+      if key.0 == number and @picks.row(key) is some(pick) { pick.is_returned }
+    }
+  }
+
+  claim if succeeds { @has_returned_all(number) }
+
   release = @saved_release(number)
   if release.taken_back is not none {
     fail calls.invalid("Release {number} has already been taken back.")
   }
 
   @releases.put(number, Release { ..release, taken_back: stamp })
-  for key in @picks.all().under(number).keys() {
+  keys = @picks.keys_in(:under(number))
+  for done, key in keys {
+    invariant every i in 0..done { @picks.row(keys[i])?.is_returned == true }
+
     pick = @picks.get(key) else panic("it was just listed")
     if key != (pick.release, pick.bundle) or pick.is_returned {
       panic("a standing release holds its own picks")

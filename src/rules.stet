@@ -72,7 +72,7 @@ pub State is saved_state.Stored {
     proved require kept_releases
 
     kept_picks = tx.keeps_rule(
-      "a release keeps its pieces until it's taken back",
+      "a release keeps its pieces until it's taken back, and gets none afterward",
       picks.all_changes(before.picks, (_, was, now) => is_picked_or_returned(after, was, now)),
     )
     proved require kept_picks
@@ -122,6 +122,13 @@ pub State is saved_state.Stored {
     kept_picks_match = checks.keeps_rule("a release's pieces share its size and lot", picks_match)
     proved require kept_picks_match
 
+    are_emptied = after.releases.all_changes(before.releases, (number, _, now) => {
+      now?.taken_back is none or after.has_returned_all(number)
+    })
+
+    kept_take_backs = checks.keeps_rule("a release that's taken back holds no pieces", are_emptied)
+    proved require kept_take_backs
+
     // This one is checked on every change, and only proved of `State.release`.
     sets_are_whole = each_set_has(before, after, 2, :cup)
       and each_set_has(before, after, 1, :band)
@@ -162,15 +169,15 @@ fn is_fair_step(author: Author, was: Bundle?, now: Bundle?) -> Bool {
 fn is_made_or_taken_back(author: Author, was: Release?, now: Release?) -> Bool {
   later = now else return false
   if not author.is_supervisor { return false }
-  earlier = was else return later.made.user_id == author.id
+  earlier = was else return later.made.user_id == author.id and later.taken_back is none
   earlier == Release { ..later, taken_back: none } and later.taken_back?.user_id == author.id
 }
 
 fn is_picked_or_returned(after: State, was: Pick?, now: Pick?) -> Bool {
   later = now else return false
-  earlier = was else return not later.is_returned
-  later == Pick { ..earlier, is_returned: true }
-    and after.releases.get(later.release)?.taken_back is not none
+  is_taken_back = after.releases.get(later.release)?.taken_back is not none
+  earlier = was else return not later.is_returned and not is_taken_back
+  later == Pick { ..earlier, is_returned: true } and is_taken_back
 }
 
 fn is_filed_under(key: (Int, Int), now: Pick?) -> Bool {
@@ -182,6 +189,10 @@ fn is_filed_under(key: (Int, Int), now: Pick?) -> Bool {
 fn State.fits(self, bundle_number: Int, release_number: Int, part: Part) -> Bool {
   bundle = @bundles.get(bundle_number) else return false
   bundle.part == part and @releases.get(release_number)?.kit == bundle.kit
+}
+
+fn State.has_returned_all(self, release: Int) -> Bool {
+  @picks.keys_in(:under(release)).all(key => @picks.get(key)?.is_returned == true)
 }
 
 fn each_set_has(before: State, after: State, count: u8, part: Part) -> Bool {

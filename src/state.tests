@@ -122,6 +122,7 @@ test "only its sewer or a supervisor puts a bundle back or recounts it" {
 
 const by_sue = Stamp { user_id: "sue", at: Moment.epoch() }
 const one_set = Release { kit, sets: 1, made: by_sue }
+const taken_back = Release { ..one_set, taken_back: by_sue }
 
 // Records a pick without any of `release`'s checks.
 fn force_pick(edit db: State, release: Int, bundle: Int, part: Part, pieces: Size) {
@@ -168,9 +169,30 @@ test "a release keeps its pieces until it's taken back" {
   expect breaks("keeps its pieces", "sue", db => force_return(edit db, 3))
   expect breaks("keeps its pieces", "sue", db => db.picks.remove((1, 3)))
   expect is_allowed("sue", db => {
-    db.releases.put(1, Release { ..one_set, taken_back: by_sue })
-    force_return(edit db, 3)
+    db.releases.put(1, taken_back)
+    for bundle in [3, 4, 5] { force_return(edit db, bundle) }
   })
+}
+
+test "a release that's taken back holds no pieces" {
+  returned = each(0..3)
+  expect breaks("holds no pieces", "sue", db => {
+    db.releases.put(1, taken_back)
+    for bundle in 3..3 + returned { force_return(edit db, bundle) }
+  })
+}
+
+test "a release that's taken back stays so, and gets no more pieces" {
+  var undone = sample_state()
+  undone.take_back(1, by_sue)
+  changed = each(one_set, Release { ..one_set, taken_back: Stamp { ..by_sue, at: by_sue.at + 1h } })
+  expect breaks("taken back once", "sue", db => db.releases.put(1, changed), before: copy undone)
+  bundle = each(3, 6)
+  expect breaks("none afterward", "sue", db => force_pick(edit db, 1, bundle, :cup, 2), undone)
+}
+
+test "a release isn't taken back before it's made" {
+  expect breaks("taken back once", "sue", db => force_release(edit db, release: taken_back))
 }
 
 // Returns what release 1 took from this bundle.
