@@ -4,11 +4,8 @@ part of state
 // Releases that many sets, and returns the release's number. If too few are ready it fails, and so
 // nothing is saved.
 pub fn State.release(edit self, kit: Kit, sets: SetCount, made: Stamp) -> Int {
-  claim if succeeds {
-    picked(self, old self, result, :cup) == 2 * sets
-      and picked(self, old self, result, :band) == sets
-      and picked(self, old self, result, :strap) == 2 * sets
-  }
+  claim if succeeds { has_gained_sets(self, old self, result, sets) }
+  claim if succeeds { sets_are_whole(old self, self) }
 
   ready = @on_shelf(kit).sets()
   if sets > ready { fail calls.invalid(too_few(ready), field: "sets") }
@@ -18,16 +15,50 @@ pub fn State.release(edit self, kit: Kit, sets: SetCount, made: Stamp) -> Int {
   @pick(number, kit, :cup, sets)
   @pick(number, kit, :band, sets)
   @pick(number, kit, :strap, sets)
+  proof picks_follow_sets(old self, self, 2, :cup)
+  proof picks_follow_sets(old self, self, 1, :band)
+  proof picks_follow_sets(old self, self, 2, :strap)
   number
 }
 
 // How many pieces of one part a release has gained since `before`.
 spec fn picked(after: State, before: State, release: Int, part: Part) -> Int? {
-  after.picks.sum_change(before.picks, pick => if pick.release == release and pick.part == part {
-    pick.pieces
+  after.picks.sum_change(before.picks, pick => if pick.release == release {
+    if pick.part == part { pick.pieces } else { 0 }
   } else {
     0
   })
+}
+
+spec fn has_gained_sets(after: State, before: State, release: Int, sets: Int) -> Bool {
+  picked(after, before, release, :cup) == 2 * sets
+    and picked(after, before, release, :band) == sets
+    and picked(after, before, release, :strap) == 2 * sets
+}
+
+// Whether this release has gained that many of this part, and no release has gained anything else.
+spec fn has_picked_only(after: State, before: State, release: Int, part: Part, count: Int) -> Bool {
+  every number: Int {
+    every other: Part {
+      picked(after, before, number, other)
+        == if number == release and other == part { count } else { 0 }
+    }
+  }
+}
+
+// The saved rule is about all the releases at once. This lets a proof take them one at a time.
+proof fn picks_follow_sets(before: State, after: State, count: u8, part: Part) {
+  require after.releases.has_same_origin(before.releases)
+  require every number: Int {
+    picked(after, before, number, part)
+      == owed(after.releases.row(number), count) - owed(before.releases.row(number), count)
+  }
+
+  claim each_set_has(before, after, count, part)
+}
+
+spec fn owed(saved: Release?, per_set: u8) -> Int {
+  if saved is some(release) { release.sets * per_set } else { 0 }
 }
 
 table too_few(ready: Size) -> Text {
@@ -47,12 +78,14 @@ fn State.on_shelf(self, kit: Kit) -> Pieces {
 
 // Takes enough of one part for the sets, from the lowest-numbered bundles first.
 fn State.pick(edit self, release: Int, kit: Kit, part: Part, sets: SetCount) {
+  claim identical(@releases, old @releases)
+  claim if succeeds {
+    has_picked_only(self, old self, release, part, sets * part.per_set)
+  }
+
   var needed: Size = sets * part.per_set
   for number in @bundles.all_with_key(it => it.on_floor, (kit.lot, kit.size)).keys() {
-    invariant every other: Part {
-      picked(self, old self, release, other)
-        == if other == part { sets * part.per_set - needed } else { 0 }
-    }
+    invariant has_picked_only(self, old self, release, part, sets * part.per_set - needed)
 
     bundle = @saved_bundle(number)
     pieces = min(needed, bundle.left())

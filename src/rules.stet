@@ -129,11 +129,11 @@ pub State is saved_state.Stored {
     kept_take_backs = checks.keeps_rule("a release that's taken back holds no pieces", are_emptied)
     proved require kept_take_backs
 
-    // This one is checked on every change, and only proved of `State.release`.
-    sets_are_whole = each_set_has(before, after, 2, :cup)
-      and each_set_has(before, after, 1, :band)
-      and each_set_has(before, after, 2, :strap)
-    checks.guard_rule("a released set has two cups, one band and two straps", sets_are_whole)
+    kept_recipe = checks.keeps_rule(
+      "a released set has two cups, one band and two straps",
+      sets_are_whole(before, after),
+    )
+    proved require kept_recipe
   }
 }
 
@@ -193,6 +193,12 @@ fn State.fits(self, bundle_number: Int, release_number: Int, part: Part) -> Bool
 
 fn State.has_returned_all(self, release: Int) -> Bool {
   @picks.keys_in(:under(release)).all(key => @picks.get(key)?.is_returned == true)
+}
+
+fn sets_are_whole(before: State, after: State) -> Bool {
+  each_set_has(before, after, 2, :cup)
+    and each_set_has(before, after, 1, :band)
+    and each_set_has(before, after, 2, :strap)
 }
 
 fn each_set_has(before: State, after: State, count: u8, part: Part) -> Bool {
