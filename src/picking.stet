@@ -4,8 +4,22 @@ part of state
 // Releases that many sets, and returns the release's number. If too few are ready it fails, and so
 // nothing is saved.
 pub fn State.release(edit self, kit: Kit, sets: SetCount, made: Stamp) -> Int {
+  claim succeeds == (old self).has_ready(kit.lot, kit.size, sets)
+  claim if succeeds { @releases.row(result) == Release { kit, sets, made } }
   claim if succeeds { has_gained_sets(self, old self, result, sets) }
   claim if succeeds { sets_are_whole(old self, self) }
+
+  // So the first claim can't be met by panicking. That leaves a count past 2^56, and the store's
+  // own checks, such as that a new row's key is free.
+  claim never panics except [
+    Pieces.plus,
+    store.panic_key_is_taken,
+    store.panic_row_is_left_out,
+    store.panic_index_is_not_built,
+    store.RawIndexes.check_has_all_entries,
+    store.panic_key_has_wrong_type,
+    store.panic_too_many_rows,
+  ]
 
   ready = @on_shelf(kit).sets()
   if sets > ready { fail calls.invalid(too_few(ready), field: "sets") }
@@ -67,37 +81,82 @@ table too_few(ready: Size) -> Text {
   else => "Only {ready} sets are ready now, so nothing was released."
 }
 
+// The kit's bundles that are unfinished, or that still have pieces on the shelf, lowest first.
+fn State.numbers_of_kit(self, lot: Text, size: Text) -> List<Int> {
+  claim result.all_distinct(number => number)
+  claim every number in result {
+    @bundles.row(number) is some(bundle) and bundle.kit.lot == lot and bundle.kit.size == size
+  }
+
+  claim every pile: Pile {
+    if pile.lot == lot and pile.size == size { @bundles_give(result, pile) == @pieces_in(pile) }
+  }
+
+  numbers = @bundles.all_with_key(it => it.on_floor, (lot, size)).keys()
+  prove every pile: Pile {
+    if pile.lot == lot and pile.size == size { @bundles_give(numbers, pile) == @pieces_in(pile) }
+  } by {
+    @adds_up(numbers, pile)
+  }
+
+  numbers
+}
+
 fn State.on_shelf(self, kit: Kit) -> Pieces {
+  claim every part: Part { result.count(part) == @pieces_in(kit.shelf(part)) }
+
   var pieces = Pieces {}
-  for bundle in @bundles.all_with_key(it => it.on_floor, (kit.lot, kit.size)).values() {
+  numbers = @numbers_of_kit(kit.lot, kit.size)
+  for done, number in numbers {
+    invariant every part: Part {
+      pieces.count(part) == @bundles_give(numbers[..done], kit.shelf(part))
+    }
+
+    bundle = @listed_bundle(number)
     pieces = pieces.plus(Pieces.only(bundle.part, bundle.left()))
   }
 
   pieces
 }
 
+fn State.listed_bundle(self, number: Int) -> Bundle {
+  proved require @bundles.row(number) is not none
+
+  @bundles.get(number) else panic("it was just listed")
+}
+
 // Takes enough of one part for the sets, from the lowest-numbered bundles first.
 fn State.pick(edit self, release: Int, kit: Kit, part: Part, sets: SetCount) {
+  proved require sets * part.per_set <= @pieces_in(kit.shelf(part))
   claim identical(@releases, old @releases)
-  claim if succeeds {
-    has_picked_only(self, old self, release, part, sets * part.per_set)
-  }
+  claim has_picked_only(self, old self, release, part, sets * part.per_set)
+  claim has_taken_only(self, old self, kit.shelf(part), sets * part.per_set)
 
   var needed: Size = sets * part.per_set
-  for number in @bundles.all_with_key(it => it.on_floor, (kit.lot, kit.size)).keys() {
+  numbers = @numbers_of_kit(kit.lot, kit.size)
+  for done, number in numbers {
     invariant has_picked_only(self, old self, release, part, sets * part.per_set - needed)
+    invariant has_taken_only(self, old self, kit.shelf(part), sets * part.per_set - needed)
+    invariant every i in done..numbers.size {
+      identical(@bundles.row(numbers[i]), (old @bundles).row(numbers[i]))
+    }
 
-    bundle = @saved_bundle(number)
+    invariant needed
+      == max(0, sets * part.per_set - (old self).bundles_give(numbers[..done], kit.shelf(part)))
+
+    bundle = @listed_bundle(number)
     pieces = min(needed, bundle.left())
-
-    // The index only gives this kit's bundles, but the proof needs to see that tested.
-    if bundle.kit != kit or bundle.part != part or pieces == 0 { continue }
+    if bundle.part != part or pieces == 0 { continue }
     @bundles.put(number, Bundle { ..bundle, released: bundle.released + pieces })
     @picks.insert((release, number), Pick { release, bundle: number, part, pieces })
     needed -= pieces
   }
+}
 
-  if needed > 0 { panic("the pieces were counted before they were picked") }
+spec fn has_taken_only(after: State, before: State, from: Pile, count: Int) -> Bool {
+  every pile: Pile {
+    after.pieces_in(pile) == before.pieces_in(pile) - if pile == from { count } else { 0 }
+  }
 }
 
 pub fn State.saved_release(self, number: Int) -> Release {

@@ -2,6 +2,7 @@
 // who may see and do what.
 part access
 part picking
+part piles
 part rules
 
 import calls
