@@ -9,7 +9,22 @@ pub data Tally {
   waiting: Pieces = Pieces {},
 }
 
+// Claims read a tally by this, so that a slip in `at` or `Pieces.count` can't hide in them.
+pub spec fn Tally.count(self, stage: Stage, part: Part) -> Int {
+  pieces = if stage == :finished {
+    @finished
+  } else if stage == :sewing {
+    @sewing
+  } else {
+    @waiting
+  }
+
+  if part == :cup { pieces.cups } else if part == :band { pieces.bands } else { pieces.straps }
+}
+
 pub fn Tally.at(self, stage: Stage) -> Pieces {
+  claim every part: Part { result.count(part) == @count(stage, part) }
+
   match stage {
     :waiting => @waiting
     :sewing => @sewing
@@ -18,6 +33,13 @@ pub fn Tally.at(self, stage: Stage) -> Pieces {
 }
 
 pub fn Tally.add(edit self, stage: Stage, pieces: Pieces) {
+  claim every other: Stage {
+    every part: Part {
+      @count(other, part)
+        == (old self).count(other, part) + if other == stage { pieces.count(part) } else { 0 }
+    }
+  }
+
   match stage {
     :waiting => @waiting = @waiting.plus(pieces)
     :sewing => @sewing = @sewing.plus(pieces)

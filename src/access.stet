@@ -59,12 +59,40 @@ pub fn State.ticket(self, caller: Caller, number: Int) -> Ticket {
 
 // The bundles that are unfinished, or that still have pieces on the shelf.
 pub fn State.floor(self, caller: Caller) -> List<Ticket> {
-  @bundles.all_by(it => it.on_floor).map(row => @as_ticket(caller, row.key(), row.value()))
+  claim @is_whole_floor(result)
+
+  // The index lists each bundle once, but it takes a Set for a proof to know that.
+  numbers = Set.of(@bundles.all_by(it => it.on_floor).keys()).into_list()
+  prove numbers.all_distinct(number => number)
+  prove every pile: Pile { @bundles_give(numbers, pile) == @pieces_in(pile) } by {
+    @adds_up(numbers, pile)
+  }
+
+  @as_tickets(caller, numbers)
 }
 
-pub fn State.floor_of_kit(self, caller: Caller, lot: Str, size: Str) -> List<Ticket> {
-  rows = @bundles.all_with_key(it => it.on_floor, (lot, size))
-  rows.map(row => @as_ticket(caller, row.key(), row.value()))
+pub fn State.floor_of_kit(self, caller: Caller, lot: Text, size: Text) -> List<Ticket> {
+  claim every pile: Pile {
+    if pile.lot == lot and pile.size == size { pieces_on(result, pile) == @pieces_in(pile) }
+  }
+
+  @as_tickets(caller, @numbers_of_kit(lot, size))
+}
+
+fn State.as_tickets(self, caller: Caller, numbers: [Int]) -> List<Ticket> {
+  proved require every number in numbers { @bundles.row(number) is not none }
+  claim every pile: Pile { pieces_on(result, pile) == @bundles_give(numbers, pile) }
+
+  var shown = List<Ticket>()
+  for done, number in numbers {
+    invariant every pile: Pile {
+      pieces_on(shown, pile) == @bundles_give(numbers[..done], pile)
+    }
+
+    shown.push(@as_ticket(caller, number, @listed_bundle(number)))
+  }
+
+  shown
 }
 
 // The caller's own bundles at one stage, latest first.

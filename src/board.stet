@@ -6,7 +6,7 @@ import ../share/sets { Pieces }
 import ../share/tally { Tally }
 import ./lots { DyeLot }
 import ./ranking { Offer }
-import ./state { Caller, State }
+import ./state { Caller, Pile, State }
 import ./tickets { Ticket }
 
 pub data SizeStock { key size: Text, tally: Tally }
@@ -16,6 +16,9 @@ pub data LotStock { lot: DyeLot, sizes: List<SizeStock> = [] }
 pub data Board { lots: List<LotStock>, next: Offer?, waiting_count: Int, sewing: List<Ticket> }
 
 export query overview(user: User, db: State) -> Board {
+  claim succeeds and is_true_stock(db, result.lots)
+  claim succeeds and shows_all_ready(db, result.lots)
+
   floor = db.floor(Caller.of(user))
   offers = offers_in(floor)
   Board {
@@ -30,6 +33,8 @@ export query overview(user: User, db: State) -> Board {
 pub data KitDetail { lot: DyeLot, size: Text, tally: Tally, tickets: List<Ticket> }
 
 export query kit(user: User, db: State, lot: Text, size: Text) -> KitDetail {
+  claim if succeeds { db.has_tally(lot, size, result.tally) }
+
   if codes.BraSize.of(size) is none or not db.lots.has(lot) {
     fail calls.not_found("There's no such size or dye lot.")
   }
@@ -53,14 +58,28 @@ export query my_work(user: User, db: State) -> Work {
 
 // By dye lot and size.
 fn tallies(tickets: [Ticket]) -> Map<(Text, Text), Tally> {
+  claim every pile: Pile { tallied(result, pile) == state.pieces_on(tickets, pile) }
+
   var by_kit = Map<(Text, Text), Tally>()
-  for ticket in tickets {
+  for done, ticket in tickets {
+    invariant every pile: Pile {
+      tallied(by_kit, pile) == state.pieces_on(tickets[..done], pile)
+    }
+
     edit tally = by_kit.get_or_insert((ticket.lot.code, ticket.size), Tally {})
     count = if ticket.stage == :finished { ticket.good - ticket.released } else { ticket.cut }
     tally.add(ticket.stage, Pieces.only(ticket.part, count))
   }
 
   by_kit
+}
+
+spec fn tallied(by_kit: Map<(Text, Text), Tally>, pile: Pile) -> Int {
+  if by_kit.get((pile.lot, pile.size)) is some(tally) {
+    tally.count(pile.stage, pile.part)
+  } else {
+    0
+  }
 }
 
 fn offers_in(floor: [Ticket]) -> List<Offer> {
@@ -73,8 +92,21 @@ fn offers_in(floor: [Ticket]) -> List<Offer> {
 }
 
 fn stock_by_lot(db: State, floor: [Ticket]) -> List<LotStock> {
+  proved require db.is_whole_floor(floor)
+  claim is_true_stock(db, result)
+  claim shows_all_ready(db, result)
+
   var by_lot = Map<Text, LotStock>()
-  for kit, tally in tallies(floor) {
+  by_kit = tallies(floor)
+  prove every kit, tally in by_kit { db.has_tally(kit.0, kit.1, tally) }
+  for kit, tally in by_kit {
+    invariant every key, group in by_lot { group.lot.code == key and group.is_true_of(db) }
+    invariant every other: (Text, Text) {
+      if db.has_ready(other.0, other.1, 1) and not _rest.has(other) {
+        by_lot.get(other.0) is some(group) and group.shows(other.0, other.1)
+      }
+    }
+
     (code, size) = kit
     lot = lots.dye_lot(db, code)
     if lot.is_closed and has_only_odd_pieces(tally) { continue }
@@ -88,4 +120,35 @@ fn stock_by_lot(db: State, floor: [Ticket]) -> List<LotStock> {
 
 fn has_only_odd_pieces(tally: Tally) -> Bool {
   tally.ready() == 0 and tally.all() == tally.finished
+}
+
+spec fn LotStock.is_true_of(self, db: State) -> Bool {
+  every it in @sizes { db.has_tally(@lot.code, it.size, it.tally) }
+}
+
+spec fn LotStock.shows(self, code: Text, size: Text) -> Bool {
+  @lot.code == code and any it in @sizes { it.size == size }
+}
+
+spec fn is_true_stock(db: State, stock: [LotStock]) -> Bool {
+  every group in stock { group.is_true_of(db) }
+}
+
+spec fn shows_all_ready(db: State, stock: [LotStock]) -> Bool {
+  every kit: (Text, Text) {
+    if db.has_ready(kit.0, kit.1, 1) {
+      any group in stock { group.shows(kit.0, kit.1) }
+    }
+  }
+}
+
+pub proof fn ready_sets_can_be_released(
+  db: State,
+  lot: Text,
+  size: Text,
+  tally: Tally,
+  sets: Size,
+) {
+  require db.has_tally(lot, size, tally)
+  claim db.has_ready(lot, size, sets) == (sets <= tally.ready())
 }

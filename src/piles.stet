@@ -34,6 +34,32 @@ pub spec fn State.has_ready(self, lot: Text, size: Text, sets: Int) -> Bool {
     and @pieces_in(Pile { lot, size, stage: :finished, part: :strap }) >= 2 * sets
 }
 
+// What these tickets say is in the pile.
+pub spec fn pieces_on(shown: [Ticket], pile: Pile) -> Int {
+  shown.sum(ticket => {
+    own = Pile { lot: ticket.lot.code, size: ticket.size, stage: ticket.stage, part: ticket.part }
+    if own != pile {
+      0
+    } else if ticket.stage == :finished {
+      ticket.good - ticket.released
+    } else {
+      ticket.cut
+    }
+  })
+}
+
+pub spec fn State.is_whole_floor(self, floor: [Ticket]) -> Bool {
+  every pile: Pile { pieces_on(floor, pile) == @pieces_in(pile) }
+}
+
+pub spec fn State.has_tally(self, lot: Text, size: Text, tally: Tally) -> Bool {
+  every stage: Stage {
+    every part: Part {
+      tally.count(stage, part) == @pieces_in(Pile { lot, size, stage, part })
+    }
+  }
+}
+
 proof fn State.adds_up(self, numbers: [Int], pile: Pile) {
   require numbers.all_distinct(number => number)
   require every number: Int { @bundle_gives(number, pile) == 0 or numbers.has(number) }

@@ -14,6 +14,7 @@ import ../share/codes { BraSize }
 import ../share/color { Color }
 import ../share/sets { Part, Pieces }
 import ../share/stages { Stage }
+import ../share/tally { Tally }
 import ./lots
 import ./roles { Role }
 import ./searching
