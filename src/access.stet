@@ -60,6 +60,8 @@ pub fn State.ticket(self, caller: Caller, number: Int) -> Ticket {
 // The bundles that are unfinished, or that still have pieces on the shelf.
 pub fn State.floor(self, caller: Caller) -> List<Ticket> {
   claim @is_whole_floor(result)
+  claim @lists_all_waiting(result)
+  claim every ticket in result { @has_ticket(ticket) }
 
   // The index lists each bundle once, but it takes a Set for a proof to know that.
   numbers = Set.of(@bundles.all_by(it => it.on_floor).keys()).into_list()
@@ -82,12 +84,17 @@ pub fn State.floor_of_kit(self, caller: Caller, lot: Text, size: Text) -> List<T
 fn State.as_tickets(self, caller: Caller, numbers: [Int]) -> List<Ticket> {
   proved require every number in numbers { @bundles.row(number) is not none }
   claim every pile: Pile { pieces_on(result, pile) == @bundles_give(numbers, pile) }
+  claim result.size == numbers.size
+  claim every i in 0..numbers.size { result[i].number == numbers[i] and @has_ticket(result[i]) }
 
   var shown = List<Ticket>()
   for done, number in numbers {
     invariant every pile: Pile {
       pieces_on(shown, pile) == @bundles_give(numbers[..done], pile)
     }
+
+    invariant shown.size == done
+    invariant every i in 0..done { shown[i].number == numbers[i] and @has_ticket(shown[i]) }
 
     shown.push(@as_ticket(caller, number, @listed_bundle(number)))
   }

@@ -18,9 +18,10 @@ pub data Board { lots: List<LotStock>, next: Offer?, waiting_count: Int, sewing:
 export query overview(user: User, db: State) -> Board {
   claim succeeds and is_true_stock(db, result.lots)
   claim succeeds and shows_all_ready(db, result.lots)
+  claim succeeds and ranking.is_best(db, result.next)
 
   floor = db.floor(Caller.of(user))
-  offers = offers_in(floor)
+  offers = offers_in(proof_only(db), floor)
   Board {
     lots: stock_by_lot(db, floor),
     next: offers.first(),
@@ -48,11 +49,13 @@ export query kit(user: User, db: State, lot: Text, size: Text) -> KitDetail {
 pub data Work { sewing: List<Ticket>, finished: List<Ticket>, offers: List<Offer> }
 
 export query my_work(user: User, db: State) -> Work {
+  claim succeeds and ranking.is_true_queue(db, result.offers)
+
   caller = Caller.of(user)
   Work {
     sewing: db.own_tickets(caller, :sewing, limit: Size.largest()).reversed(),
     finished: db.own_tickets(caller, :finished, limit: 8),
-    offers: offers_in(db.floor(caller)),
+    offers: offers_in(proof_only(db), db.floor(caller)),
   }
 }
 
@@ -82,11 +85,29 @@ spec fn tallied(by_kit: Map<(Text, Text), Tally>, pile: Pile) -> Int {
   }
 }
 
-fn offers_in(floor: [Ticket]) -> List<Offer> {
+fn offers_in(db: ProofOnly<State>, floor: [Ticket]) -> List<Offer> {
+  proved require db.is_whole_floor(floor) and db.lists_all_waiting(floor)
+  proved require every ticket in floor { db.has_ticket(ticket) }
+  claim ranking.is_true_queue(db, result)
+
   by_kit = tallies(floor)
+  prove every kit, tally in by_kit { db.has_tally(kit.0, kit.1, tally) }
   offers = floor.filter(ticket => ticket.stage == :waiting).map(ticket => {
     Offer(ticket, by_kit.get((ticket.lot.code, ticket.size)) else panic("it was just tallied"))
   })
+
+  prove every offer in offers { offer.is_true_of(db) }
+  prove every ticket in floor {
+    if ticket.stage == :waiting {
+      any offer in offers { offer.ticket.number == ticket.number }
+    }
+  }
+
+  prove every number: Int {
+    if db.is_waiting(number) {
+      any offer in offers { offer.ticket.number == number }
+    }
+  }
 
   ranking.best_first(offers)
 }

@@ -52,6 +52,26 @@ pub spec fn State.is_whole_floor(self, floor: [Ticket]) -> Bool {
   every pile: Pile { pieces_on(floor, pile) == @pieces_in(pile) }
 }
 
+pub spec fn State.is_waiting(self, number: Int) -> Bool { @bundles.row(number)?.stage == :waiting }
+
+// Whether the ticket has its bundle's lot, size, part, cut and stage.
+pub spec fn State.has_ticket(self, ticket: Ticket) -> Bool {
+  bundle = @bundles.row(ticket.number) else return false
+  ticket.lot.code == bundle.kit.lot
+    and ticket.size == bundle.kit.size
+    and ticket.part == bundle.part
+    and ticket.cut == bundle.cut
+    and ticket.stage == bundle.stage
+}
+
+pub spec fn State.lists_all_waiting(self, floor: [Ticket]) -> Bool {
+  every number: Int {
+    if @is_waiting(number) {
+      any ticket in floor { ticket.number == number }
+    }
+  }
+}
+
 pub spec fn State.has_tally(self, lot: Text, size: Text, tally: Tally) -> Bool {
   every stage: Stage {
     every part: Part {

@@ -1,11 +1,18 @@
 // The order in which waiting bundles are recommended.
+import ../share/sets { Part }
 import ../share/tally { Tally }
+import ./state { Pile, State }
 import ./tickets { Ticket }
 
 // A waiting bundle, with the sets that it's worth (see tally.stet).
 pub data Offer { ticket: Ticket, adds: Size, leads_to: Size }
 
 pub fn Offer.new(ticket: Ticket, tally: Tally) -> Offer {
+  claim identical(result.ticket, ticket)
+  claim every db: State {
+    if db.has_tally(ticket.lot.code, ticket.size, tally) { result.is_worth_what_it_says(db) }
+  }
+
   Offer {
     ticket,
     adds: tally.adds(ticket.part, ticket.cut),
@@ -17,6 +24,78 @@ pub fn Offer.new(ticket: Ticket, tally: Tally) -> Offer {
 pub fn best_first(offers: [Offer]) -> List<Offer> {
   claim is_permutation(result, offers)
   claim every offer in offers { offer.adds <= result[0].adds }
+  claim is_in_order(result)
 
   offers.sorted_by(offer => (-offer.adds, -offer.leads_to, offer.ticket.number))
+}
+
+// ## What's claimed of the queue
+// These work from the saved bundles, and share no arithmetic with sets.stet or tally.stet.
+
+// Every waiting bundle and no other, each with its true worth, and best first.
+pub spec fn is_true_queue(db: State, offers: [Offer]) -> Bool {
+  (every offer in offers { offer.is_true_of(db) })
+    and (every number: Int {
+      if db.is_waiting(number) {
+        any offer in offers { offer.ticket.number == number }
+      }
+    })
+    and is_in_order(offers)
+}
+
+// No waiting bundle would add more sets, and there's none only if no bundle is waiting.
+pub spec fn is_best(db: State, next: Offer?) -> Bool {
+  (if next is some(best) { best.is_true_of(db) })
+    and (every other: Ticket {
+      if other.stage == :waiting and db.has_ticket(other) {
+        next is some(best) and sets_gained(db, other, false) <= best.adds
+      }
+    })
+}
+
+spec fn is_in_order(offers: [Offer]) -> Bool {
+  every later in 0..offers.size {
+    every earlier in 0..later { offers[earlier].may_precede(offers[later]) }
+  }
+}
+
+spec fn Offer.may_precede(self, other: Offer) -> Bool {
+  if @adds != other.adds { return @adds > other.adds }
+  if @leads_to != other.leads_to { return @leads_to > other.leads_to }
+  @ticket.number <= other.ticket.number
+}
+
+pub spec fn Offer.is_true_of(self, db: State) -> Bool {
+  @ticket.stage == :waiting and db.has_ticket(@ticket) and @is_worth_what_it_says(db)
+}
+
+spec fn Offer.is_worth_what_it_says(self, db: State) -> Bool {
+  @adds == sets_gained(db, @ticket, false) and @leads_to == sets_gained(db, @ticket, true)
+}
+
+// The difference that this bundle makes, once the claimed bundles have been sewn. `with_others`
+// counts the other two parts' waiting bundles as well.
+spec fn sets_gained(db: State, ticket: Ticket, with_others: Bool) -> Int {
+  cups = pieces_beside(db, ticket, :cup, with_others)
+  bands = pieces_beside(db, ticket, :band, with_others)
+  straps = pieces_beside(db, ticket, :strap, with_others)
+  with_it = match ticket.part {
+    :cup => sets_from(cups + ticket.cut, bands, straps)
+    :band => sets_from(cups, bands + ticket.cut, straps)
+    :strap => sets_from(cups, bands, straps + ticket.cut)
+  }
+
+  with_it - sets_from(cups, bands, straps)
+}
+
+spec fn pieces_beside(db: State, ticket: Ticket, part: Part, with_others: Bool) -> Int {
+  (lot, size) = (ticket.lot.code, ticket.size)
+  waiting = db.pieces_in(Pile { lot, size, stage: :waiting, part })
+  db.pieces_in(Pile { lot, size, stage: :finished, part })
+    + db.pieces_in(Pile { lot, size, stage: :sewing, part })
+    + if with_others and part != ticket.part { waiting } else { 0 }
+}
+
+spec fn sets_from(cups: Int, bands: Int, straps: Int) -> Int {
+  min(cups / 2, min(bands, straps / 2))
 }
