@@ -1,59 +1,197 @@
-// Plays generated shifts against the real server and against a slow model of the brief. The model
-// shares no code with the server: it makes sets one at a time, from a heap of single pieces.
-import calls { Seen }
-import server/scenarios { TestClient }
-import ../share/codes
+// A slow model of SPEC.md and NOTES.md, which shifts.tests compares with the real server. It shares
+// no logic with the server: it makes sets one at a time, from a heap of single pieces.
 import ../share/sets { Part }
-import ./board
-import ./floor { claiming, cut, open_floor, ticket_of }
-import ./main { play }
-import ./releases
-import ./sewing
+import ../share/stages { Stage }
 
 // The second differs from the first only in its size, and the third only in its lot.
-table Shelf | lot: Str | size: Str {
-  first     | "R-1"    | "34B"
-  second    | "R-1"    | "34C"
-  third     | "R-2"    | "34B"
+pub table Shelf | lot: Str | size: Str {
+  first         | "R-1"    | "34B"
+  second        | "R-1"    | "34C"
+  third         | "R-2"    | "34B"
 }
 
-type Few = Int where 1 <= it <= 7
-type Choice = Int where 0 <= it <= 20
+pub table Person | is_supervisor: Bool | shown_as: Str {
+  sue            | true                | "sue"
+  ann            | false               | "ann"
+  admin          | true                | "Admin"
+  bo             | false               | "bo"
+}
 
-// A Choice picks one of the bundles or releases that there are by then.
-type Move =
-  | enter(Shelf, Part, Few)
-  | start(Choice)
-  | finish(Choice, Few)
-  | put_back(Choice)
-  | release(Shelf, Few)
-  | take_back(Choice)
+pub type Place = waiting | sewing | shelved | released(Int) | spoiled
+pub data Piece { bundle: Int, shelf: Shelf, part: Part, place: Place }
 
-type Place = waiting | sewing | shelved | released(Int) | spoiled
-data Piece { bundle: Int, shelf: Shelf, part: Part, place: Place }
-data Model { pieces: List<Piece> = [], bundles: Int = 0, releases: Int = 0 }
+// `bundles` and `releases` count all that there have ever been.
+pub data Model {
+  pieces: List<Piece> = [],
+  sewers: Map<Int, Person> = Map(),  // by bundle
+  closed_lots: Set<Text> = Set(),
+  bundles: Int = 0,
+  releases: Int = 0,
+}
 
 const recipe: List<Part> = [:cup, :cup, :band, :strap, :strap]
 
-fn count_sets(pieces: [Piece], shelf: Shelf, is_usable: fn(Piece) -> Bool) -> Int {
-  var heap = pieces.filter(it => it.shelf == shelf and is_usable(it)).map(it => it.part), count = 0
+// ## Questions
+
+fn Model.count_sets(self, shelf: Shelf, is_usable: fn(Piece) -> Bool) -> Int {
+  var heap = @pieces.filter(it => it.shelf == shelf and is_usable(it)).map(it => it.part), count = 0
   loop {
     for part in recipe { _ = heap.remove(heap.find(part) else return count) }
     count += 1
   }
 }
 
-fn Model.ready(self, shelf: Shelf) -> Int { count_sets(@pieces, shelf, it => it.place == :shelved) }
+fn Piece.is_expected(self) -> Bool { @place is :shelved | :sewing }
+fn Piece.is_on_floor(self) -> Bool { @place is :shelved | :sewing | :waiting }
 
-// The sets that there would be if the claimed bundles and this one were all sewn.
-fn Model.sets_with(self, bundle: Int) -> Int {
-  Shelf.all.sum(shelf => {
-    count_sets(@pieces, shelf, it => it.place is :shelved | :sewing or it.bundle == bundle)
-  })
+pub fn Model.ready(self, shelf: Shelf) -> Int { @count_sets(shelf, it => it.place == :shelved) }
+
+pub fn Model.on_the_way(self, shelf: Shelf) -> Int {
+  @count_sets(shelf, it => it.is_expected()) - @ready(shelf)
 }
 
-// Moves the pieces that fit, up to a limit, and returns whether there were any.
-fn Model.move(edit self, to: Place, limit: Int, fits: fn(Piece) -> Bool) -> Bool {
+// Makes sets until no piece is left, and returns the pieces that it had to do without.
+pub fn Model.short_of(self, shelf: Shelf) -> List<Part> {
+  var heap = @pieces.filter(it => it.shelf == shelf and it.is_on_floor()).map(it => it.part)
+  var missing = List<Part>()
+  while not heap.is_empty() {
+    for part in recipe {
+      if heap.find(part) is some(at) { _ = heap.remove(at) } else { missing.push(part) }
+    }
+  }
+
+  missing
+}
+
+pub fn Model.is_on_board(self, shelf: Shelf) -> Bool {
+  here = @pieces.filter(it => it.shelf == shelf and it.is_on_floor())
+  if not @closed_lots.has(shelf.lot) { return not here.is_empty() }
+  @ready(shelf) > 0 or here.any(it => it.place != :shelved)
+}
+
+// Each waiting bundle's number, the sets that it adds and the sets that it leads to, best first.
+pub fn Model.queue(self) -> List<(Int, Int, Int)> {
+  var queue = List<(Int, Int, Int)>()
+  for piece in @pieces {
+    if piece.place != :waiting or queue.any(it => it.0 == piece.bundle) { continue }
+    adds = @gain(piece, it => it.is_expected())
+    leads_to =
+      @gain(piece, it => it.is_expected() or (it.place == :waiting and it.part != piece.part))
+    at = queue.find_where(it => (it.1, it.2) < (adds, leads_to)) else queue.size
+    queue.insert(at, (piece.bundle, adds, leads_to))
+  }
+
+  queue
+}
+
+// How many more sets the usable pieces make, if this piece's bundle joins them.
+fn Model.gain(self, piece: Piece, is_usable: fn(Piece) -> Bool) -> Int {
+  @count_sets(piece.shelf, it => is_usable(it) or it.bundle == piece.bundle)
+    - @count_sets(piece.shelf, it => is_usable(it))
+}
+
+// This is none if there's no such bundle.
+pub fn Model.stage(self, number: Int) -> Stage? {
+  match (try @pieces.first_where(it => it.bundle == number)).place {
+    :waiting => :waiting
+    :sewing => :sewing
+    else => :finished
+  }
+}
+
+pub fn Model.bundles_at(self, stage: Stage) -> List<Int> {
+  List.filled_by(@bundles, i => Int(i) + 1).filter(number => @stage(number) == stage)
+}
+
+pub fn Model.count(self, number: Int, fits: fn(Place) -> Bool) -> Int {
+  @pieces.count(it => it.bundle == number and fits(it.place))
+}
+
+pub fn Model.good(self, number: Int) -> Int { @count(number, it => it is :shelved | :released(_)) }
+
+pub fn Model.answers_for(self, person: Person, number: Int) -> Bool {
+  person.is_supervisor or @sewers.get(number) == person
+}
+
+// ## Moves
+// Each returns whether it's allowed, and changes nothing if it isn't.
+
+pub fn Model.enter(edit self, person: Person, shelf: Shelf, part: Part, count: Int) -> Bool {
+  if not person.is_supervisor or @closed_lots.has(shelf.lot) { return false }
+  @bundles += 1
+  for _ in 0..count {
+    @pieces.push(Piece { bundle: @bundles, shelf, part, place: :waiting })
+  }
+
+  true
+}
+
+pub fn Model.remove(edit self, person: Person, number: Int) -> Bool {
+  if not person.is_supervisor or @stage(number) != :waiting { return false }
+  @pieces.retain(it => it.bundle != number)
+  true
+}
+
+pub fn Model.set_closed(edit self, person: Person, lot: Str, is_closed: Bool) -> Bool {
+  if not person.is_supervisor { return false }
+  if is_closed { @closed_lots.add(lot) } else { @closed_lots.swap_remove(lot) }
+  true
+}
+
+pub fn Model.start(edit self, person: Person, number: Int) -> Bool {
+  if @stage(number) != :waiting { return false }
+  @move_bundle(number, :waiting, :sewing)
+  @sewers[number] = person
+  true
+}
+
+pub fn Model.put_back(edit self, person: Person, number: Int) -> Bool {
+  if @stage(number) != :sewing or not @answers_for(person, number) { return false }
+  @move_bundle(number, :sewing, :waiting)
+  _ = @sewers.swap_remove(number)
+  true
+}
+
+pub fn Model.finish(edit self, person: Person, number: Int, good: Int) -> Bool {
+  if @stage(number) != :sewing or @sewers.get(number) != person { return false }
+  if good > @count(number, _ => true) { return false }
+  @move_bundle(number, :sewing, :shelved, limit: good)
+  @move_bundle(number, :sewing, :spoiled)
+  true
+}
+
+pub fn Model.recount(edit self, person: Person, number: Int, good: Int) -> Bool {
+  if @stage(number) != :finished or not @answers_for(person, number) { return false }
+  gone = @count(number, it => it is :released(_))
+  if good < gone or good > @count(number, _ => true) { return false }
+  @move_bundle(number, :shelved, :spoiled)
+  @move_bundle(number, :spoiled, :shelved, limit: good - gone)
+  true
+}
+
+pub fn Model.release(edit self, person: Person, shelf: Shelf, count: Int) -> Bool {
+  if not person.is_supervisor or count > @ready(shelf) { return false }
+  @releases += 1
+  for part in recipe {
+    @move(
+      :released(@releases),
+      count,
+      it => it.shelf == shelf and it.part == part and it.place == :shelved,
+    )
+  }
+
+  true
+}
+
+pub fn Model.take_back(edit self, person: Person, number: Int) -> Bool {
+  held = @pieces.count(it => it.place == :released(number))
+  if not person.is_supervisor or held == 0 { return false }
+  @move(:shelved, held, it => it.place == :released(number))
+  true
+}
+
+// Moves the oldest pieces that fit, up to a limit.
+fn Model.move(edit self, to: Place, limit: Int, fits: fn(Piece) -> Bool) {
   var moved = 0
   for edit piece in @pieces {
     if moved < limit and fits(piece) {
@@ -61,112 +199,8 @@ fn Model.move(edit self, to: Place, limit: Int, fits: fn(Piece) -> Bool) -> Bool
       moved += 1
     }
   }
-
-  moved > 0
 }
 
-fn Model.move_bundle(edit self, number: Int, from: Place, to: Place, limit: Int = 99) -> Bool {
+fn Model.move_bundle(edit self, number: Int, from: Place, to: Place, limit: Int = 99) {
   @move(to, limit, it => it.bundle == number and it.place == from)
-}
-
-// Makes the move in both, and expects the server to refuse it just when the model does.
-fn Model.play_move(edit self, boss: TestClient, move: Move) {
-  match move {
-    :enter(shelf, part, count) => {
-      @bundles += 1
-      expect cut(boss, count, part, size: shelf.size, lot: shelf.lot) == @bundles
-      for _ in 0..count {
-        @pieces.push(Piece { bundle: @bundles, shelf, part, place: :waiting })
-      }
-    }
-    :start(choice) => {
-      number = choice % @bundles + 1
-      expect @move_bundle(number, :waiting, :sewing) != (boss.send(claiming(number)) fails _)
-    }
-    :finish(choice, good) => {
-      number = choice % @bundles + 1
-      is_allowed = good <= @pieces.count(it => it.bundle == number and it.place == :sewing)
-      expect is_allowed != (boss.send(Server.sewing.finish(number, good)) fails _)
-      if is_allowed {
-        _ = @move_bundle(number, :sewing, :shelved, limit: good)
-        _ = @move_bundle(number, :sewing, :spoiled)
-      }
-    }
-    :put_back(choice) => {
-      number = choice % @bundles + 1
-      putting_back = Server.sewing.put_back(Seen.of(ticket_of(boss, number)))
-      expect @move_bundle(number, :sewing, :waiting) != (boss.send(putting_back) fails _)
-    }
-    :release(shelf, count) => @play_release(boss, shelf, count)
-    :take_back(choice) => {
-      number = choice % (@releases + 1) + 1
-      is_allowed = @move(:shelved, 999, it => it.place == :released(number))
-      expect is_allowed != (boss.send(Server.releases.take_back(number)) fails _)
-    }
-  }
-}
-
-fn Model.play_release(edit self, boss: TestClient, shelf: Shelf, count: Few) {
-  size = codes.BraSize.of(shelf.size) else panic("it's a size")
-  is_allowed = count <= @ready(shelf)
-  expect is_allowed != (boss.send(Server.releases.release(shelf.lot, size, count)) fails _)
-  if not is_allowed { return }
-  @releases += 1
-  for part in recipe {
-    _ = @move(
-      :released(@releases),
-      count,
-      it => it.shelf == shelf and it.part == part and it.place == :shelved,
-    )
-  }
-
-  for line in boss.send(Server.releases.pick_list(@releases)).lines {
-    expect line.pieces
-      == @pieces.count(it => it.bundle == line.bundle and it.place == :released(@releases))
-  }
-}
-
-fn Model.compare_board(self, boss: TestClient) {
-  shown = boss.send(Server.board.overview())
-  for shelf in Shelf.all {
-    sizes = shown.lots.filter(it => it.lot.code == shelf.lot).flat_map(it => it.sizes)
-    expect (sizes.first_where(it => it.size == shelf.size)?.tally.ready() else 0) == @ready(shelf)
-  }
-
-  waiting = @pieces.filter(it => it.place == :waiting).map(it => it.bundle)
-  expect (shown.next is none) == waiting.is_empty()
-  best = shown.next else return
-  expect waiting.has(best.ticket.number)
-  expect best.adds == @sets_with(best.ticket.number) - @sets_with(0)
-  expect waiting.map(number => @sets_with(number)).max() == @sets_with(best.ticket.number)
-}
-
-// Random moves seldom complete a set, so each shift begins with every part finished or being sewn.
-fn opening_moves() -> List<Move> {
-  var moves = List<Move>(), number: Choice = 0
-  for shelf in Shelf.all {
-    for part in Part.all {
-      moves.extend([:enter(shelf, part, 7), :start(number)])
-      if shelf != :second or part != :band {
-        moves.push(:finish(number, if part == :band { 2 } else { 7 }))
-      }
-
-      number += 1
-    }
-  }
-
-  moves
-}
-
-test "the server agrees with a heap of single pieces" (moves: List<Move>) with scenarios {
-  set_time_limit(5m)
-  play(() => {
-    boss = open_floor()
-    var model = Model {}
-    for move in opening_moves() { model.play_move(boss, move) }
-    for move in moves {
-      model.play_move(boss, move)
-      model.compare_board(boss)
-    }
-  })
 }

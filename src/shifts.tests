@@ -1,0 +1,259 @@
+// Has two sewers, a supervisor and an admin play generated shifts, against both the real server and
+// the model in model.tests.
+import calls { Seen }
+import random
+import server/scenarios { TestClient, kill, start }
+import ../share/codes
+import ../share/sets { Part }
+import ../share/stages { Stage }
+import ../share/tally { Tally }
+import ./account { joined }
+import ./board
+import ./floor { claiming, cut, open_floor, recounting, ticket_of }
+import ./lots
+import ./main { play }
+import ./model { Model, Person, Shelf }
+import ./people { invited }
+import ./releases
+import ./sewing
+import ./tickets { Ticket }
+import ./bundles
+
+with scenarios
+
+type Kind =
+  | enter
+  | start
+  | finish
+  | release
+  | recount
+  | put_back
+  | take_back
+  | remove
+  | close_or_reopen
+
+type Count = Int where 0 <= it <= 7
+type Choice = Int where 0 <= it <= 20
+
+// Each kind reads the fields that it needs. `choice` picks among the bundles or releases that there
+// are by then. Few random moves would be allowed, so a careful one goes to a bundle at the right
+// stage, and is handed to someone who may make it.
+data Move {
+  kind: Kind,
+  person: Person = :sue,
+  shelf: Shelf = :first,
+  part: Part = :cup,
+  count: Count = 7,
+  choice: Choice = 0,
+  is_careful: Bool = true,
+}
+
+// `clients` is in the order of Person's cases.
+type Shift { clients: List<TestClient>, model: Model = Model {} }
+
+// Random moves seldom complete a set, so each shift begins with every part finished or being sewn,
+// and with more of each waiting.
+fn Shift.open() -> Shift {
+  admin = open_floor()
+  var shift = Shift { clients: [invited("sue", :supervisor).0, joined("ann"), admin, joined("bo")] }
+  for shelf in Shelf.all {
+    for part in Part.all {
+      person: Person = if part == :cup { :ann } else { :bo }
+      expect shift.play(Move { kind: :enter, shelf, part })
+      expect shift.play(Move { kind: :start, person })
+      if shelf == :third and part == :strap { continue }
+      expect shift.play(Move { kind: :finish, count: if Int(part) == Int(shelf) { 2 } else { 7 } })
+    }
+  }
+
+  for shelf in Shelf.all {
+    for part in Part.all {
+      expect shift.play(Move { kind: :enter, shelf, part, count: 3 })
+    }
+  }
+
+  shift
+}
+
+// Makes the move in both, and expects the server to allow it just when the model does. Returns
+// whether they did.
+fn Shift.play(edit self, move: Move) -> Bool {
+  number = @aim(move)
+  person = @mover(move, number)
+  client = copy @clients[Int(person)]
+  (shelf, good, count) = (move.shelf, move.count, max(move.count, 1))
+  (is_allowed, is_refused) = match move.kind {
+    :enter => (
+      @model.enter(person, shelf, move.part, count),
+      refuses(() => cut(client, count, move.part, size: shelf.size, lot: shelf.lot)),
+    )
+    :remove => {
+      // Removing a bundle that has already gone does nothing, and isn't refused.
+      is_gone = person.is_supervisor and @model.stage(number) is none
+      (
+        is_gone or @model.remove(person, number),
+        refuses(() => client.send(Server.bundles.remove(number))),
+      )
+    }
+    :close_or_reopen => {
+      is_closed = not @model.closed_lots.has(shelf.lot)
+      closing = Server.lots.set_closed(shelf.lot, is_closed)
+      (@model.set_closed(person, shelf.lot, is_closed), refuses(() => client.send(closing)))
+    }
+    :start => (@model.start(person, number), refuses(() => client.send(claiming(number))))
+    :finish => (
+      @model.finish(person, number, good),
+      refuses(() => client.send(Server.sewing.finish(number, good))),
+    )
+    :put_back => (
+      @model.put_back(person, number),
+      refuses(() => client.send(Server.sewing.put_back(Seen.of(ticket_of(client, number))))),
+    )
+    :recount => {
+      call = recounting(number, @model.good(number), good)
+      (@model.recount(person, number, good), refuses(() => client.send(call)))
+    }
+    :release => {
+      size = codes.BraSize.of(shelf.size) else panic("it's a size")
+      releasing = Server.releases.release(shelf.lot, size, count)
+      (@model.release(person, shelf, count), refuses(() => client.send(releasing)))
+    }
+    :take_back => (
+      @model.take_back(person, number),
+      refuses(() => client.send(Server.releases.take_back(number))),
+    )
+  }
+
+  expect is_allowed != is_refused
+  is_allowed
+}
+
+// A broken rule or a panic would stop a call too, but that isn't a refusal.
+fn refuses<T>(send: fn() -> T fails calls.CallError) -> Bool {
+  _ = send() catch e {
+    if e.kind is not :invalid | :forbidden | :not_found { panic("{e.message}") }
+    return true
+  }
+
+  false
+}
+
+table stage_for(kind: Kind) -> Stage? {
+  :start or :remove    => :waiting
+  :finish or :put_back => :sewing
+  :recount             => :finished
+  else                 => none
+}
+
+// The number of the bundle or release that the move is about, which may not exist.
+fn Shift.aim(self, move: Move) -> Int {
+  stage = stage_for(move.kind) else return move.choice % (@model.releases + 1) + 1
+  fitting = @model.bundles_at(stage)
+  if move.is_careful and not fitting.is_empty() { return fitting[move.choice % fitting.size] }
+  move.choice % (@model.bundles + 1) + 1
+}
+
+fn Shift.mover(self, move: Move, number: Int) -> Person {
+  if not move.is_careful or move.kind == :start { return move.person }
+  if move.person.is_supervisor and move.kind != :finish { return move.person }
+  if stage_for(move.kind) is none { :sue } else { @model.sewers.get(number) else :sue }
+}
+
+// ## Comparing what's shown
+
+fn Shift.compare(self, viewer: Person) {
+  client = @clients[Int(viewer)]
+  (shown, work) = (client.send(Server.board.overview()), client.send(Server.board.my_work()))
+  expect work.offers.map(it => (it.ticket.number, Int(it.adds), Int(it.leads_to))) == @model.queue()
+  expect shown.next == work.offers.first() and shown.waiting_count == work.offers.size
+  expect numbers_on(shown.sewing) == @model.bundles_at(:sewing)
+  expect numbers_on(work.sewing)
+    == @model.bundles_at(:sewing).filter(number => @model.sewers.get(number) == viewer)
+
+  for shelf in Shelf.all {
+    kit = client.send(Server.board.kit(shelf.lot, shelf.size))
+    @compare_tally(shelf, kit.tally)
+    for ticket in kit.tickets { @compare_ticket(viewer, ticket) }
+
+    sizes = shown.lots.filter(it => it.lot.code == shelf.lot).flat_map(it => it.sizes)
+    cards = sizes.filter(it => it.size == shelf.size)
+    expect cards.size == Int(@model.is_on_board(shelf)) and cards.all(it => it.tally == kit.tally)
+  }
+}
+
+fn numbers_on(shown: [Ticket]) -> List<Int> { shown.map(it => it.number).sorted() }
+
+fn Shift.compare_tally(self, shelf: Shelf, shown: Tally) {
+  expect shown.ready() == @model.ready(shelf)
+  expect shown.on_the_way() == @model.on_the_way(shelf)
+  short_of = @model.short_of(shelf)
+  for part in Part.all {
+    expect shown.all().missing().count(part) == short_of.count(it => it == part)
+  }
+}
+
+fn Shift.compare_ticket(self, viewer: Person, ticket: Ticket) {
+  number = ticket.number
+  (stage, is_theirs) = (@model.stage(number), @model.answers_for(viewer, number))
+  expect ticket.stage == stage and ticket.cut == @model.count(number, _ => true)
+  expect ticket.good == @model.good(number)
+  expect ticket.released == @model.count(number, it => it is :released(_))
+  expect ticket.may_put_back == (stage == :sewing and is_theirs)
+  expect ticket.may_recount == (stage == :finished and is_theirs)
+  expect ticket.may_remove == (stage == :waiting and viewer.is_supervisor)
+  sewer = @model.sewers.get(number).map(it => Text(it.shown_as))
+  expect ticket.sewer == if stage == :sewing or is_theirs { sewer } else { none }
+}
+
+fn Shift.compare_newest_pick_list(self) {
+  number = @model.releases
+  lines = @clients[Int(Person.sue)].send(Server.releases.pick_list(number)).lines
+  listed = lines.flat_map(line => List.filled(line.pieces, (Int(line.part), line.bundle)))
+  taken = @model.pieces.filter(it => it.place == :released(number))
+  expect listed == taken.map(it => (Int(it.part), it.bundle)).sorted()
+}
+
+// Plays a whole shift, and returns each move's kind and whether it was allowed.
+fn play_shift(moves: [Move]) -> List<(Kind, Bool)> {
+  var shift = Shift.open(), outcomes = List<(Kind, Bool)>()
+  for move in moves {
+    is_allowed = shift.play(move)
+    outcomes.push((move.kind, is_allowed))
+    shift.compare(move.person)
+    if is_allowed and move.kind == :release { shift.compare_newest_pick_list() }
+  }
+
+  // The indexes aren't saved, so a restart has to come to the same board from the rows alone.
+  kill()
+  start([])
+  for viewer in Person.all { shift.compare(viewer) }
+  outcomes
+}
+
+test "the server agrees with a heap of single pieces" (moves: List<Move>) {
+  set_time_limit(5m)
+  play(() => { _ = play_shift(moves) })
+}
+
+test "they agree over a long shift, in which each kind of move is both allowed and refused" {
+  set_time_limit(5m)
+  var dice = random.new(1), moves = List<Move>()
+  for _ in 0..300 {
+    moves.push(Move {
+      kind: Kind.all[dice.below(Kind.all.size)],
+      person: Person.all[dice.below(4)],
+      shelf: Shelf.all[dice.below(3)],
+      part: Part.all[dice.below(3)],
+      count: dice.below(8),
+      choice: dice.below(21),
+      is_careful: dice.below(3) > 0,
+    })
+  }
+
+  play(() => {
+    outcomes = play_shift(moves)
+    for kind in Kind.all {
+      expect outcomes.has((kind, true)) and outcomes.has((kind, false))
+    }
+  })
+}
