@@ -32,6 +32,10 @@ fn State.sewer_name(self, caller: Caller, bundle: Bundle) -> Text? {
 }
 
 fn State.as_ticket(self, caller: Caller, number: Int, bundle: Bundle) -> Ticket {
+  claim if result.stage == :finished and result.sewer is not none {
+    bundle.sewer_id == caller.id or caller.is_supervisor
+  }
+
   Ticket {
     number,
     lot: lots.dye_lot(self, bundle.kit.lot),
@@ -48,6 +52,9 @@ fn State.as_ticket(self, caller: Caller, number: Int, bundle: Bundle) -> Ticket 
     may_remove: caller.is_supervisor and bundle.stage == :waiting,
   }
 }
+
+// For claims in other modules, whose code can't read the table.
+pub spec fn State.bundle(self, number: Int) -> Bundle? { @bundles.row(number) }
 
 fn State.saved_bundle(self, number: Int) -> Bundle {
   @bundles.get(number) else fail calls.not_found("Bundle {number} is no longer on the board.")

@@ -39,6 +39,11 @@ export mutation release(
   size: BraSize,
   sets: SetCount,
 ) -> Int {
+  claim succeeds == (old db).has_ready(lot, size, sets)
+  claim if succeeds {
+    db.releases.row(result) is some(it) and it.kit == Kit { lot, size } and it.sets == sets
+  }
+
   db.release(Kit { lot, size }, sets, Stamp { user_id: tx.user_id, at: tx.now })
 }
 

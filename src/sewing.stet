@@ -14,12 +14,21 @@ export query ticket(user: User, db: State, number: Int) -> Ticket {
 // This takes a Seen so that the page can stop a press on a recommendation that has just changed.
 // A bundle's cut never changes, so here there's nothing more to compare.
 export mutation start(edit db: State, edit tx: Tx, seen: Seen<Int>) {
+  claim succeeds == (old db).is_waiting(seen.value)
+  claim if succeeds { is_being_sewn_by(db.bundle(seen.value), tx.user_id) }
+
   number = seen.value
   bundle = db.bundle_for(Caller.making(tx), :start, number)
   db.put_bundle(number, Bundle { ..bundle, stage: :sewing, since: tx.now, sewer_id: tx.user_id })
 }
 
 export mutation finish(edit db: State, edit tx: Tx, number: Int, good: GoodCount) {
+  spec was = (old db).bundle(number)
+  claim succeeds == (is_being_sewn_by(was, tx.user_id) and was is some(it) and good <= it.cut)
+  claim if succeeds {
+    db.bundle(number) is some(it) and it.stage == :finished and it.good == good
+  }
+
   bundle = db.bundle_for(Caller.making(tx), :finish, number)
   check_count(bundle, good)
   db.put_bundle(number, Bundle { ..bundle, stage: :finished, since: tx.now, good })
@@ -28,6 +37,8 @@ export mutation finish(edit db: State, edit tx: Tx, number: Int, good: GoodCount
 // This takes the ticket that was shown, so that a supervisor who means to free one sewer's bundle
 // doesn't take it from another who has claimed it since.
 export mutation put_back(edit db: State, edit tx: Tx, seen: Seen<Ticket>) {
+  claim if succeeds { db.is_waiting(seen.value.number) }
+
   (caller, number) = (Caller.making(tx), seen.value.number)
   bundle = db.bundle_for(caller, :put_back, number)
   seen.check_unchanged(db.ticket(caller, number))
@@ -43,6 +54,8 @@ export mutation recount(
   number: Int,
   change: Edit<Recount>,
 ) -> Recount {
+  claim if succeeds { db.bundle(number) is some(it) and it.good == result.good }
+
   bundle = db.bundle_for(Caller.making(tx), :recount, number)
   counted = change.over(Recount { good: bundle.good })
   check_count(bundle, counted.good)
@@ -61,4 +74,8 @@ fn check_count(bundle: Bundle, good: GoodCount) {
     gone = bundle.part.counted(bundle.released)
     fail calls.invalid("Assembly already has {gone} from this bundle.", field: "good")
   }
+}
+
+spec fn is_being_sewn_by(saved: Bundle?, user_id: Text) -> Bool {
+  saved is some(bundle) and bundle.stage == :sewing and bundle.sewer_id == user_id
 }
