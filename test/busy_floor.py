@@ -1,97 +1,149 @@
 #!/usr/bin/env python3
-# Runs the built server with 6,000 bundles on the floor, while real threads race to claim the same
-# bundles and to release the same sets. It prints how long the largest reads take.
-import collections, concurrent.futures, json, os, subprocess, tempfile, time, uuid
+# Runs the built server with 6,000 bundles on the floor. On real threads, four sewers race to claim
+# the same bundles, and three supervisors to release the same sets and to take them back. It prints
+# how long the largest reads take.
+import collections, concurrent.futures, itertools, json, os, pathlib, re, subprocess, tempfile, time, uuid
 import urllib.error, urllib.request
 
 URL = os.environ["URL"]
-ADMIN = {"email": "admin@example.com", "password": "a-password"}
-browser = urllib.request.build_opener(urllib.request.HTTPCookieProcessor())
+PASSWORD = "a-password"
 
 
-def call(path, **arguments):
-    headers = {"content-type": "application/json", "idempotency-key": str(uuid.uuid4())}
-    request = urllib.request.Request(f"{URL}/_calls/{path}", json.dumps(arguments).encode(), headers)
-    with browser.open(request, timeout=60) as reply:
-        return json.load(reply)
+class Person:
+    """Someone with a browser of their own."""
+
+    def __init__(self, name):
+        self.name, self.email = name, f"{name}@example.com"
+        self.browser = urllib.request.build_opener(urllib.request.HTTPCookieProcessor())
+
+    def call(self, path, **arguments):
+        headers = {"content-type": "application/json", "idempotency-key": str(uuid.uuid4())}
+        request = urllib.request.Request(f"{URL}/_calls/{path}", json.dumps(arguments).encode(), headers)
+        with self.browser.open(request, timeout=60) as reply:
+            return json.load(reply)
+
+    def sign_in(self):
+        self.call("account/sign_in", email=self.email, password=PASSWORD)
 
 
-def unless_refused(words, path, **arguments):
-    """Returns [the result], or [] if the call is refused in those words."""
-    try:
-        return [call(path, **arguments)]
-    except urllib.error.HTTPError as refusal:
-        message = refusal.read().decode()
-        assert words in message, message
-        return []
+def race(people, path, calls, refusal):
+    """Has everyone make each call. Returns (person, arguments, result) for each that succeeds, and
+    expects the rest to be refused in the given words."""
+    def attempt(turn):
+        arguments, person = turn
+        try:
+            return [(person, arguments, person.call(path, **arguments))]
+        except urllib.error.HTTPError as error:
+            message = error.read().decode()
+            assert refusal in message, message
+            return []
 
-
-def race(work, items):
     with concurrent.futures.ThreadPoolExecutor(8) as threads:
-        return [result for results in threads.map(work, items) for result in results]
+        return [win for wins in threads.map(attempt, itertools.product(calls, people)) for win in wins]
 
 
-def sign_in_when_ready():
+def sign_in_when_ready(admin):
     for _ in range(300):
         try:
-            return call("account/sign_in", **ADMIN)
+            return admin.sign_in()
         except urllib.error.URLError:
             time.sleep(0.1)
     raise SystemExit("the server didn't start")
 
 
-def enter_bundles():
-    """Makes the largest entry that's allowed, in 40 sizes. Returns the first size's tickets."""
-    call("lots/add", code="R-1", shade="Rose", color="#c9748a")
+def invite(admin, log, name, role):
+    """With SMTP=log, the server prints each mail in its log."""
+    start = log.stat().st_size
+    person = Person(name)
+    admin.call("people/invite", name=name, email=person.email, role=role)
+    for _ in range(600):
+        if link := re.search(rb"/reset#([\w.-]+)[^\w.-]", log.read_bytes()[start:]):
+            person.call("reset/set_password", code=link[1].decode(), password=PASSWORD)
+            person.sign_in()
+            return person
+        time.sleep(0.05)
+    raise SystemExit(f"no invitation was mailed to {name}")
+
+
+def enter_bundles(boss):
+    """Makes the largest entry that's allowed, in 40 sizes. Returns the first size's numbers."""
+    boss.call("lots/add", code="R-1", shade="Rose", color="#c9748a")
     counts = {"cups": 9999, "bands": 9999, "straps": 9999, "copies": 50}
     cuttings = [{"lot": "R-1", "size": f"{band}B", **counts} for band in range(30, 70)]
-    return [call("bundles/enter", cutting=cutting) for cutting in cuttings][0]
+    entries = [boss.call("bundles/enter", cutting=cutting) for cutting in cuttings]
+    return [ticket["number"] for ticket in entries[0]]
 
 
-def race_to_claim(numbers):
-    each_four_times = [number for number in numbers for _ in range(4)]
-    claims = race(lambda n: unless_refused("already claimed", "sewing/start", seen=n), each_four_times)
-    assert len(claims) == len(numbers)
+def race_to_sew(sewers, numbers):
+    claims = race(sewers, "sewing/start", [{"seen": n} for n in numbers], "already claimed")
+    assert [call["seen"] for _, call, _ in claims] == numbers
+
+    # The losers are told "Bundle 7 isn't yours" or "Bundle 7 is already finished".
+    for winner, call, _ in claims:
+        number = call["seen"]
+        finishes = race(sewers, "sewing/finish", [{"number": number, "good": 9999}], f"Bundle {number} is")
+        assert [sewer for sewer, _, _ in finishes] == [winner]
 
 
-def race_to_release(tickets):
+def race_to_release(bosses):
     # The 50 bundles of cups make 249,975 sets, which is enough for 35 releases of 7,000.
-    order = {"lot": "R-1", "size": "30B", "sets": 7000}
-    releases = race(lambda _: unless_refused("Only 4975", "releases/release", **order), range(60))
-    assert sorted(releases) == list(range(1, 36))
+    orders = [{"lot": "R-1", "size": "30B", "sets": 7000}] * 20
+    return sorted(number for _, _, number in race(bosses, "releases/release", orders, "Only 4975"))
 
+
+def race_to_take_back(bosses, releases):
+    undone = race(bosses, "releases/take_back", [{"number": n} for n in releases], "already been taken back")
+    assert [call["number"] for _, call, _ in undone] == list(releases)
+
+
+def check_picks(boss, releases, numbers):
+    """Each of the 35 standing releases has whole sets, and no piece is in two of them."""
     taken = collections.Counter()
-    for number in releases:
-        for line in call("releases/pick_list", number=number)["lines"]:
+    for release in releases:
+        parts = collections.Counter()
+        for line in boss.call("releases/pick_list", number=release)["lines"]:
             taken[line["bundle"]] += line["pieces"]
+            parts[line["part"]] += line["pieces"]
+        assert parts == {"cup": 14000, "band": 7000, "strap": 14000}, parts
     assert sum(taken.values()) == 35 * 7000 * 5
-    assert all(taken[ticket["number"]] <= ticket["cut"] for ticket in tickets)
+    for number in numbers:
+        assert taken[number] == boss.call("sewing/ticket", number=number)["released"] <= 9999
 
 
-def timed(path, **arguments):
+def timed(person, path, **arguments):
     start = time.monotonic()
-    result = call(path, **arguments)
+    result = person.call(path, **arguments)
     print(f"{path}: {time.monotonic() - start:.3f} s")
     return result
 
 
-def play():
-    sign_in_when_ready()
-    tickets = enter_bundles()
-    race_to_claim([ticket["number"] for ticket in tickets])
-    race(lambda ticket: [call("sewing/finish", number=ticket["number"], good=9999)], tickets)
-    race_to_release(tickets)
-    assert timed("board/overview")["waiting_count"] == 5850
-    assert len(timed("board/my_work")["offers"]) == 5850
-    assert timed("bundles/list", query={"search": "straps 69b"})["total"] == 50
+def play(admin, log):
+    sign_in_when_ready(admin)
+    sewers = [invite(admin, log, name, "sewer") for name in ["ann", "bo", "cy", "di"]]
+    bosses = [admin] + [invite(admin, log, name, "supervisor") for name in ["sue", "tam"]]
+    numbers = enter_bundles(admin)
+    race_to_sew(sewers, numbers)
+    assert race_to_release(bosses) == list(range(1, 36))
+    check_picks(admin, range(1, 36), numbers)
+    race_to_take_back(bosses, range(1, 11))
+    assert race_to_release(bosses) == list(range(36, 46))
+    check_picks(admin, range(11, 46), numbers)
+
+    assert timed(admin, "board/overview")["waiting_count"] == 5850
+    assert len(timed(sewers[0], "board/my_work")["offers"]) == 5850
+    assert timed(admin, "bundles/list", query={"search": "straps 69b"})["total"] == 50
 
 
 with tempfile.TemporaryDirectory() as folder:
-    settings = {"DATA": f"{folder}/data", "ADMIN_EMAIL": ADMIN["email"], "ADMIN_PASSWORD": ADMIN["password"]}
-    with open(f"{folder}/log", "w") as log:
-        server = subprocess.Popen([os.environ["PROGRAM"]], env=os.environ | settings, stderr=log)
+    admin, log = Person("admin"), pathlib.Path(folder, "log")
+    settings = {"DATA": f"{folder}/data", "ADMIN_EMAIL": admin.email, "ADMIN_PASSWORD": PASSWORD, "SMTP": "log"}
+    with log.open("w") as output:
+        server = subprocess.Popen([os.environ["PROGRAM"]], env=os.environ | settings, stdout=output, stderr=output)
         try:
-            play()
+            play(admin, log)
+        except BaseException:
+            print(log.read_text()[-2000:])
+            raise
         finally:
             server.terminate()
             server.wait()
