@@ -1,6 +1,7 @@
 // Helpers that put bundles on the floor, for the scenes in other files.
 import calls { Edit, ExportCall, Seen }
-import server/scenarios { TestClient }
+import tasks
+import server/scenarios { Reply, TestClient }
 import ../share/sets { Part }
 import ./account { signed_in }
 import ./bundles { CutCount, Cutting }
@@ -54,4 +55,11 @@ pub fn stock(boss: TestClient, sets: Int) {
   for part in Part.all {
     sew(boss, cut(boss, sets * part.per_set, part), sets * part.per_set)
   }
+}
+
+// Makes two calls at once, and returns whether each succeeded. Neither may get a 500.
+pub fn race(first: fn() -> Reply, second: fn() -> Reply) -> (Bool, Bool) {
+  statuses = tasks.map_index(2, i => if i == 0 { first().status() } else { second().status() })
+  expect statuses.all(status => status < 500)
+  (statuses[0] == 200, statuses[1] == 200)
 }

@@ -1,7 +1,7 @@
 import tasks
 import server/scenarios { TestClient }
 import ./account { joined }
-import ./floor { claiming, cut, open_floor, recounting, sew, stock, ticket_of }
+import ./floor { claiming, cut, open_floor, race, recounting, sew, stock, ticket_of }
 import ./main { play }
 import ./people { invited }
 import ./sewing
@@ -56,6 +56,36 @@ test "three supervisors release 4 of 10 sets at once, and just two succeed" {
       expect replies.count(reply => reply.status() == 200) == 2
       expect replies.count(reply => reply.contains("Only 2 sets are ready now")) == 1
       expect [1, 2, 3].map(number => ticket_of(boss, number).released) == [16, 8, 16]
+    })
+  })
+}
+
+test "a release races a recount of its pieces, and just one of them succeeds" {
+  play(() => {
+    (boss, (sue, _)) = (open_floor(), invited("sue", :supervisor))
+    stock(boss, 10)
+    simulate(only: [], () => {
+      (is_released, is_recounted) = race(
+        () => boss.post_call(Server.releases.release("R-1", "34B", 10)),
+        () => sue.post_call(recounting(1, 20, 19)),
+      )
+      cups = ticket_of(boss, 1)
+      expect is_released != is_recounted
+      expect (cups.good, cups.released) == if is_released { (20, 20) } else { (19, 0) }
+    })
+  })
+}
+
+test "two supervisors take a release back at once, and its pieces return once" {
+  play(() => {
+    (boss, (sue, _)) = (open_floor(), invited("sue", :supervisor))
+    stock(boss, 10)
+    for _ in 0..2 { _ = boss.send(Server.releases.release("R-1", "34B", 4)) }
+    simulate(only: [], () => {
+      taking_back = Server.releases.take_back(1)
+      (by_boss, by_sue) = race(() => boss.post_call(taking_back), () => sue.post_call(taking_back))
+      expect by_boss != by_sue
+      expect [1, 2, 3].map(number => ticket_of(boss, number).released) == [8, 4, 8]
     })
   })
 }

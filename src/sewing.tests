@@ -2,8 +2,9 @@ import tasks
 import server/scenarios
 import ./account { joined }
 import ./bundles
-import ./floor { claiming, cut, open_floor, recounting, sew, ticket_of }
+import ./floor { claiming, cut, open_floor, race, recounting, sew, ticket_of }
 import ./main { play }
+import ./people { invited }
 
 with scenarios
 
@@ -48,6 +49,34 @@ test "a claimed bundle can't be removed, and a removed one can't be claimed" {
     expect boss.send(Server.bundles.remove(first)) fails e and e.message.contains("been claimed")
     boss.send(Server.bundles.remove(second))
     expect ann.send(claiming(second)) fails e and e.message == "Bundle 2 is no longer on the board."
+  })
+}
+
+test "a claim races the bundle's removal, and just one of them succeeds" {
+  play(() => {
+    (boss, ann) = (open_floor(), joined("ann"))
+    number = cut(boss, 10, :cup)
+    simulate(only: [], () => {
+      (is_claimed, is_removed) = race(
+        () => ann.post_call(claiming(number)),
+        () => boss.post_call(Server.bundles.remove(number)),
+      )
+      expect is_claimed != is_removed
+      expect is_removed == (ticket_of(boss, number) fails _)
+    })
+  })
+}
+
+test "a disabled sewer's bundle stays claimed until a supervisor puts it back" {
+  play(() => {
+    (boss, (ann, ann_id), bo) = (open_floor(), invited("ann"), joined("bo"))
+    number = cut(boss, 10, :cup)
+    ann.send(claiming(number))
+    boss.send(Server.people.set_disabled(ann_id, true))
+    expect ann.send(Server.sewing.finish(number, 10)) fails e and e.kind is :signed_out
+    expect bo.send(claiming(number)) fails e and e.message == "ann already claimed bundle 1."
+    boss.send(Server.sewing.put_back(Seen.of(ticket_of(boss, number))))
+    sew(bo, number, 10)
   })
 }
 
