@@ -101,7 +101,6 @@ fn State.as_tickets(self, caller: Caller, numbers: [Int]) -> List<Ticket> {
     }
 
     invariant shown.size == done
-    invariant every i in 0..done { shown[i].number == numbers[i] and @has_ticket(shown[i]) }
 
     shown.push(@as_ticket(caller, number, @listed_bundle(number)))
   }

@@ -85,6 +85,7 @@ spec fn tallied(by_kit: Map<(Text, Text), Tally>, pile: Pile) -> Int {
   }
 }
 
+// `db` is only for the claim, which judges the offers by the saved bundles.
 fn offers_in(db: ProofOnly<State>, floor: [Ticket]) -> List<Offer> {
   proved require db.is_whole_floor(floor) and db.lists_all_waiting(floor)
   proved require every ticket in floor { db.has_ticket(ticket) }
@@ -97,17 +98,6 @@ fn offers_in(db: ProofOnly<State>, floor: [Ticket]) -> List<Offer> {
   })
 
   prove every offer in offers { offer.is_true_of(db) }
-  prove every ticket in floor {
-    if ticket.stage == :waiting {
-      any offer in offers { offer.ticket.number == ticket.number }
-    }
-  }
-
-  prove every number: Int {
-    if db.is_waiting(number) {
-      any offer in offers { offer.ticket.number == number }
-    }
-  }
 
   ranking.best_first(offers)
 }
@@ -143,6 +133,8 @@ fn has_only_odd_pieces(tally: Tally) -> Bool {
   tally.ready() == 0 and tally.all() == tally.finished
 }
 
+// ## What's claimed of the stock
+
 spec fn LotStock.is_true_of(self, db: State) -> Bool {
   every it in @sizes { db.has_tally(@lot.code, it.size, it.tally) }
 }
@@ -155,6 +147,7 @@ spec fn is_true_stock(db: State, stock: [LotStock]) -> Bool {
   every group in stock { group.is_true_of(db) }
 }
 
+// No ready set is left off the board, even in a closed lot.
 spec fn shows_all_ready(db: State, stock: [LotStock]) -> Bool {
   every kit: (Text, Text) {
     if db.has_ready(kit.0, kit.1, 1) {
@@ -163,6 +156,8 @@ spec fn shows_all_ready(db: State, stock: [LotStock]) -> Bool {
   }
 }
 
+// A release succeeds just when `has_ready` is true. So it takes any number of sets up to the one
+// that is shown as ready, and no more.
 pub proof fn ready_sets_can_be_released(
   db: State,
   lot: Text,

@@ -9,8 +9,8 @@ pub fn State.release(edit self, kit: Kit, sets: SetCount, made: Stamp) -> Int {
   claim if succeeds { has_gained_sets(self, old self, result, sets) }
   claim if succeeds { sets_are_whole(old self, self) }
 
-  // So the first claim can't be met by panicking. That leaves a count past 2^56, and the store's
-  // own checks, such as that a new row's key is free.
+  // So the first claim can't be met by panicking. The exceptions are a count past 2^56, and the
+  // store's own checks, such as that a new row's key is free.
   claim never panics except [
     Pieces.plus,
     store.panic_key_is_taken,
@@ -48,31 +48,6 @@ spec fn has_gained_sets(after: State, before: State, release: Int, sets: Int) ->
   picked(after, before, release, :cup) == 2 * sets
     and picked(after, before, release, :band) == sets
     and picked(after, before, release, :strap) == 2 * sets
-}
-
-// Whether this release has gained that many of this part, and no release has gained anything else.
-spec fn has_picked_only(after: State, before: State, release: Int, part: Part, count: Int) -> Bool {
-  every number: Int {
-    every other: Part {
-      picked(after, before, number, other)
-        == if number == release and other == part { count } else { 0 }
-    }
-  }
-}
-
-// The saved rule is about all the releases at once. This lets a proof take them one at a time.
-proof fn picks_follow_sets(before: State, after: State, count: u8, part: Part) {
-  require after.releases.has_same_origin(before.releases)
-  require every number: Int {
-    picked(after, before, number, part)
-      == owed(after.releases.row(number), count) - owed(before.releases.row(number), count)
-  }
-
-  claim each_set_has(before, after, count, part)
-}
-
-spec fn owed(saved: Release?, per_set: u8) -> Int {
-  if saved is some(release) { release.sets * per_set } else { 0 }
 }
 
 table too_few(ready: Size) -> Text {
@@ -150,12 +125,6 @@ fn State.pick(edit self, release: Int, kit: Kit, part: Part, sets: SetCount) {
     @bundles.put(number, Bundle { ..bundle, released: bundle.released + pieces })
     @picks.insert((release, number), Pick { release, bundle: number, part, pieces })
     needed -= pieces
-  }
-}
-
-spec fn has_taken_only(after: State, before: State, from: Pile, count: Int) -> Bool {
-  every pile: Pile {
-    after.pieces_in(pile) == before.pieces_in(pile) - if pile == from { count } else { 0 }
   }
 }
 

@@ -16,23 +16,18 @@ pub spec fn State.pieces_in(self, pile: Pile) -> Int {
   @bundles.sum(bundle => bundle.pieces_in(pile))
 }
 
-spec fn State.bundle_gives(self, number: Int, pile: Pile) -> Int {
-  if @bundles.row(number) is some(bundle) { bundle.pieces_in(pile) } else { 0 }
-}
-
-spec fn State.bundles_give(self, numbers: [Int], pile: Pile) -> Int {
-  numbers.sum(number => @bundle_gives(number, pile))
-}
-
 spec fn Kit.shelf(self, part: Part) -> Pile {
   Pile { lot: @lot, size: @size, stage: :finished, part }
 }
 
+// Whether the finished pieces are enough for that many sets, by the brief's recipe.
 pub spec fn State.has_ready(self, lot: Text, size: Text, sets: Int) -> Bool {
   @pieces_in(Pile { lot, size, stage: :finished, part: :cup }) >= 2 * sets
     and @pieces_in(Pile { lot, size, stage: :finished, part: :band }) >= sets
     and @pieces_in(Pile { lot, size, stage: :finished, part: :strap }) >= 2 * sets
 }
+
+// ## Whether what's shown agrees with the bundles
 
 // What these tickets say is in the pile.
 pub spec fn pieces_on(shown: [Ticket], pile: Pile) -> Int {
@@ -76,51 +71,6 @@ pub spec fn State.has_tally(self, lot: Text, size: Text, tally: Tally) -> Bool {
   every stage: Stage {
     every part: Part {
       tally.count(stage, part) == @pieces_in(Pile { lot, size, stage, part })
-    }
-  }
-}
-
-proof fn State.adds_up(self, numbers: [Int], pile: Pile) {
-  require numbers.all_distinct(number => number)
-  require every number: Int { @bundle_gives(number, pile) == 0 or numbers.has(number) }
-  claim @bundles_give(numbers, pile) == @pieces_in(pile)
-
-  prove @pieces_in(pile) == total(@bundles.contents(), pile)
-
-  rows_add_up(@bundles.contents(), numbers, pile)
-  sum_same(
-    numbers,
-    number => @bundle_gives(number, pile),
-    number => gives(@bundles.contents().get(number), pile),
-  )
-}
-
-spec fn gives(row: Bundle?, pile: Pile) -> Int {
-  if row is some(bundle) { bundle.pieces_in(pile) } else { 0 }
-}
-
-spec fn total(rows: SpecMap<Int, Bundle>, pile: Pile) -> Int {
-  rows.entry_list().sum(entry => entry.value.pieces_in(pile))
-}
-
-proof fn rows_add_up(rows: SpecMap<Int, Bundle>, numbers: [Int], pile: Pile) {
-  require numbers.all_distinct(number => number)
-  require every number: Int { gives(rows.get(number), pile) == 0 or numbers.has(number) }
-  claim numbers.sum(number => gives(rows.get(number), pile)) == total(rows, pile)
-
-  if numbers.last() is some(last) {
-    others = numbers[..numbers.size - 1]
-    rest = rows.without(last)
-    rows_add_up(rest, others, pile)
-    sum_same(
-      others,
-      number => gives(rows.get(number), pile),
-      number => gives(rest.get(number), pile),
-    )
-    prove total(rows, pile) == total(rest, pile) + gives(rows.get(last), pile)
-  } else {
-    prove every entry in rows.entry_list() {
-      gives(rows.get(entry.key), pile) == entry.value.pieces_in(pile)
     }
   }
 }

@@ -1,6 +1,7 @@
 // What the server saves. rules.stet has the rules that every change follows, and access.stet says
 // who may see and do what.
 part access
+part lemmas
 part picking
 part piles
 part rules
