@@ -18,13 +18,16 @@ Bundles:
 - A bundle has only one sewer. Nobody can claim one that's taken, or claim one for someone else.
 - Only a bundle's sewer can finish it, and a finished bundle stays finished.
 - A bundle's part, size, dye lot and cut count never change, and only a waiting bundle can be removed.
+- A bundle's number is never used again, even if it's removed.
+- A closed dye lot takes no new bundles.
 - A bundle never has more good pieces than were cut, or fewer than have been released from it.
 
 Sets:
 - A set takes two cups, one band and two straps of the same size and dye lot.
 - Only good, finished pieces that haven't been released count toward the sets that are ready.
 - No piece is in two releases, even if they're made at the same moment.
-- A release is never edited or erased. It can only be taken back, once.
+- A release is never edited or erased. It can only be taken back, once, which returns all of its pieces.
+- The sets that are shown as ready can be released, and no more than those.
 - No waiting bundle would add more sets than the one that's recommended.
 
 ## Other rules that you'd notice
@@ -33,7 +36,7 @@ Sets:
 - A disabled sewer's bundles stay claimed until a supervisor puts them back.
 - "On the way" is the further sets that the bundles being sewn would complete. "Short of" is what would still have to be cut to use up every piece, counting the unfinished bundles as all good.
 - A size is a band number and cup letters, such as 34B or 75DD. A dye lot's code is up to 16 letters, digits and hyphens. Case and spaces don't matter in either, so "34 b" is 34B.
-- A bundle holds 1 to 9,999 pieces of one part, and one entry makes up to 50 bundles of each part. Its number is never used again, even if it's removed.
+- A bundle holds 1 to 9,999 pieces of one part, and one entry makes up to 50 bundles of each part.
 - A bundle can be finished with no good pieces.
 - A release takes pieces from the lowest-numbered bundles first. It's all or nothing: if too few sets are ready, none are released.
-- A closed dye lot takes no new bundles, and its odd pieces leave the board. Its ready sets and unfinished bundles stay there. It can be reopened. No lot can be erased, and its code never changes.
+- A closed dye lot's odd pieces leave the board. Its ready sets and unfinished bundles stay there. It can be reopened. No lot can be erased, and its code never changes.

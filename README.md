@@ -10,29 +10,37 @@ NOTES.md has the rules, and the questions that the brief leaves open.
 
 ## What's proved and what's tested
 Proved for every mutation, and checked again as each change is saved:
-- A bundle has one sewer, who claimed it themselves. Only they finish it, and only they or a supervisor put it back or recount it.
-- Only a supervisor enters or removes a bundle, changes a dye lot, or makes or takes back a release. A bundle's cut never changes, and a release is never erased.
+- A release has two cups, one band and two straps for each set, all from bundles of its own size and dye lot. Those pieces are filed where its pick list looks for them.
 - The pieces that releases hold from a bundle add up to its count of released pieces. With the first check below, that means no piece is in two releases.
-- A release's pieces all come from bundles of its own size and dye lot.
+- A release keeps all of its pieces until it's taken back, and holds none after that. It's never erased, or edited in any other way.
+- A bundle has one sewer, who claimed it themselves. Only they finish it, and only they or a supervisor put it back or recount it.
+- A bundle's cut never changes, and its number is never used again. A closed lot takes no new bundles.
+- Only a supervisor enters or removes a bundle, changes a dye lot, or makes or takes back a release.
 
-Checked as each change is saved:
+Proved of the server's answers, whatever bundles are saved:
+- Each size's counts of finished, claimed and waiting pieces are what its bundles hold, and the board leaves out no size that has a set ready.
+- A release is accepted just when it asks for no more sets than the board would show as ready at that moment. It saves the size, lot and number that were asked for.
+- No waiting bundle would add more sets than the recommended one, and there is one whenever a bundle is waiting.
+- A sewer's queue has every waiting bundle and no other, each with the sets that it adds, in the order that NOTES.md gives.
+- A claim is accepted just when the bundle is waiting. A finish is accepted just when the caller is sewing the bundle and counts no more than were cut, and it saves that count.
+- For any counts of pieces, the number of sets is the most that they make, and the shortage is just what would use them all up.
+
+The proofs take Stet's store and sign-in on trust, and stop at the value that an export returns. They say nothing of a call that panics, which saves nothing. Only a release is proved not to, apart from the store's own checks and a count past 2^56. Rows that another version of the app saved are only checked at a start, by `State.invariants`.
+
+Checked at run time:
 - A bundle's released pieces are no more than its good ones, and those are no more than were cut.
-- A release has two cups, one band and two straps for each set. That's also proved of the function that makes one.
-
-Proved of the arithmetic, for any counts of pieces:
-- The number of sets is the most that those pieces make, and the shortage is just what would use them all up.
-- A bundle "adds" the difference that it makes to that number, and the ranking puts one that adds the most first.
+- Only a supervisor sets someone else's name.
 
 Only tested:
-- Adding up the bundles into those counts, the order of ties, and that a call which should be allowed is. Generated shifts compare most of that with a model that handles single pieces (src/model.tests).
-- Who may see what, including that a sewer isn't shown who finished another's bundle. They do see who is sewing it at the time.
-- Simultaneous claims and releases, lost replies, crashes and restarts.
-- Everything on the page.
+- That the other calls are accepted when they should be, and do what was asked. That a release takes the oldest pieces first, and that its pick list names them. Which counts go into "on the way" and "short of", which sizes are shown with no set ready, and that nothing is listed twice. In generated shifts, four people compare all of that with a model that handles single pieces (src/shifts.tests and src/model.tests).
+- Who may see what. A finished bundle's ticket is proved to name its sewer only to them or a supervisor, but it's only tested that a query knows who is a supervisor, and that no other reply or refusal gives the name away. Everyone sees who is sewing it at the time.
+- Simultaneous claims, releases, take-backs, recounts and removals, and lost replies, crashes and restarts.
+- Accounts and searches, and everything on the page, including its filter of the queue by part.
 
 Run `stet prove --thorough` and `stet test --thorough --scripts` for all of that. One script needs Python 3.
 
 ## Reading the code
-Start at src/state.stet, which has the data, and then src/rules.stet and src/access.stet. share/sets.stet and share/tally.stet have the arithmetic, and src/picking.stet makes a release. The screens are in site/src/, and their tests are src/*_screen.tests. After changing a saved type, run `stet accept`.
+Start at src/state.stet, which has the data, and then src/rules.stet and src/access.stet. share/sets.stet and share/tally.stet have the arithmetic, and src/picking.stet makes a release. The claims about counts are written in the terms of src/piles.stet and src/ranking.stet. The screens are in site/src/, and their tests are src/*_screen.tests. After changing a saved type, run `stet accept`.
 
 The page uses Stet's look, data tables, dialogs, toasts, icons and avatars. It leaves out extra/sortable, since the queue's order is worked out and not dragged. It also leaves out the combobox and tabs: a plain select holds the few dye lots that are open, and the choice of part is a filter with no panels.
 
