@@ -19,7 +19,7 @@ Proved for every mutation, and checked again as each change is saved:
 
 Proved of the server's answers, whatever bundles are saved:
 - Each size's counts of finished, claimed and waiting pieces are what its bundles hold, and the board leaves out no size that has a set ready.
-- A release is accepted just when it asks for no more sets than the board would show as ready at that moment. It saves the size, lot and number that were asked for.
+- A supervisor's release is accepted just when it asks for no more sets than the board would show as ready at that moment. It saves the size, lot and number that were asked for.
 - No waiting bundle would add more sets than the recommended one, and there is one whenever a bundle is waiting.
 - A sewer's queue has every waiting bundle and no other, each with the sets that it adds, in the order that NOTES.md gives.
 - A claim is accepted just when the bundle is waiting. A finish is accepted just when the caller is sewing the bundle and counts no more than were cut, and it saves that count.
