@@ -43,13 +43,13 @@ pub view Shell(children: view()) in Layout {
         <Icon name={icons.scissors}/><span>"Parts That Make a Set"</span>
       </a>
       <nav>
-        <NavLink section=""><Icon name={icons.layout_grid}/>"Board"</NavLink>
-        <NavLink section="sewing"><Icon name={icons.spool}/>"My sewing"</NavLink>
+        <NavLink to="/"><Icon name={icons.layout_grid}/>"Board"</NavLink>
+        <NavLink to="/sewing"><Icon name={icons.spool}/>"My sewing"</NavLink>
         if @is_supervisor {
-          <NavLink section="bundles"><Icon name={icons.layers}/>"Bundles"</NavLink>
-          <NavLink section="releases"><Icon name={icons.package_check}/>"Releases"</NavLink>
-          <NavLink section="lots"><Icon name={icons.droplets}/>"Dye lots"</NavLink>
-          <NavLink section="people"><Icon name={icons.users}/>"People"</NavLink>
+          <NavLink to="/bundles"><Icon name={icons.layers}/>"Bundles"</NavLink>
+          <NavLink to="/releases"><Icon name={icons.package_check}/>"Releases"</NavLink>
+          <NavLink to="/lots"><Icon name={icons.droplets}/>"Dye lots"</NavLink>
+          <NavLink to="/people"><Icon name={icons.users}/>"People"</NavLink>
         }
       </nav>
       <div class="row">
@@ -66,12 +66,12 @@ pub view Shell(children: view()) in Layout {
   <toasts.ToastList/>
 }
 
-view NavLink(section: Str, children: view()) {
+view NavLink(to: Href, children: view()) {
   // A size's screen is part of the board.
-  live current = router.segments().first() else ""
-  live is_current = @current == section or (@current == "sets" and section == "")
+  live section = router.segments().first() else ""
+  live is_current = "{to}" == "/{if @section == "sets" { "" } else { @section }}"
 
-  <a href="/{section}" aria-current={if @is_current { "page" }}>
+  <a href={to} aria-current={if @is_current { "page" }}>
     children()
   </a>
 }
