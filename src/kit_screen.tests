@@ -75,3 +75,22 @@ test "a size or a lot that doesn't exist is explained" {
     expect tab.is_visible("There's no such size or dye lot.")
   })
 }
+
+test "a recut that's too large for one bundle isn't entered without that part" {
+  play(() => {
+    boss = open_floor()
+    _ = (cut(boss, 6000, :band), cut(boss, 4000, :cup))
+    tab = boss.open_tab("/sets/R-1/34B")
+    expect tab.is_visible("Short of 8,000 cups, 12,000 straps.")
+    tab.click("Enter the recut")
+    tab.click(css("form button"))
+    expect tab.is_visible("Enter a count from 1 to 9,999.") and tab.count(css(".ticket")) == 0
+
+    tab.type("Cups in a bundle", "4000")
+    tab.type("Straps in a bundle", "6000")
+    tab.type("Bundles of each", "2")
+    tab.click(css("form button"))
+    tab.visit("/sets/R-1/34B")
+    expect tab.texts(css(".stats dd")) == ["0", "0", "6,000"]
+  })
+}
