@@ -1,5 +1,6 @@
 import test_tabs { css }
 import server/scenarios { TestClient }
+import ../share/sets { Part }
 import ./account { joined }
 import ./floor { claiming, cut, open_floor, sew }
 import ./main { play }
@@ -92,5 +93,21 @@ test "a recut that's too large for one bundle isn't entered without that part" {
     tab.click(css("form button"))
     tab.visit("/sets/R-1/34B")
     expect tab.texts(css(".stats dd")) == ["0", "0", "6,000"]
+  })
+}
+
+// With only bands cut, a size is short of two cups and two straps for each. With only one of the
+// others, it's short of as many of the third, and of half as many bands.
+test "the recut's form begins with just what the size is short of, however much that is" {
+  (part, count) = (each(Part.cup, Part.band, Part.strap), each(2, 5000, 9998))
+  play(() => {
+    boss = open_floor()
+    for _ in 0..3 { _ = cut(boss, count, part) }
+    sets = if part == :band { 3 * count } else { 3 * count / 2 }
+    tab = boss.open_tab("/sets/R-1/34B")
+    tab.click("Enter the recut")
+    for (other, needed) in [(Part.cup, 2 * sets), (Part.band, sets), (Part.strap, 2 * sets)] {
+      expect tab.value("{other.title} in a bundle") == if other == part { "" } else { "{needed}" }
+    }
   })
 }
