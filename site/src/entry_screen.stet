@@ -1,9 +1,10 @@
 // Where a supervisor enters what comes from the cutting room.
+import editing
 import editing { Draft }
 import icons { Icon }
 import router
 import ../../share/sets { Pieces }
-import ../../src/bundles { CutCount, Cutting }
+import ../../src/bundles { Cutting }
 import ../../src/lots { DyeLot }
 import ../../src/tickets { Ticket }
 import ./kit_card { in_words }
@@ -14,20 +15,12 @@ import ./ticket_card { TicketCard }
 view EntryScreen(
   lot: Text = "",
   size: Text = "",
-  cups: Int = 0,
-  bands: Int = 0,
-  straps: Int = 0,
+  cups: Size = 0,
+  bands: Size = 0,
+  straps: Size = 0,
 ) at "/bundles/new" in Shell {
   live all_lots = await Server.lots.list()
   live open_lots = @all_lots.filter(it => not it.is_closed)
-  live suggested = Cutting {
-    lot,
-    size,
-    cups: CutCount.of(cups),
-    bands: CutCount.of(bands),
-    straps: CutCount.of(straps),
-  }
-
   var entered: List<Ticket> = []
 
   <title>"Enter bundles"</title>
@@ -42,7 +35,9 @@ view EntryScreen(
   } else {
     <CuttingForm
       open_lots={@open_lots}
-      suggested={@suggested}
+      lot={lot}
+      size={size}
+      counts={Pieces { cups, bands, straps }}
       on.enter={@entered = value + @entered}
     />
   }
@@ -59,8 +54,21 @@ view EntryScreen(
   }
 }
 
-view CuttingForm(open_lots: [DyeLot], suggested: Cutting, on.enter: List<Ticket>) {
-  var draft = Draft<Cutting>.blank().preset((edit new) => new.set(suggested))
+view CuttingForm(
+  open_lots: [DyeLot],
+  lot: Text,
+  size: Text,
+  counts: Pieces,
+  on.enter: List<Ticket>,
+) {
+  var draft = Draft<Cutting>.blank().preset((edit new) => {
+    new.set(Cutting { lot, size })
+
+    // These go in as text. One that's too many for a bundle then shows, and stops the form.
+    if counts.cups > 0 { editing.enter(edit new.cups, "{counts.cups}") }
+    if counts.bands > 0 { editing.enter(edit new.bands, "{counts.bands}") }
+    if counts.straps > 0 { editing.enter(edit new.straps, "{counts.straps}") }
+  })
 
   <form
     class="card screen-only"
@@ -81,8 +89,8 @@ view CuttingForm(open_lots: [DyeLot], suggested: Cutting, on.enter: List<Ticket>
           "Dye lot"
           <select value={edit @draft.lot} required>
             <option value="">"Choose…"</option>
-            for lot in open_lots {
-              <option value={lot.code}>"{lot.code} · {lot.look.shade}"</option>
+            for choice in open_lots {
+              <option value={choice.code}>"{choice.code} · {choice.look.shade}"</option>
             }
           </select>
         </label>
