@@ -2,6 +2,7 @@ import test_tabs { css }
 import server/scenarios { becomes_true, kill, start, wait }
 import ../share/sets { Part }
 import ./account { joined }
+import ./bundles { Cutting }
 import ./floor { cut, open_floor, sew, stock, ticket_of }
 import ./main { play }
 import ./people { invited }
@@ -123,5 +124,24 @@ test "one size in two lots is released apart, and a second supervisor signs for 
     tab.reload()
     expect tab.has_text(css("hgroup"), "By Admin")
       and tab.has_text(css(".alert"), "sue took this back")
+  })
+}
+
+test "all of the sets that are shown as ready can be released, even over a million" {
+  set_time_limit(2m)
+  play(() => {
+    boss = open_floor()
+    cutting = Cutting { lot: "R-1", size: "34B", cups: 9999, bands: 4999, straps: 9999, copies: 41 }
+    for _ in 0..5 {
+      for ticket in boss.send(Server.bundles.enter(cutting)) {
+        sew(boss, ticket.number, ticket.cut)
+      }
+    }
+
+    tab = boss.open_tab("/releases")
+    expect tab.texts(css(".ready-sets a")) == ["1,024,795 sets of 34B"]
+    tab.click("Release 34B in R-1")
+    tab.click(css("dialog .primary"))
+    expect tab.texts(css(".slip h2")) == ["1,024,795 sets of 34B"]
   })
 }

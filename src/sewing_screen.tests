@@ -16,6 +16,7 @@ test "a sewer claims a bundle, is told of a bad count, finishes it and corrects 
 
     for (typed, message) in [
       ("49", "This bundle only has 48 cups."),
+      ("10000", "This bundle only has 48 cups."),
       ("-1", "Enter how many pieces are good, from 0 up."),
     ] {
       tab.type("Good cups, out of 48", typed)
