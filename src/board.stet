@@ -6,7 +6,7 @@ import ../share/sets { Pieces }
 import ../share/tally { Tally }
 import ./lots { DyeLot }
 import ./ranking { Offer }
-import ./state { Caller, Pile, State }
+import ./state { Caller, Pile, SetCount, State }
 import ./tickets { Ticket }
 
 pub data SizeStock { key size: Text, tally: Tally }
@@ -167,4 +167,7 @@ pub proof fn ready_sets_can_be_released(
 ) {
   require db.has_tally(lot, size, tally)
   claim db.has_ready(lot, size, sets) == (sets <= tally.ready())
+
+  // A release's own claim only speaks of the numbers that its type lets in.
+  claim if 1 <= sets <= tally.ready() { SetCount.of(sets) is not none }
 }
