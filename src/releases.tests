@@ -25,7 +25,8 @@ test "releases take the oldest pieces first, and each goes on where the last one
     expect picks_of(boss, first) == ["4 cups from 2", "2 bands from 3", "4 straps from 1"]
     expect picks_of(boss, second)
       == ["1 cup from 2", "7 cups from 4", "4 bands from 3", "8 straps from 1"]
-    expect boss.send(Server.releases.release("R-1", "34B", 2)) fails e
+    too_many = each(2, Size.largest())
+    expect boss.send(Server.releases.release("R-1", "34B", too_many)) fails e
       and e.message == "Only 1 set is ready now, so nothing was released."
   })
 }

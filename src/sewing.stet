@@ -5,7 +5,7 @@ import server/backend { Tx, User }
 import ./state { Bundle, Caller, State }
 import ./tickets { Ticket }
 
-pub type GoodCount = Int where 0 <= it <= 9_999, "Enter how many pieces are good, from 0 up."
+pub type GoodCount = Int where it >= 0, "Enter how many pieces are good, from 0 up."
 
 export query ticket(user: User, db: State, number: Int) -> Ticket {
   db.ticket(Caller.of(user), number)

@@ -32,7 +32,7 @@ test "only its sewer finishes a bundle, once, and with no more than was cut" {
         and e.message == "Bundle 1 isn't yours. ann claimed it."
     }
 
-    expect ann.send(Server.sewing.finish(number, 11)) fails e
+    expect ann.send(Server.sewing.finish(number, each(11, Int.max_value()))) fails e
       and e.message == "This bundle only has 10 cups."
     ann.send(Server.sewing.finish(number, 9))
     expect ann.send(Server.sewing.finish(number, 10)) fails e

@@ -72,7 +72,7 @@ BundleIndexes is store.Indexes<Int, Bundle> {
   }
 }
 
-pub type SetCount = Int where 1 <= it <= 1_000_000, "Enter how many sets to release, from 1 up."
+pub type SetCount = Size where it >= 1, "Enter how many sets to release, from 1 up."
 
 // Who did something, and when.
 pub data Stamp { user_id: Text, at: Moment }
