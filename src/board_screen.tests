@@ -99,3 +99,14 @@ test "a part is only drawn filled once there's enough of it finished for a set" 
     expect boss.open_tab("/").attribute(css(".kit path.filled"), "data-part") == "band"
   })
 }
+
+test "a lone cup isn't said to lack parts that are on the shelf" {
+  play(() => {
+    boss = open_floor()
+    sew(boss, cut(boss, 10, :band), 10)
+    sew(boss, cut(boss, 20, :strap), 20)
+    _ = (cut(boss, 1, :cup), cut(boss, 1, :cup))
+    tab = boss.open_tab("/")
+    expect tab.is_visible("Adds no sets yet") and not tab.has_text(css(".worth"), "No spare parts")
+  })
+}
