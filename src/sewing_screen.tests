@@ -1,5 +1,7 @@
 import test_tabs { css }
 import server/scenarios { becomes_true, wait }
+import ../share/sets { Part }
+import ../share/stages { Stage }
 import ./account { joined }
 import ./floor { claiming, cut, open_floor, sew, ticket_of }
 import ./main { play }
@@ -98,5 +100,37 @@ test "a sewer's latest eight finished bundles are listed, newest first" {
 
     listed = ann.open_tab("/sewing").texts(css(".finished small")).map(it => Text(it.cut(',').0))
     expect listed == [1, 2, 3, 4, 5, 6, 7, 8].map(number => "Bundle {number}")
+  })
+}
+
+// What the recommendation may say. A waiting bundle makes a set only if it has enough pieces for
+// one, and both of the other parts have been cut.
+table reason(is_enough: Bool, first: Stage?, second: Stage?) -> Str {
+  false | _              | _              => makes_no_set
+  true  | none           | _              => makes_no_set
+  true  | _              | none           => makes_no_set
+  true  | some(:waiting) | _              => "Its matching parts are still waiting too."
+  true  | _              | some(:waiting) => "Its matching parts are still waiting too."
+  true  | _              | _              => "Its matching parts are finished or being sewn."
+}
+
+const makes_no_set = "It would complete none, even if the other parts' waiting bundles were sewn."
+
+test "the reason under a recommendation is true, wherever the other two parts are" {
+  places: List<Stage?> = [none, :waiting, :sewing, :finished]
+  (cups, bands, straps) = (each(1, 2), places[each(0..4)], places[each(0..4)])
+  play(() => {
+    boss = open_floor()
+    _ = cut(boss, cups, :cup)
+    for (part, place) in [(Part.band, bands), (Part.strap, straps)] {
+      stage = place else continue
+      number = cut(boss, 10, part)
+      if stage == :sewing { boss.send(claiming(number)) }
+      if stage == :finished { sew(boss, number, 10) }
+    }
+
+    tab = boss.open_tab("/sewing")
+    tab.click("Cups")
+    expect tab.texts(css(".worth small")) == [reason(cups == 2, bands, straps)]
   })
 }
