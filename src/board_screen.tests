@@ -107,6 +107,9 @@ test "a lone cup isn't said to lack parts that are on the shelf" {
     sew(boss, cut(boss, 20, :strap), 20)
     _ = (cut(boss, 1, :cup), cut(boss, 1, :cup))
     tab = boss.open_tab("/")
-    expect tab.is_visible("Adds no sets yet") and not tab.has_text(css(".worth"), "No spare parts")
+    expect tab.texts(css(".worth > *")) == [
+      "Adds no sets yet",
+      "It would complete none, even if the other parts' waiting bundles were sewn.",
+    ]
   })
 }

@@ -14,7 +14,7 @@ pub view Recommendation(offer: Offer) {
         <small>"Its matching parts are still waiting too."</small>
       } else {
         <strong>"Adds no sets yet"</strong>
-        <small>"No spare parts have been cut to match it."</small>
+        <small>"It would complete none, even if the other parts' waiting bundles were sewn."</small>
       }
     </div>
     <ClaimButton number={offer.ticket.number} class="primary large">
