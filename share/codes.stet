@@ -38,3 +38,5 @@ expect read_bra_size(each("", "34", "B", "B34", "3B4", "4B", "034B", "34DDDD", "
 
 expect ["100A", "34DD", "34A", "32E", "34D", "34AA"].sorted_by(size => size_order(size))
   == ["32E", "34AA", "34A", "34D", "34DD", "100A"]
+
+expect size_order("32AAA") < size_order("32AA")
