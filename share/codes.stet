@@ -40,3 +40,11 @@ expect ["100A", "34DD", "34A", "32E", "34D", "34AA"].sorted_by(size => size_orde
   == ["32E", "34AA", "34A", "34D", "34DD", "100A"]
 
 expect size_order("32AAA") < size_order("32AA")
+
+test "a whole size chart is sorted by band, and then from the smallest cup to the largest" {
+  cups: List<Text> = [
+    "AAA", "AA", "A", "B", "C", "D", "DD", "DDD", "E", "F", "FF", "G", "GG", "H", "HH", "J", "K",
+  ]
+  chart = [10, 28, 30, 34, 75, 95, 100, 120].flat_map(band => cups.map(cup => "{band}{cup}"))
+  expect chart.reversed().sorted_by(size => size_order(size)) == chart
+}
