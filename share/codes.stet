@@ -23,10 +23,11 @@ fn is_bra_size(text: Str) -> Bool {
 
 pub fn read_bra_size(typed: Str) -> BraSize? { BraSize.of(tidied(typed)) }
 
-// Sorts by band and then by cup. AA is smaller than A, so it's sorted as the character before A.
+// Sorts by band and then by cup. AAA and AA are smaller than A, so they're sorted as the two
+// characters before A.
 pub fn size_order(size: Str) -> (Int, Text) {
   digits = size.bytes.count(c => c.is_digit())
-  (digits, size.replace("AA", "@"))
+  (digits, size.replace("AAA", "?").replace("AA", "@"))
 }
 
 fn tidied(typed: Str) -> Text { typed.trim().replace(" ", "").upper_ascii() }
@@ -36,10 +37,8 @@ expect read_lot_code(each("", " ", "R/2041", "É1", "12345678901234567")) is non
 expect read_bra_size("34 dd") == "34DD" and read_bra_size("100A") == "100A"
 expect read_bra_size(each("", "34", "B", "B34", "3B4", "4B", "034B", "34DDDD", "34É")) is none
 
-expect ["100A", "34DD", "34A", "32E", "34D", "34AA"].sorted_by(size => size_order(size))
-  == ["32E", "34AA", "34A", "34D", "34DD", "100A"]
-
-expect size_order("32AAA") < size_order("32AA")
+expect ["100A", "34DD", "34A", "32E", "34D", "34AA", "34AAA"].sorted_by(size => size_order(size))
+  == ["32E", "34AAA", "34AA", "34A", "34D", "34DD", "100A"]
 
 test "a whole size chart is sorted by band, and then from the smallest cup to the largest" {
   cups: List<Text> = [
