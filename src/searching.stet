@@ -5,3 +5,11 @@ import text_search
 pub fn has_words(words: [Text], texts: [Text]) -> Bool {
   words.all(word => texts.any(text => text_search.contains(text, word)))
 }
+
+// A search goes through every bundle that there has ever been, and its words can come from a link.
+test "a row costs no more to search because a word is long" {
+  words: List<Text> = ["b".repeat(500_000)]
+  for number in 0..200_000 {
+    expect not has_words(words, ["{number}", "bands", "34B", "R-1"])
+  }
+}
