@@ -1,3 +1,4 @@
+import extra/data_table { Query }
 import server/scenarios { kill, start }
 import ./floor { cut, open_floor }
 import ./main { play }
@@ -39,5 +40,14 @@ test "a removed bundle's number isn't used again, even after a restart" {
     kill()
     start([])
     expect cut(boss, 10, :cup) == 2
+  })
+}
+
+test "a search needs all of its words, and ignores their case and accents" {
+  play(() => {
+    boss = open_floor()
+    _ = (cut(boss, 10, :cup), cut(boss, 10, :cup, lot: "R-2"), cut(boss, 10, :band, lot: "R-2"))
+    search = each("r-2 cups", "R-2 CÚPS", "34b 2 cup")
+    expect boss.send(Server.bundles.list(Query { search })).rows.map(it => it.number) == [2]
   })
 }

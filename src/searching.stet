@@ -1,9 +1,10 @@
 // What the supervisors' two long lists share.
 import text_search
 
-// Whether each word is somewhere in one of the texts.
+// Whether each word is somewhere in one of the texts. The words have to be folded already, as those
+// from `Query.search_words` are.
 pub fn has_words(words: [Text], texts: [Text]) -> Bool {
-  words.all(word => texts.any(text => text_search.contains(text, word)))
+  words.all(word => texts.any(text => text_search.fold(text).contains(word)))
 }
 
 // A search goes through every bundle that there has ever been, and its words can come from a link.
