@@ -1,5 +1,7 @@
 // What a sewer does with a bundle. Changes are saved one at a time, so of two people who claim the
 // same bundle, the second finds it taken.
+must only panic explicitly  // So each step is proved to keep Bundle's `where`.
+
 import calls { Edit, Seen }
 import server/backend { Tx, User }
 import ./state { Bundle, Caller, State }
