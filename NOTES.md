@@ -1,9 +1,12 @@
 # Notes
 
 ## Open questions
-- **Does a recommendation count the bundles that are being sewn?** The brief doesn't say. Here it does, at their cut counts, since otherwise two sewers in a row would be sent to fill the same gap. "Ready" never counts them.
-- **May a release be undone?** Here a supervisor can take one back, to mend a slip, and its pieces can then be released again. The app can't tell whether they really came back from assembly.
-- **May a sewer hold several bundles?** The brief only limits a bundle to one sewer, so here they may.
+- **Does a recommendation count the bundles that are being sewn?** The brief doesn't say. Here it does, at their cut counts, since otherwise two sewers in a row would be sent to fill the same gap. "Ready" never counts them. But a bundle that nobody is working on counts too, even a disabled sewer's. Until it's put back, its sets show as on the way, and a waiting bundle that could complete them is said to add none. The alternatives are to count only finished pieces, or to put a sewer's bundles back when they're disabled.
+- **May a release be undone?** Here any supervisor can take one back, however old it is, and its pieces can then be released again. The app can't tell whether they really came back from assembly, so this is the one way for two pick lists to name the same pieces. It could be limited to the same day, or to admins.
+- **May a sewer hold several bundles?** The brief only limits a bundle to one sewer, so here they may, with no limit. One sewer can claim everything, and a supervisor then has to put the bundles back one by one.
+- **Who has the last word on a count?** A sewer can recount their own bundle at any time, even after a supervisor has lowered it, and nothing shows who changed a count. Raising one makes sets ready that may not be on the shelf. A supervisor's count could be made final.
+- **Should closing a lot write off its odd pieces?** Here they're only hidden, so that reopening it brings them back. The board and each sewer's queue still read them after every change on the floor. That takes about 0.01 s for 250 closed lots of 20 sizes, and 0.1 s for 2,500, for each open screen. Writing them off would stop that growth, but they could then never be used.
+- **Which sizes does the factory make?** A band has two or three digits and a cup up to three letters, so 8B and 34DDDD are refused. Two names for one size, such as 34DD and 34E, are never matched.
 
 ## Rules that always hold
 Who may do what:
@@ -36,7 +39,8 @@ Sets:
 - A disabled sewer's bundles stay claimed until a supervisor puts them back.
 - "On the way" is the further sets that the bundles being sewn would complete. "Short of" is what would still have to be cut to use up every piece, counting the unfinished bundles as all good.
 - A size is a band number and cup letters, such as 34B or 75DD. A dye lot's code is up to 16 letters, digits and hyphens. Case and spaces don't matter in either, so "34 b" is 34B.
-- A bundle holds 1 to 9,999 pieces of one part, and one entry makes up to 50 bundles of each part.
+- A bundle holds 1 to 9,999 pieces of one part, and one entry makes up to 50 bundles of each part. A recut's form begins with the whole shortage, and the supervisor has to split a larger one.
+- Two people may have the same name, and a name can't be changed once its invitation has been accepted.
 - A bundle can be finished with no good pieces.
 - A release takes pieces from the lowest-numbered bundles first. It's all or nothing: if too few sets are ready, none are released.
 - A closed dye lot's odd pieces leave the board. Its ready sets and unfinished bundles stay there. It can be reopened. No lot can be erased, and its code never changes.

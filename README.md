@@ -19,23 +19,24 @@ Proved for every mutation, and checked again as each change is saved:
 
 Proved of the server's answers, whatever bundles are saved:
 - Each size's counts of finished, claimed and waiting pieces are what its bundles hold, and the board leaves out no size that has a set ready.
-- A supervisor's release is accepted just when it asks for no more sets than the board would show as ready at that moment. It saves the size, lot and number that were asked for.
+- A supervisor's release is accepted just when it asks for at least one set, and no more than the board would show as ready at that moment. It saves the size, lot and number that were asked for.
 - No waiting bundle would add more sets than the recommended one, and there is one whenever a bundle is waiting.
 - A sewer's queue has every waiting bundle and no other, each with the sets that it adds, in the order that NOTES.md gives.
 - A claim is accepted just when the bundle is waiting. A finish is accepted just when the caller is sewing the bundle and counts no more than were cut, and it saves that count.
+- No finish or recount leaves a bundle with more good pieces than were cut, or fewer than have been released.
 - For any counts of pieces, the number of sets is the most that they make, and the shortage is just what would use them all up.
 
 The proofs take Stet's store and sign-in on trust, and stop at the value that an export returns. They say nothing of a call that panics, which saves nothing. Only a release is proved not to, apart from the store's own checks and a count past 2^56. Rows that another version of the app saved are only checked at a start, by `State.invariants`.
 
 Checked at run time:
-- A bundle's released pieces are no more than its good ones, and those are no more than were cut.
+- Whatever saves a bundle, its released pieces are no more than its good ones, and those are no more than were cut.
 - Only a supervisor sets someone else's name.
 
 Only tested:
 - That the other calls are accepted when they should be, and do what was asked. That a release takes the oldest pieces first, and that its pick list names them. Which counts go into "on the way" and "short of", which sizes are shown with no set ready, and that nothing is listed twice. In generated shifts, four people compare all of that with a model that handles single pieces (src/shifts.tests and src/model.tests).
 - Who may see what. A finished bundle's ticket is proved to name its sewer only to them or a supervisor, but it's only tested that a query knows who is a supervisor, and that no other reply or refusal gives the name away. Everyone sees who is sewing it at the time.
 - Simultaneous claims, releases, take-backs, recounts and removals, and lost replies, crashes and restarts.
-- Accounts and searches, and everything on the page, including its filter of the queue by part.
+- Accounts and searches, and everything on the page, including its filter of the queue by part, and where each link leads.
 
 Run `stet prove --thorough` and `stet test --thorough --scripts` for all of that. One script needs Python 3.
 

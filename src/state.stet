@@ -55,8 +55,8 @@ pub data Bundle {
 // The good pieces that are still on the shelf.
 fn Bundle.left(self) -> Size { @good - @released }
 
-// A bundle leaves the floor once it's finished and has no pieces left, so the board's work doesn't
-// grow with the factory's history.
+// A bundle leaves the floor once it's finished and has no pieces left. One with odd pieces stays,
+// even in a closed lot, so the board reads it every time (see the open questions in NOTES.md).
 data BundleIndexes {
   on_floor: store.Index<(Text, Text)>,      // by dye lot and size
   sewer: store.Index<(Text, Int, Moment)>,  // by sewer, stage and time
