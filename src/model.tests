@@ -152,6 +152,16 @@ pub fn Model.put_back(edit self, person: Person, number: Int) -> Bool {
   true
 }
 
+pub fn Model.disable(edit self, person: Person, leaver: Person) -> Bool {
+  is_above = if person == :admin { leaver != :admin } else { not leaver.is_supervisor }
+  if not person.is_supervisor or not is_above { return false }
+  for number in @bundles_at(:sewing) {
+    if @sewers.get(number) == leaver { _ = @put_back(person, number) }
+  }
+
+  true
+}
+
 pub fn Model.finish(edit self, person: Person, number: Int, good: Int) -> Bool {
   if @stage(number) != :sewing or @sewers.get(number) != person { return false }
   if good > @count(number, _ => true) { return false }

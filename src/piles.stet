@@ -74,3 +74,24 @@ pub spec fn State.has_tally(self, lot: Text, size: Text, tally: Tally) -> Bool {
     }
   }
 }
+
+// ## Who is sewing what
+
+pub spec fn State.is_sewing(self, user_id: Text, number: Int) -> Bool {
+  @bundles.row(number) is some(bundle) and bundle.stage == :sewing and bundle.sewer_id == user_id
+}
+
+pub spec fn State.sews_nothing(self, user_id: Text) -> Bool {
+  every number: Int { not @is_sewing(user_id, number) }
+}
+
+// Whether the bundles that they were sewing are waiting, and every other is as it was.
+pub spec fn State.has_put_back_only(self, before: State, user_id: Text) -> Bool {
+  every number: Int {
+    if before.is_sewing(user_id, number) {
+      @is_waiting(number)
+    } else {
+      identical(@bundles.row(number), before.bundles.row(number))
+    }
+  }
+}

@@ -7,13 +7,13 @@ import ../share/codes
 import ../share/sets { Part }
 import ../share/stages { Stage }
 import ../share/tally { Tally }
-import ./account { joined }
+import ./account { joined, signed_in }
 import ./board
 import ./floor { claiming, cut, open_floor, recounting, ticket_of }
 import ./lots
 import ./main { play }
 import ./model { Model, Person, Shelf }
-import ./people { invited }
+import ./people { id_of, invited }
 import ./releases
 import ./sewing
 import ./tickets { Ticket }
@@ -31,13 +31,14 @@ type Kind =
   | take_back
   | remove
   | close_or_reopen
+  | disable
 
 type Count = Int where 0 <= it <= 7
 type Choice = Int where 0 <= it <= 20
 
-// Each kind reads the fields that it needs. `choice` picks among the bundles or releases that there
-// are by then. Few random moves would be allowed, so a careful one goes to a bundle at the right
-// stage, and is handed to someone who may make it.
+// Each kind reads the fields that it needs. `choice` picks among the people, bundles or releases
+// that there are by then. Few random moves would be allowed, so a careful one goes to a bundle at
+// the right stage, and is handed to someone who may make it.
 data Move {
   kind: Kind,
   person: Person = :sue,
@@ -122,6 +123,21 @@ fn Shift.play(edit self, move: Move) -> Bool {
       @model.take_back(person, number),
       refuses(() => client.send(Server.releases.take_back(number))),
     )
+    :disable => {
+      leaver = Person.all[move.choice % Person.all.size]
+      id = id_of(@clients[Int(Person.admin)], leaver.name)
+      disabling = Server.people.set_disabled(id, true)
+      outcome = (@model.disable(person, leaver), refuses(() => client.send(disabling)))
+
+      // They come back once the floor has been compared, so that the shift keeps its four people.
+      @compare(person)
+      if not outcome.1 {
+        client.send(Server.people.set_disabled(id, false))
+        @clients[Int(leaver)] = signed_in(leaver.name)
+      }
+
+      outcome
+    }
   }
 
   expect is_allowed != is_refused
