@@ -1,7 +1,6 @@
 # Notes
 
 ## Open questions
-- **Does a recommendation count the bundles that are being sewn?** The brief doesn't say. Here it does, at their cut counts, since otherwise two sewers in a row would be sent to fill the same gap. "Ready" never counts them. But a bundle that nobody is working on counts too, even a disabled sewer's. Until it's put back, its sets show as on the way, and a waiting bundle that could complete them is said to add none. The alternatives are to count only finished pieces, or to put a sewer's bundles back when they're disabled.
 - **May a release be undone?** Here any supervisor can take one back, however old it is, and its pieces can then be released again. The app can't tell whether they really came back from assembly, so this is the one way for two pick lists to name the same pieces. It could be limited to the same day, or to admins.
 - **May a sewer hold several bundles?** The brief only limits a bundle to one sewer, so here they may, with no limit. One sewer can claim everything, and a supervisor then has to put the bundles back one by one.
 - **Who has the last word on a count?** A sewer can recount their own bundle at any time, even after a supervisor has lowered it, and nothing shows who changed a count. Raising one makes sets ready that may not be on the shelf. A supervisor's count could be made final.
@@ -20,6 +19,7 @@ Who may do what:
 Bundles:
 - A bundle has only one sewer. Nobody can claim one that's taken, or claim one for someone else.
 - Only a bundle's sewer can finish it, and a finished bundle stays finished.
+- Disabling someone leaves them sewing no bundle, even if they claim one at that moment.
 - A bundle's part, size, dye lot and cut count never change, and only a waiting bundle can be removed.
 - A bundle's number is never used again, even if it's removed.
 - A closed dye lot takes no new bundles.
@@ -35,8 +35,11 @@ Sets:
 
 ## Other rules that you'd notice
 - Among bundles that add equally many sets, the first is the one that would add the most if the other two parts' waiting bundles were sewn too. After that, the oldest is first.
+- Bundles that are being sewn count toward the recommendation, at their cut counts. "Ready" never counts them.
 - A sewer may claim any waiting bundle, and not just the recommended one. If they choose one part on their own screen, they're recommended the best bundle of that part.
-- A disabled sewer's bundles stay claimed until a supervisor puts them back.
+- Disabling someone, of any role, puts back every bundle that they're sewing, in the same step. A refused disabling puts nothing back, finished bundles don't change, and enabling them again claims nothing.
+- If they hold any bundles, the People screen asks first and gives the numbers. If they claim another before the answer, that's put back too, and a notice says which to collect.
+- Bundles that an earlier version left with a disabled person stay claimed until a supervisor puts them back.
 - "On the way" is the further sets that the bundles being sewn would complete. "Short of" is what would still have to be cut to use up every piece, counting the unfinished bundles as all good.
 - A size is a band number and cup letters, such as 34B or 75DD. A dye lot's code is up to 16 letters, digits and hyphens. Case and spaces don't matter in either, so "34 b" is 34B.
 - A bundle holds 1 to 9,999 pieces of one part, and one entry makes up to 50 bundles of each part. A recut's form begins with the whole shortage, and the supervisor has to split a larger one.

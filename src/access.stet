@@ -114,6 +114,13 @@ pub fn State.own_tickets(self, caller: Caller, stage: Stage, limit: Size) -> Lis
   rows.map(row => @as_ticket(caller, row.key(), row.value()))
 }
 
+// The bundles that someone is sewing. Everyone may know that.
+pub fn State.numbers_held_by(self, user_id: Text) -> List<Int> {
+  claim every number: Int { result.has(number) == @is_sewing(user_id, number) }
+
+  @bundles.all_by(it => it.sewer).under((user_id, Int(Stage.sewing))).keys()
+}
+
 // The numbers of the bundles that have all the words, and are at one of the stages, newest first.
 pub fn State.find_bundles(self, caller: Caller, words: [Text], wanted: [Stage]) -> List<Int> {
   var numbers = List<Int>()
@@ -169,6 +176,16 @@ pub fn State.bundle_for(self, caller: Caller, step: Step, number: Int) -> Bundle
 
 pub fn State.put_bundle(edit self, number: Int, take bundle: Bundle) {
   @bundles.put(number, bundle)
+}
+
+// Puts back every bundle that someone is sewing, and returns their numbers.
+pub fn State.put_back_all(edit self, user_id: Text, now: Moment) -> List<Int> {
+  claim @has_put_back_only(old self, user_id)
+  claim every number: Int { result.has(number) == (old self).is_sewing(user_id, number) }
+
+  numbers = @numbers_held_by(user_id)
+  for number in numbers { @bundles.put(number, @listed_bundle(number).put_back(now)) }
+  numbers
 }
 
 pub fn State.remove_bundle(edit self, number: Int) {

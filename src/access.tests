@@ -73,7 +73,7 @@ const only_for_supervisors = """
 
 const only_for_admins = """
   /_calls/people/* except /_calls/people/list /_calls/people/invite /_calls/people/withdraw
-  /_calls/people/set_disabled
+  /_calls/people/set_disabled /_calls/people/bundles_held
   """
 
 // This is called for each of two users, on one server. If the test can't make an export work, it
@@ -83,7 +83,7 @@ fn set_up_users(name: Str) -> Customer {
   expect signed_out.post("/_calls/sign_out", "").status() == 204
   (supervisor, _) = invited("boss-{name}", :supervisor)
   (leaver, leaver_id) = invited("left-{name}", :supervisor)
-  admin.send(Server.people.set_disabled(leaver_id, true))
+  _ = admin.send(Server.people.set_disabled(leaver_id, true))
   Customer {
     people: [copy admin, copy supervisor, copy sewer],
     refused: [

@@ -79,21 +79,31 @@ export mutation set_role(staff: Staff, edit _db: State, edit tx: Tx, id: Text, r
   members.set_role(edit tx, id, role.rank(), members.as_staff(staff), database)
 }
 
-// For someone who has left. They're signed out and can't sign in, and their rows stay.
+// The numbers of the bundles that disabling them would put back.
+export query bundles_held(_: Staff, db: State, id: Text) -> List<Int> { db.numbers_held_by(id) }
+
+// For someone who has left. They're signed out and can't sign in, and a claim of theirs that's on
+// its way is refused. Returns the numbers of the bundles that they were sewing, which wait again.
 export mutation set_disabled(
   staff: Staff,
   edit db: State,
   edit tx: Tx,
   id: Text,
   is_disabled: Bool,
-) {
+) -> List<Int> {
   claim if succeeds and is_disabled { db.sews_nothing(id) }
   claim if succeeds and is_disabled { db.has_put_back_only(old db, id) }
+  claim if succeeds and is_disabled {
+    every number: Int { result.has(number) == (old db).is_sewing(id, number) }
+  }
+
   claim if succeeds and not is_disabled { identical(db, old db) }
 
   if is_disabled {
     members.disable(edit tx, id, members.as_staff(staff), database)
+    db.put_back_all(id, tx.now)
   } else {
     members.enable(edit tx, id, members.as_staff(staff), database)
+    []
   }
 }

@@ -44,7 +44,7 @@ export mutation put_back(edit db: State, edit tx: Tx, seen: Seen<Ticket>) {
   (caller, number) = (Caller.making(tx), seen.value.number)
   bundle = db.bundle_for(caller, :put_back, number)
   seen.check_unchanged(db.ticket(caller, number))
-  db.put_bundle(number, Bundle { ..bundle, stage: :waiting, since: tx.now, sewer_id: none })
+  db.put_bundle(number, bundle.put_back(tx.now))
 }
 
 pub data Recount { good: GoodCount }

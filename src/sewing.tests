@@ -67,15 +67,13 @@ test "a claim races the bundle's removal, and just one of them succeeds" {
   })
 }
 
-test "a disabled sewer's bundle stays claimed until a supervisor puts it back" {
+test "a disabled sewer can't finish their bundle, and another sewer can claim it" {
   play(() => {
     (boss, (ann, ann_id), bo) = (open_floor(), invited("ann"), joined("bo"))
     number = cut(boss, 10, :cup)
     ann.send(claiming(number))
-    boss.send(Server.people.set_disabled(ann_id, true))
+    expect boss.send(Server.people.set_disabled(ann_id, true)) == [number]
     expect ann.send(Server.sewing.finish(number, 10)) fails e and e.kind is :signed_out
-    expect bo.send(claiming(number)) fails e and e.message == "ann already claimed bundle 1."
-    boss.send(Server.sewing.put_back(Seen.of(ticket_of(boss, number))))
     sew(bo, number, 10)
   })
 }

@@ -132,7 +132,7 @@ fn Shift.play(edit self, move: Move) -> Bool {
       // They come back once the floor has been compared, so that the shift keeps its four people.
       @compare(person)
       if not outcome.1 {
-        client.send(Server.people.set_disabled(id, false))
+        _ = client.send(Server.people.set_disabled(id, false))
         @clients[Int(leaver)] = signed_in(leaver.name)
       }
 

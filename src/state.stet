@@ -55,6 +55,11 @@ pub data Bundle {
 // The good pieces that are still on the shelf.
 fn Bundle.left(self) -> Size { @good - @released }
 
+// The bundle as it is once it's waiting again.
+pub fn Bundle.put_back(self, now: Moment) -> Bundle {
+  Bundle { ..self, stage: :waiting, since: now, sewer_id: none }
+}
+
 // A bundle leaves the floor once it's finished and has no pieces left. One with odd pieces stays,
 // even in a closed lot, so the board reads it every time (see the open questions in NOTES.md).
 data BundleIndexes {

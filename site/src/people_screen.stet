@@ -1,6 +1,9 @@
 // The supervisors' list of accounts. For anyone else the query is refused, and they get the error
 // page.
 import avatar { Avatar }
+import locale
+import widgets/dialog
+import widgets/toasts
 import ../../src/account
 import ../../src/people { Person }
 import ../../src/roles { Role }
@@ -65,7 +68,13 @@ view PersonRow(person: Person, is_admin: Bool) {
       verb = if person.is_disabled { "Enable" } else { "Disable" }
       <button
         aria-label="{verb} {person.email}"
-        on.click={await Server.people.set_disabled(person.id, not person.is_disabled)}
+        on.click={
+          if person.is_disabled {
+            _ = await Server.people.set_disabled(person.id, false)
+          } else {
+            await disable(person)
+          }
+        }
       >
         {verb}
       </button>
@@ -79,4 +88,25 @@ view PersonRow(person: Person, is_admin: Bool) {
       }
     }
   </li>
+}
+
+fn disable(person: Person) {
+  held = await Server.people.bundles_held(person.id)
+  if not held.is_empty() {
+    question = "Disable {person.name}?"
+    detail = "This puts back {bundles_named(held)}, which you'll need to collect from them."
+    if not await dialog.confirm(question, detail: detail, accept: "Disable and put back") { return }
+  }
+
+  // They can go on claiming and finishing while the question is open.
+  put_back = await Server.people.set_disabled(person.id, true)
+  if put_back.any(number => not held.has(number)) {
+    notice = "{person.name} had just claimed more. Collect {bundles_named(put_back)} from them."
+    toasts.show(notice, kind: :warning, duration: 0s)
+  }
+}
+
+fn bundles_named(numbers: [Int]) -> Text {
+  noun = if numbers.size == 1 { "bundle" } else { "bundles" }
+  "{noun} {locale.list(numbers.sorted().map(number => "{number}"))}"
 }
