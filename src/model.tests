@@ -24,6 +24,8 @@ pub data Piece { bundle: Int, shelf: Shelf, part: Part, place: Place }
 pub data Model {
   pieces: List<Piece> = [],
   sewers: Map<Int, Person> = Map(),  // by bundle
+  recounts: Map<Int, (Person, Int)> = Map(),  // by bundle: who last changed it, and from what
+  final_counts: Set<Int> = Set(),  // the bundles whose count a supervisor has ever changed
   closed_lots: Set<Text> = Set(),
   bundles: Int = 0,
   releases: Int = 0,
@@ -113,6 +115,11 @@ pub fn Model.answers_for(self, person: Person, number: Int) -> Bool {
   person.is_supervisor or @sewers.get(number) == person
 }
 
+pub fn Model.may_recount(self, person: Person, number: Int) -> Bool {
+  if @final_counts.has(number) { return person.is_supervisor }
+  @stage(number) == :finished and @answers_for(person, number)
+}
+
 // ## Moves
 // Each returns whether it's allowed, and changes nothing if it isn't.
 
@@ -171,9 +178,13 @@ pub fn Model.finish(edit self, person: Person, number: Int, good: Int) -> Bool {
 }
 
 pub fn Model.recount(edit self, person: Person, number: Int, good: Int) -> Bool {
-  if @stage(number) != :finished or not @answers_for(person, number) { return false }
+  if not @may_recount(person, number) { return false }
   gone = @count(number, it => it is :released(_))
   if good < gone or good > @count(number, _ => true) { return false }
+  was = @good(number)
+  if good == was { return true }
+  @recounts[number] = (person, was)
+  if person.is_supervisor { @final_counts.add(number) }
   @move_bundle(number, :shelved, :spoiled)
   @move_bundle(number, :spoiled, :shelved, limit: good - gone)
   true

@@ -10,7 +10,7 @@ pub State is saved_state.Stored {
   fn rules(before: State, after: State, edit tx: saved_state.Tx) {
     // A new table won't compile until it's listed here.
     State { names, lots, bundles, last_bundle_number, releases, picks } = after
-    author = Author { id: tx.user_id, is_supervisor: tx.role >= Role.supervisor.rank() }
+    author = Author { id: tx.user_id, is_supervisor: tx.role >= Role.supervisor.rank(), at: tx.now }
 
     only_own_name = names.all_changes(before.names, (member_id, _, _) => member_id == author.id)
     tx.guard_rule(
@@ -61,6 +61,19 @@ pub State is saved_state.Stored {
       bundles.all_changes(before.bundles, (_, was, now) => is_fair_step(author, was, now)),
     )
     proved require kept_steps
+
+    kept_final_counts = tx.keeps_rule(
+      "a sewer never changes a count that a supervisor has corrected",
+      bundles.all_changes(before.bundles, (_, was, now) => keeps_final_count(author, was, now)),
+    )
+    proved require kept_final_counts
+
+    // The rule above goes by this record, so nothing may skip it, forge it or erase it.
+    kept_corrections = tx.keeps_rule(
+      "a bundle records the latest change to its count",
+      bundles.all_changes(before.bundles, (_, was, now) => records_correction(author, was, now)),
+    )
+    proved require kept_corrections
 
     kept_releases = tx.keeps_rule(
       "only a supervisor makes a release, and all that can happen to it is to be taken back once",
@@ -137,8 +150,8 @@ pub State is saved_state.Stored {
   }
 }
 
-// Whoever is making a change.
-data Author { id: Text, is_supervisor: Bool }
+// Whoever is making a change, and when that is by the server's clock.
+data Author { id: Text, is_supervisor: Bool, at: Moment }
 
 // In each of these, `was` is none for a row that's being added, and `now` for one that's removed.
 
@@ -163,6 +176,23 @@ fn is_fair_step(author: Author, was: Bundle?, now: Bundle?) -> Bool {
     (:waiting, _) => true
     (:sewing, :finished) => is_theirs
     (_, _) => is_theirs or author.is_supervisor
+  }
+}
+
+fn keeps_final_count(author: Author, was: Bundle?, now: Bundle?) -> Bool {
+  author.is_supervisor or was?.correction?.is_by_supervisor != true or now?.good == was?.good
+}
+
+fn records_correction(author: Author, was: Bundle?, now: Bundle?) -> Bool {
+  (some(earlier), some(later)) = (was, now) else return true
+  if earlier.stage != :finished or later.good == earlier.good {
+    return later.correction == earlier.correction
+  }
+
+  later.correction == Correction {
+    made: Stamp { user_id: author.id, at: author.at },
+    is_by_supervisor: author.is_supervisor,
+    good_before: earlier.good,
   }
 }
 

@@ -215,7 +215,7 @@ fn Shift.compare_ticket(self, viewer: Person, ticket: Ticket) {
   expect ticket.good == @model.good(number)
   expect ticket.released == @model.count(number, it => it is :released(_))
   expect ticket.may_put_back == (stage == :sewing and is_theirs)
-  expect ticket.may_recount == (stage == :finished and is_theirs)
+  expect ticket.may_recount == @model.may_recount(viewer, number)
   expect ticket.may_remove == (stage == :waiting and viewer.is_supervisor)
   sewer = @model.sewers.get(number).map(it => Text(it.shown_as))
   expect ticket.sewer == if stage == :sewing or is_theirs { sewer } else { none }

@@ -36,8 +36,11 @@ pub data Kit { lot: Text, size: BraSize }
 
 pub type CutCount = Int where 1 <= it <= 9_999, "Enter a count from 1 to 9,999."
 
-// Cut pieces of one part. `since` is when it reached its stage, and `released` is how many of its
-// good pieces have gone to assembly.
+// A change to a finished bundle's count. `is_by_supervisor` goes by the person's role at the time.
+pub data Correction { made: Stamp, is_by_supervisor: Bool, good_before: Size }
+
+// Cut pieces of one part. `since` is when it reached its stage, `released` is how many of its good
+// pieces have gone to assembly, and `correction` is the latest recount that changed its count.
 pub data Bundle {
   kit: Kit,
   part: Part,
@@ -47,9 +50,10 @@ pub data Bundle {
   sewer_id: Text? = none,
   good: Size = 0,
   released: Size = 0,
+  correction: Correction? = none,
 }
   where released <= good <= cut
-    and (stage == :finished or good == 0)
+    and (stage == :finished or (good == 0 and correction is none))
     and (stage == :waiting) == (sewer_id is none)
 
 // The good pieces that are still on the shelf.

@@ -113,9 +113,61 @@ test "only its sewer finishes a bundle, and it stays finished" {
 }
 
 test "only its sewer or a supervisor puts a bundle back or recounts it" {
-  (number, changed) = each((2, waiting), (3, Bundle { ..finished, good: 9, released: 2 }))
-  expect is_allowed(each("ann", "sue"), db => db.bundles.put(number, changed))
-  expect breaks("put it back or recount it", "bo", db => db.bundles.put(number, changed))
+  user_id = each("ann", "sue")
+  expect is_allowed(user_id, db => db.bundles.put(2, waiting))
+  expect is_allowed(user_id, db => force_count(edit db, 9, correction_by(user_id)))
+  rule = "put it back or recount it"
+  expect breaks(rule, "bo", db => db.bundles.put(2, waiting))
+  expect breaks(rule, "bo", db => force_count(edit db, 9, correction_by("bo")))
+}
+
+fn correction_by(user_id: Str, good_before: Size = 8) -> Correction {
+  made = Stamp { user_id, at: Moment.epoch() }
+  Correction { made, is_by_supervisor: user_id == "sue", good_before }
+}
+
+// Saves any count and any record of it in bundle 3, which begins with 8 good.
+fn force_count(edit db: State, good: Size, correction: Correction?) {
+  db.bundles.put(3, Bundle { ..finished, good, released: 2, correction })
+}
+
+test "a sewer never changes a count that a supervisor has corrected" {
+  var corrected = sample_state()
+  force_count(edit corrected, 6, correction_by("sue"))
+  good = each(5, 8)
+  expect is_allowed(
+    "sue",
+    db => force_count(edit db, good, correction_by("sue", 6)),
+    copy corrected,
+  )
+  expect breaks(
+    "a sewer never",
+    "ann",
+    db => force_count(edit db, good, correction_by("ann", 6)),
+    copy corrected,
+  )
+  expect breaks(
+    "records the latest",
+    each("ann", "sue"),
+    db => force_count(edit db, 6, none),
+    corrected,
+  )
+}
+
+test "a bundle records the latest change to its count, truly, and nothing else" {
+  (rule, honest) = ("records the latest", correction_by("sue"))
+  records: List<Correction?> = [
+    none,
+    Correction { ..honest, is_by_supervisor: false },
+    Correction { ..honest, good_before: 7 },
+    Correction { ..honest, made: Stamp { ..honest.made, user_id: "ann" } },
+    Correction { ..honest, made: Stamp { ..honest.made, at: honest.made.at + 1h } },
+  ]
+  for record in records {
+    expect breaks(rule, "sue", db => force_count(edit db, 9, record))
+  }
+
+  expect breaks(rule, "sue", db => force_count(edit db, 8, honest))
 }
 
 // ## Releases
