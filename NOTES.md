@@ -3,7 +3,6 @@
 ## Open questions
 - **May a release be undone?** Here any supervisor can take one back, however old it is, and its pieces can then be released again. The app can't tell whether they really came back from assembly, so this is the one way for two pick lists to name the same pieces. It could be limited to the same day, or to admins.
 - **May a sewer hold several bundles?** The brief only limits a bundle to one sewer, so here they may, with no limit. One sewer can claim everything, and a supervisor then has to put the bundles back one by one.
-- **Who has the last word on a count?** A sewer can recount their own bundle at any time, even after a supervisor has lowered it, and nothing shows who changed a count. Raising one makes sets ready that may not be on the shelf. A supervisor's count could be made final.
 - **Should closing a lot write off its odd pieces?** Here they're only hidden, so that reopening it brings them back. The board and each sewer's queue still read them after every change on the floor. That takes about 0.01 s for 250 closed lots of 20 sizes, and 0.1 s for 2,500, for each open screen. Writing them off would stop that growth, but they could then never be used.
 - **Which sizes does the factory make?** A band has two or three digits and a cup up to three letters, so 8B and 34DDDD are refused. Two names for one size, such as 34DD and 34E, are never matched.
 
@@ -14,6 +13,7 @@ Who may do what:
 - A **supervisor** can do all that, and also keeps the dye lots, enters and removes bundles, puts back or recounts anyone's bundle, releases sets, takes releases back, and invites or disables sewers.
 - An **admin** is a supervisor who also gives out roles.
 - Once a bundle is finished, only its sewer and the supervisors are shown who sewed it.
+- Only a bundle's sewer and the supervisors are shown or sent its latest recount.
 - Only supervisors are shown other people's email addresses.
 
 Bundles:
@@ -23,6 +23,7 @@ Bundles:
 - A bundle's part, size, dye lot and cut count never change, and only a waiting bundle can be removed.
 - A bundle's number is never used again, even if it's removed.
 - A closed dye lot takes no new bundles.
+- A sewer never changes a count that a supervisor has corrected.
 - A bundle never has more good pieces than were cut, or fewer than have been released from it.
 
 Sets:
@@ -45,5 +46,7 @@ Sets:
 - A bundle holds 1 to 9,999 pieces of one part, and one entry makes up to 50 bundles of each part. A recut's form begins with the whole shortage, and the supervisor has to split a larger one.
 - Two people may have the same name, and a name can't be changed once its invitation has been accepted.
 - A bundle can be finished with no good pieces.
+- Once a supervisor or an admin has changed a bundle's count, only a supervisor or an admin may change it again, up or down. What matters is a person's role when they recount, so someone who is demoted can't change a count that they corrected as a supervisor.
+- A bundle's own screen shows its latest recount: who made it, when, and the count before. A recount that's refused, or that leaves the count as it was, records nothing and locks nothing. A bundle that an earlier version saved counts as never recounted.
 - A release takes pieces from the lowest-numbered bundles first. It's all or nothing: if too few sets are ready, none are released.
 - A closed dye lot's odd pieces leave the board. Its ready sets and unfinished bundles stay there. It can be reopened. No lot can be erased, and its code never changes.

@@ -31,10 +31,21 @@ fn State.sewer_name(self, caller: Caller, bundle: Bundle) -> Text? {
   @names.get(try shown_sewer(caller, bundle))
 }
 
+fn State.shown_recount(self, caller: Caller, bundle: Bundle) -> LastRecount? {
+  if bundle.sewer_id != caller.id and not caller.is_supervisor { return none }
+  bundle.correction.map(it => LastRecount {
+    name: account.name_of(self, it.made.user_id),
+    at: it.made.at,
+    good_before: it.good_before,
+  })
+}
+
 fn State.as_ticket(self, caller: Caller, number: Int, bundle: Bundle) -> Ticket {
   claim if result.stage == :finished and result.sewer is not none {
     bundle.sewer_id == caller.id or caller.is_supervisor
   }
+
+  claim if result.last_recount is not none { bundle.sewer_id == caller.id or caller.is_supervisor }
 
   Ticket {
     number,
@@ -47,6 +58,7 @@ fn State.as_ticket(self, caller: Caller, number: Int, bundle: Bundle) -> Ticket 
     sewer: @sewer_name(caller, bundle),
     good: bundle.good,
     released: bundle.released,
+    last_recount: @shown_recount(caller, bundle),
     may_put_back: caller.refusal(:put_back, bundle) is none,
     may_recount: caller.refusal(:recount, bundle) is none,
     may_remove: caller.is_supervisor and bundle.stage == :waiting,
@@ -138,25 +150,35 @@ pub fn State.find_bundles(self, caller: Caller, words: [Text], wanted: [Stage]) 
 // ## Changing bundles
 
 pub type Step = start | finish | put_back | recount
-type Refusal = taken | not_claimed | not_finished | already_finished | not_yours
+type Refusal = taken | not_claimed | not_finished | already_finished | not_yours | final_count
 
 // Tickets ask this too, so the page offers only what the server would allow.
 fn Caller.refusal(self, step: Step, bundle: Bundle) -> Refusal? {
-  step_rules(step, bundle.stage, is_theirs: bundle.sewer_id == @id, is_supervisor: @is_supervisor)
+  // After a supervisor's correction only supervisors make more, so the latest one is enough to
+  // tell.
+  is_final = bundle.correction?.is_by_supervisor == true
+  step_rules(step, bundle.stage, bundle.sewer_id == @id, @is_supervisor, is_final)
 }
 
 // The first row that matches wins.
-table step_rules(step: Step, stage: Stage, is_theirs: Bool, is_supervisor: Bool) -> Refusal? {
-  :recount  | :finished | false | false => :not_yours
-  :recount  | :finished | _     | _     => none
-  :recount  | _         | _     | _     => :not_finished
-  _         | :finished | _     | _     => :already_finished
-  :start    | :waiting  | _     | _     => none
-  :start    | :sewing   | _     | _     => :taken
-  _         | :waiting  | _     | _     => :not_claimed
-  _         | :sewing   | true  | _     => none
-  :put_back | :sewing   | false | true  => none
-  _         | :sewing   | false | _     => :not_yours
+table step_rules(
+  step: Step,
+  stage: Stage,
+  is_theirs: Bool,
+  is_supervisor: Bool,
+  is_final: Bool,
+) -> Refusal? {
+  :recount  | :finished | false | false | _    => :not_yours
+  :recount  | :finished | true  | false | true => :final_count
+  :recount  | :finished | _     | _     | _    => none
+  :recount  | _         | _     | _     | _    => :not_finished
+  _         | :finished | _     | _     | _    => :already_finished
+  :start    | :waiting  | _     | _     | _    => none
+  :start    | :sewing   | _     | _     | _    => :taken
+  _         | :waiting  | _     | _     | _    => :not_claimed
+  _         | :sewing   | true  | _     | _    => none
+  :put_back | :sewing   | false | true  | _    => none
+  _         | :sewing   | false | _     | _    => :not_yours
 }
 
 // Returns the bundle if the caller may take this step with it, and otherwise says why they may not.
@@ -171,6 +193,9 @@ pub fn State.bundle_for(self, caller: Caller, step: Step, number: Int) -> Bundle
     :not_finished => calls.invalid("Bundle {number} hasn't been finished.")
     :already_finished => calls.invalid("Bundle {number} is already finished.")
     :not_yours => calls.forbidden("Bundle {number} isn't yours. {holder} claimed it.")
+    :final_count => calls.forbidden(
+      "A supervisor has counted bundle {number}, so only a supervisor can change it."
+    )
   }
 }
 

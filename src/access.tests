@@ -49,6 +49,25 @@ test "a sewer can't tell which of the others finished a bundle" with scenarios {
   })
 }
 
+test "a sewer can't tell that someone else's bundle was recounted" with scenarios {
+  set_time_limit(5m)
+  two_worlds.run(play, worlds => {
+    (admin, ann, bo) = (open_floor(), joined("ann"), joined("bo"))
+    number = cut(admin, 10, :cup)
+    ann.send(claiming(number))
+    _ = worlds.secretly_either(
+      owner: admin,
+      outsiders: [bo, anonymous()],
+      () => ann.post_call(Server.sewing.finish(number, 7)),
+      () => {
+        ann.send(Server.sewing.finish(number, 9))
+        admin.post_call(recounting(number, 9, 7))
+      },
+    )
+    try_writes(bo, number)
+  })
+}
+
 fn finish_as(sewer: TestClient, number: Int) -> Reply {
   sewer.send(claiming(number))
   sewer.post_call(Server.sewing.finish(number, 7))

@@ -28,7 +28,10 @@ test "every link that someone is shown leads to a screen that they may use" {
     _ = boss.send(Server.releases.release("R-1", "34B", 1))
     ann.send(claiming(cut(boss, 10, :cup)))
     _ = (cut(boss, 4, :band), cut(boss, 4, :strap))
-    expect titles_reached(ann.open_tab("/")) == ["34B in R-1", "Board", "My sewing", "Your account"]
+    expect titles_reached(ann.open_tab("/")) == [
+      "34B in R-1", "Board", "Bundle 1", "Bundle 2", "Bundle 3", "Bundle 4", "Bundle 5", "Bundle 6",
+      "My sewing", "Your account",
+    ]
     expect titles_reached(boss.open_tab("/")) == [
       "34B in R-1", "Board", "Bundle 1", "Bundle 2", "Bundle 3", "Bundle 4", "Bundle 5", "Bundle 6",
       "Bundles", "Dye lots", "Enter bundles", "My sewing", "People", "Release 1", "Releases",

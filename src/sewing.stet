@@ -4,7 +4,7 @@ must only panic explicitly  // So each step is proved to keep Bundle's `where`.
 
 import calls { Edit, Seen }
 import server/backend { Tx, User }
-import ./state { Bundle, Caller, State }
+import ./state { Bundle, Caller, Correction, Stamp, State }
 import ./tickets { Ticket }
 
 pub type GoodCount = Int where it >= 0, "Enter how many pieces are good, from 0 up."
@@ -49,7 +49,7 @@ export mutation put_back(edit db: State, edit tx: Tx, seen: Seen<Ticket>) {
 
 pub data Recount { good: GoodCount }
 
-// Corrects a finished bundle's count of good pieces.
+// Corrects a finished bundle's count of good pieces. One that leaves it as it was saves nothing.
 export mutation recount(
   edit db: State,
   edit tx: Tx,
@@ -58,10 +58,18 @@ export mutation recount(
 ) -> Recount {
   claim if succeeds { db.bundle(number) is some(it) and it.good == result.good }
 
-  bundle = db.bundle_for(Caller.making(tx), :recount, number)
+  caller = Caller.making(tx)
+  bundle = db.bundle_for(caller, :recount, number)
   counted = change.over(Recount { good: bundle.good })
   check_count(bundle, counted.good)
-  db.put_bundle(number, Bundle { ..bundle, good: counted.good })
+  if counted.good == bundle.good { return counted }
+  correction = Correction {
+    made: Stamp { user_id: caller.id, at: tx.now },
+    is_by_supervisor: caller.is_supervisor,
+    good_before: bundle.good,
+  }
+
+  db.put_bundle(number, Bundle { ..bundle, good: counted.good, correction })
   counted
 }
 

@@ -219,6 +219,9 @@ fn Shift.compare_ticket(self, viewer: Person, ticket: Ticket) {
   expect ticket.may_remove == (stage == :waiting and viewer.is_supervisor)
   sewer = @model.sewers.get(number).map(it => Text(it.shown_as))
   expect ticket.sewer == if stage == :sewing or is_theirs { sewer } else { none }
+  recount = @model.recounts.get(number).map(it => (Text(it.0.shown_as), it.1))
+  expect ticket.last_recount.map(it => (it.name, Int(it.good_before)))
+    == if is_theirs { recount } else { none }
 }
 
 fn Shift.compare_newest_pick_list(self) {

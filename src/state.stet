@@ -16,10 +16,11 @@ import ../share/color { Color }
 import ../share/sets { Part, Pieces }
 import ../share/stages { Stage }
 import ../share/tally { Tally }
+import ./account
 import ./lots
 import ./roles { Role }
 import ./searching
-import ./tickets { Ticket }
+import ./tickets { LastRecount, Ticket }
 
 // A form shows the message that follows each `where`.
 pub type UserName = Text

@@ -4,7 +4,11 @@ import ../share/sets { Part }
 import ../share/stages { Stage }
 import ./lots { DyeLot }
 
-// `sewer` is a name. It's none if the bundle is waiting, or if the caller isn't to know.
+// Who last changed a bundle's count, by name, and when.
+pub data LastRecount { name: Text, at: Moment, good_before: Size }
+
+// `sewer` is a name, which a waiting bundle doesn't have. It and `last_recount` are also none if
+// the caller isn't to know.
 pub data Ticket {
   key number: Int,
   lot: DyeLot,
@@ -16,6 +20,7 @@ pub data Ticket {
   sewer: Text?,
   good: Size,
   released: Size,
+  last_recount: LastRecount?,
   may_put_back: Bool,
   may_recount: Bool,
   may_remove: Bool,

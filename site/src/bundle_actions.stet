@@ -12,7 +12,7 @@ import ./layout { Field }
 // Whichever of putting back, recounting and removing this person may do.
 pub view CorrectionButton(ticket: Ticket) {
   if ticket.may_put_back { <PutBackButton ticket={ticket}/> }
-  if ticket.may_recount { <RecountButton ticket={ticket}/> }
+  <RecountButton ticket={ticket}/>
   if ticket.may_remove { <RemoveButton ticket={ticket}/> }
 }
 
@@ -68,12 +68,15 @@ view RemoveButton(ticket: Ticket) {
   </button>
 }
 
+// An open dialog outlasts the button, so a sewer whom a supervisor has just overruled is told so.
 pub view RecountButton(ticket: Ticket) {
   var is_open = false
 
-  <button class="ghost" aria-label="Recount bundle {ticket.number}" on.click={@is_open = true}>
-    "Recount"
-  </button>
+  if ticket.may_recount {
+    <button class="ghost" aria-label="Recount bundle {ticket.number}" on.click={@is_open = true}>
+      "Recount"
+    </button>
+  }
   if @is_open {
     <RecountDialog ticket={ticket} on.close={@is_open = false}/>
   }

@@ -1,5 +1,6 @@
 // One bundle's ticket, which can be printed again if the paper one is lost.
 import icons { Icon }
+import locale
 import ../../src/sewing
 import ./bundle_actions { CorrectionButton }
 import ./layout { Shell }
@@ -16,6 +17,11 @@ view BundleScreen(number: Int) at "/bundles/{number}" in Shell {
         {progress(@ticket)}
         if @ticket.stage == :finished and @ticket.sewer is some(name) { ", sewn by {name}" }
       </p>
+      if @ticket.last_recount is some(recount) {
+        <p class="last-recount">
+          "{recount.name} changed the count from {recount.good_before} on {locale.date_time(recount.at)}."
+        </p>
+      }
     </hgroup>
     <div class="row">
       <CorrectionButton ticket={@ticket}/>

@@ -88,7 +88,10 @@ view PartBundles(part: Part, kit: KitDetail) {
 
 view BundleRow(ticket: Ticket) {
   <li>
-    <div>"Bundle {ticket.number}" <small>{progress(ticket)}</small></div>
+    <div>
+      <a href="/bundles/{ticket.number}">"Bundle {ticket.number}"</a>
+      <small>{progress(ticket)}</small>
+    </div>
     <CorrectionButton ticket={ticket}/>
     if ticket.stage == :waiting {
       <ClaimButton number={ticket.number} aria-label="Claim bundle {ticket.number}">

@@ -88,7 +88,11 @@ view FinishedRow(ticket: Ticket) {
     <div>
       <p>"{ticket.good} good of {ticket.part.counted(ticket.cut)} · {ticket.size}"</p>
       <LotName lot={ticket.lot}/>
-      <small>"Bundle {ticket.number}, " <RelativeTime at={ticket.since} is_past={true}/></small>
+      <small>
+        <a href="/bundles/{ticket.number}">"Bundle {ticket.number}"</a>
+        ", "
+        <RelativeTime at={ticket.since} is_past={true}/>
+      </small>
     </div>
     <RecountButton ticket={ticket}/>
   </li>
