@@ -27,6 +27,7 @@ pub data Model {
   recounts: Map<Int, (Person, Int)> = Map(),  // by bundle: who last changed it, and from what
   final_counts: Set<Int> = Set(),  // the bundles whose count a supervisor has ever changed
   closed_lots: Set<Text> = Set(),
+  hours_old: Map<Int, Int> = Map(),  // by release
   bundles: Int = 0,
   releases: Int = 0,
 }
@@ -193,6 +194,7 @@ pub fn Model.recount(edit self, person: Person, number: Int, good: Int) -> Bool 
 pub fn Model.release(edit self, person: Person, shelf: Shelf, count: Int) -> Bool {
   if not person.is_supervisor or count > @ready(shelf) { return false }
   @releases += 1
+  @hours_old[@releases] = 0
   for part in recipe {
     @move(
       :released(@releases),
@@ -207,8 +209,13 @@ pub fn Model.release(edit self, person: Person, shelf: Shelf, count: Int) -> Boo
 pub fn Model.take_back(edit self, person: Person, number: Int) -> Bool {
   held = @pieces.count(it => it.place == :released(number))
   if not person.is_supervisor or held == 0 { return false }
+  if @hours_old[number] >= 24 and person != :admin { return false }
   @move(:shelved, held, it => it.place == :released(number))
   true
+}
+
+pub fn Model.pass_hours(edit self, hours: Int) {
+  for number in 1..=@releases { @hours_old[number] += hours }
 }
 
 // Moves the oldest pieces that fit, up to a limit.

@@ -10,7 +10,12 @@ pub State is saved_state.Stored {
   fn rules(before: State, after: State, edit tx: saved_state.Tx) {
     // A new table won't compile until it's listed here.
     State { names, lots, bundles, last_bundle_number, releases, picks } = after
-    author = Author { id: tx.user_id, is_supervisor: tx.role >= Role.supervisor.rank(), at: tx.now }
+    author = Author {
+      id: tx.user_id,
+      is_supervisor: tx.role >= Role.supervisor.rank(),
+      is_admin: tx.role >= Role.admin.rank(),
+      at: tx.now,
+    }
 
     only_own_name = names.all_changes(before.names, (member_id, _, _) => member_id == author.id)
     tx.guard_rule(
@@ -84,6 +89,12 @@ pub State is saved_state.Stored {
     )
     proved require kept_releases
 
+    kept_old_releases = tx.keeps_rule(
+      "only an admin takes back a release that's 24 hours old, by the server's clock",
+      releases.all_changes(before.releases, (_, was, now) => is_in_time(author, was, now)),
+    )
+    proved require kept_old_releases
+
     kept_picks = tx.keeps_rule(
       "a release keeps its pieces until it's taken back, and gets none afterward",
       picks.all_changes(before.picks, (_, was, now) => is_picked_or_returned(after, was, now)),
@@ -151,7 +162,7 @@ pub State is saved_state.Stored {
 }
 
 // Whoever is making a change, and when that is by the server's clock.
-data Author { id: Text, is_supervisor: Bool, at: Moment }
+data Author { id: Text, is_supervisor: Bool, is_admin: Bool, at: Moment }
 
 // In each of these, `was` is none for a row that's being added, and `now` for one that's removed.
 
@@ -201,6 +212,12 @@ fn is_made_or_taken_back(author: Author, was: Release?, now: Release?) -> Bool {
   if not author.is_supervisor { return false }
   earlier = was else return later.made.user_id == author.id and later.taken_back is none
   earlier == Release { ..later, taken_back: none } and later.taken_back?.user_id == author.id
+}
+
+// A release that was dated later than it was made could be taken back for longer.
+fn is_in_time(author: Author, was: Release?, now: Release?) -> Bool {
+  earlier = was else return now?.made.at == author.at
+  author.is_admin or author.at < earlier.made.at + 24h
 }
 
 fn is_picked_or_returned(after: State, was: Pick?, now: Pick?) -> Bool {

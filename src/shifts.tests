@@ -2,7 +2,7 @@
 // the model in model.tests.
 import calls { Seen }
 import random
-import server/scenarios { TestClient, kill, start }
+import server/scenarios { TestClient, kill, start, wait }
 import ../share/codes
 import ../share/sets { Part }
 import ../share/stages { Stage }
@@ -79,6 +79,7 @@ fn Shift.open() -> Shift {
 // Makes the move in both, and expects the server to allow it just when the model does. Returns
 // whether they did.
 fn Shift.play(edit self, move: Move) -> Bool {
+  if move.kind == :take_back and move.count % 2 == 1 { @break_for(hours: 12) }
   number = @aim(move)
   person = @mover(move, number)
   client = copy @clients[Int(person)]
@@ -142,6 +143,13 @@ fn Shift.play(edit self, move: Move) -> Bool {
 
   expect is_allowed != is_refused
   is_allowed
+}
+
+// Everyone signs in afresh afterward, since enough breaks would outlast a session.
+fn Shift.break_for(edit self, hours: Int) {
+  wait(1h * hours)
+  @model.pass_hours(hours)
+  @clients = Person.all.map(person => signed_in(person.name))
 }
 
 // A broken rule or a panic would stop a call too, but that isn't a refusal.

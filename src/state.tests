@@ -20,10 +20,16 @@ fn sample_state() -> State {
   sample
 }
 
-// The first rule that this user's edit breaks. Sue is a supervisor, and the rest are sewers.
+table role_of(user_id: Str) -> Role {
+  "admin" => :admin
+  "sue"   => :supervisor
+  else    => :sewer
+}
+
+// The first rule that this user's edit breaks.
 fn broken_rule(user_id: Str, make_edit: fn(edit State), before: State) -> Text? {
-  role: Role = if user_id == "sue" { :supervisor } else { :sewer }
-  var after = copy before, tx = saved_state.fake_tx(user_id, Moment.epoch(), role.rank())
+  var after = copy before
+  var tx = saved_state.fake_tx(user_id, Moment.epoch(), role_of(user_id).rank())
   make_edit(edit after)
   saved_state.run_rules(before, after, edit tx)
   tx.broken_rule.map(rule => Text(rule.text()))
@@ -209,6 +215,21 @@ test "only a supervisor makes a release, and only in their own name" {
 test "a release is taken back in the supervisor's own name" {
   undone = Release { ..one_set, taken_back: Stamp { ..by_sue, user_id: "ann" } }
   expect breaks("taken back once", each("ann", "sue"), db => db.releases.put(1, undone))
+}
+
+test "only an admin takes back a release that's 24 hours old" {
+  (age, is_old) =
+    each((-1h, false), (24h - 1ms, false), (24h, true), (24h + 1ms, true), (9000h, true))
+  var aged = sample_state()
+  aged.releases.put(1, Release { ..one_set, made: Stamp { ..by_sue, at: by_sue.at - age } })
+  expect is_allowed("admin", db => db.take_back(1, Stamp { ..by_sue, user_id: "admin" }), copy aged)
+  expect is_allowed("sue", db => db.take_back(1, by_sue), copy aged) == not is_old
+  expect breaks("24 hours old", "sue", db => db.take_back(1, by_sue), aged) == is_old
+}
+
+test "a release is dated by the server's clock" {
+  postdated = Release { ..one_set, made: Stamp { ..by_sue, at: by_sue.at + 1h } }
+  expect breaks("the server's clock", "sue", db => force_release(edit db, release: postdated))
 }
 
 test "a release isn't edited or erased" {
