@@ -1,7 +1,6 @@
 # Notes
 
 ## Open questions
-- **May a release be undone?** Here any supervisor can take one back, however old it is, and its pieces can then be released again. The app can't tell whether they really came back from assembly, so this is the one way for two pick lists to name the same pieces. It could be limited to the same day, or to admins.
 - **May a sewer hold several bundles?** The brief only limits a bundle to one sewer, so here they may, with no limit. One sewer can claim everything, and a supervisor then has to put the bundles back one by one.
 - **Should closing a lot write off its odd pieces?** Here they're only hidden, so that reopening it brings them back. The board and each sewer's queue still read them after every change on the floor. That takes about 0.01 s for 250 closed lots of 20 sizes, and 0.1 s for 2,500, for each open screen. Writing them off would stop that growth, but they could then never be used.
 - **Which sizes does the factory make?** A band has two or three digits and a cup up to three letters, so 8B and 34DDDD are refused. Two names for one size, such as 34DD and 34E, are never matched.
@@ -11,7 +10,7 @@ Who may do what:
 - A visitor sees nothing. People join only by invitation.
 - A **sewer** sees the board, including who is sewing what. They claim waiting bundles, and finish, put back or recount their own.
 - A **supervisor** can do all that, and also keeps the dye lots, enters and removes bundles, puts back or recounts anyone's bundle, releases sets, takes releases back, and invites or disables sewers.
-- An **admin** is a supervisor who also gives out roles.
+- An **admin** is a supervisor who also gives out roles, and can take back a release of any age.
 - Once a bundle is finished, only its sewer and the supervisors are shown who sewed it.
 - Only a bundle's sewer and the supervisors are shown or sent its latest recount.
 - Only supervisors are shown other people's email addresses.
@@ -31,6 +30,7 @@ Sets:
 - Only good, finished pieces that haven't been released count toward the sets that are ready.
 - No piece is in two releases, even if they're made at the same moment.
 - A release is never edited or erased. It can only be taken back, once, which returns all of its pieces.
+- Nobody but an admin takes back a release that's 24 hours old or more, by the server's clock.
 - The sets that are shown as ready can be released, and no more than those.
 - No waiting bundle would add more sets than the one that's recommended.
 
@@ -49,4 +49,5 @@ Sets:
 - Once a supervisor or an admin has changed a bundle's count, only a supervisor or an admin may change it again, up or down. What matters is a person's role when they recount, so someone who is demoted can't change a count that they corrected as a supervisor.
 - A bundle's own screen shows its latest recount: who made it, when, and the count before. A recount that's refused, or that leaves the count as it was, records nothing and locks nothing. A bundle that an earlier version saved counts as never recounted.
 - A release takes pieces from the lowest-numbered bundles first. It's all or nothing: if too few sets are ready, none are released.
+- Once a release is 24 hours old, its pick list tells a supervisor that only an admin can take it back, in place of the button. The question that an admin is asked then says when it was made.
 - A closed dye lot's odd pieces leave the board. Its ready sets and unfinished bundles stay there. It can be reopened. No lot can be erased, and its code never changes.

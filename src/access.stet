@@ -1,16 +1,29 @@
-// Who may see and do what with a bundle. Whatever only supervisors may do takes `Staff` instead.
+// Who may see and do what with a bundle, and who may take back an old release. Whatever only
+// supervisors may do takes `Staff` instead.
 part of state
 
 // Someone who is signed in. Only this module can make one, so nobody can ask as someone else.
-pub check Caller { pub readonly id: Text, pub readonly is_supervisor: Bool }
+pub check Caller {
+  pub readonly id: Text,
+  pub readonly is_supervisor: Bool,
+  pub readonly is_admin: Bool,
+}
 
 pub fn Caller.of(user: User) -> Caller {
-  Caller { id: user.id, is_supervisor: user.role >= Role.supervisor.rank() }
+  Caller {
+    id: user.id,
+    is_supervisor: user.role >= Role.supervisor.rank(),
+    is_admin: user.role >= Role.admin.rank(),
+  }
 }
 
 // In a mutation the caller comes from the transaction, since that's who the rules are about.
 pub fn Caller.making(tx: saved_state.Tx) -> Caller {
-  Caller { id: tx.user_id, is_supervisor: tx.role >= Role.supervisor.rank() }
+  Caller {
+    id: tx.user_id,
+    is_supervisor: tx.role >= Role.supervisor.rank(),
+    is_admin: tx.role >= Role.admin.rank(),
+  }
 }
 
 // ## Seeing bundles
@@ -220,4 +233,14 @@ pub fn State.remove_bundle(edit self, number: Int) {
   }
 
   @bundles.remove(number)
+}
+
+// ## Taking releases back
+
+// By then assembly has probably used its pieces.
+pub fn Release.is_old(self, now: Moment) -> Bool { now - @made.at >= 24h }
+
+// A release's screen asks this too, so the page offers only what the server would allow.
+pub fn Caller.is_too_late_for(self, release: Release, now: Moment) -> Bool {
+  release.is_old(now) and not @is_admin
 }

@@ -1,13 +1,14 @@
 // Sending sets to assembly, and the record of what was sent.
+import calls
 import fields
 import extra/data_table { Query, ServerPage }
-import server/backend { Staff, Tx }
+import server/backend { Now, Staff, Tx, User }
 import ../share/codes { BraSize }
 import ../share/sets { Part }
 import ./account
 import ./lots { DyeLot }
 import ./searching
-import ./state { Kit, Release, Stamp, State }
+import ./state { Caller, Kit, Release, Stamp, State }
 
 pub type SetCount = state.SetCount
 
@@ -49,7 +50,21 @@ export mutation release(
 
 // A release never changes, so its number says all that the supervisor saw.
 export mutation take_back(_: Staff, edit db: State, edit tx: Tx, number: Int) {
+  saved = db.saved_release(number)
+  if saved.taken_back is none and Caller.making(tx).is_too_late_for(saved, tx.now) {
+    fail calls.forbidden("Release {number} is 24 hours old or more, so only an admin can take it back.")
+  }
+
   db.take_back(number, Stamp { user_id: tx.user_id, at: tx.now })
+}
+
+// Once a release is old, it's too late for anyone but an admin to take it back.
+pub data Age { is_old: Bool, is_too_late: Bool }
+
+// This isn't in the pick list, which can be long, since a query that takes `now` is polled.
+export query age(staff: Staff, db: State, now: Now, number: Int) -> Age {
+  (caller, saved) = (Caller.of(User.of_staff(staff)), db.saved_release(number))
+  Age { is_old: saved.is_old(now), is_too_late: caller.is_too_late_for(saved, now) }
 }
 
 export query pick_list(_: Staff, db: State, number: Int) -> PickList {

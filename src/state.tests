@@ -222,6 +222,7 @@ test "only an admin takes back a release that's 24 hours old" {
     each((-1h, false), (24h - 1ms, false), (24h, true), (24h + 1ms, true), (9000h, true))
   var aged = sample_state()
   aged.releases.put(1, Release { ..one_set, made: Stamp { ..by_sue, at: by_sue.at - age } })
+  expect aged.saved_release(1).is_old(by_sue.at) == is_old
   expect is_allowed("admin", db => db.take_back(1, Stamp { ..by_sue, user_id: "admin" }), copy aged)
   expect is_allowed("sue", db => db.take_back(1, by_sue), copy aged) == not is_old
   expect breaks("24 hours old", "sue", db => db.take_back(1, by_sue), aged) == is_old

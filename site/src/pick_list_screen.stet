@@ -10,6 +10,7 @@ import ./lot_name { LotName }
 
 view PickListScreen(number: Int) at "/releases/{number}" in Shell {
   live picks = await Server.releases.pick_list(number)
+  live age = await Server.releases.age(number)
   live slip = @picks.slip
 
   <title>"Release {number}"</title>
@@ -20,7 +21,11 @@ view PickListScreen(number: Int) at "/releases/{number}" in Shell {
     </hgroup>
     if @slip.taken_back is none {
       <div class="row screen-only">
-        <button class="ghost" on.click={await take_back(@slip)}>"Take back"</button>
+        if @age.is_too_late {
+          <span class="muted">"After 24 hours, only an admin can take a release back."</span>
+        } else {
+          <button class="ghost" on.click={await take_back(@slip, @age.is_old)}>"Take back"</button>
+        }
         <button on.click={Window.print()}><Icon name={icons.printer}/>"Print"</button>
       </div>
     }
@@ -52,9 +57,10 @@ view PickListScreen(number: Int) at "/releases/{number}" in Shell {
   </div>
 }
 
-fn take_back(slip: Slip) {
+fn take_back(slip: Slip, is_old: Bool) {
   question = "Take back release {slip.number}?"
-  detail = "Its pieces can then be released again, so only do this if assembly hasn't used them."
+  warning = "Its pieces can then be released again, so only do this if assembly hasn't used them."
+  detail = if is_old { "It was made on {locale.date_time(slip.made.at)}. {warning}" } else { Text(warning) }
   if await dialog.confirm(question, detail: detail, accept: "Take it back", is_destructive: true) {
     await Server.releases.take_back(slip.number)
   }
