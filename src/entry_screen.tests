@@ -1,10 +1,12 @@
-import test_tabs { css }
-import server/scenarios { wait }
+import test_tabs { BrowserTab, css }
+import server/scenarios { becomes_true, wait }
 import ./account { joined, signed_in }
 import ./board
+import ./bundles
 import ./floor { open_floor }
 import ./lots
 import ./main { play }
+import ./people { invited }
 
 with scenarios, test_tabs
 
@@ -44,6 +46,24 @@ test "a cutting is entered once, whatever the network does" {
     expect tab.texts(css(".ticket h3")) == ["12 bands · 34B"]
       and tab.value("Bands in a bundle") == ""
     expect boss.send(Server.board.overview()).waiting_count == 1
+  })
+}
+
+// The tickets on the screen, which are what it prints.
+fn tickets_in(tab: BrowserTab) -> List<Text> { tab.texts(css(".ticket .bundle-number")) }
+
+test "a bundle that's removed elsewhere leaves the tickets to print, and the typing stays" {
+  play(() => {
+    (admin, (sue, _)) = (open_floor(), invited("sue", :supervisor))
+    tab = sue.open_tab("/bundles/new?lot=R-1&size=34B&cups=20&bands=10&straps=20")
+    tab.click(css("form button"))
+    tab.type("Size", "36C")
+    admin.send(Server.bundles.remove(2))
+    expect becomes_true(3s, () => tickets_in(tab) == ["Bundle 1", "Bundle 3"])
+    expect tab.value("Size") == "36C" and tab.is_visible("Print tickets")
+    for number in [1, 3] { admin.send(Server.bundles.remove(number)) }
+    expect becomes_true(3s, () => not tab.is_visible("Print tickets"))
+    expect tickets_in(tab).is_empty() and tab.value("Size") == "36C"
   })
 }
 
