@@ -3,10 +3,11 @@ import server/scenarios { becomes_true, wait }
 import ./account { joined, signed_in }
 import ./board
 import ./bundles
-import ./floor { open_floor }
+import ./floor { claiming, cut, open_floor }
 import ./lots
 import ./main { play }
 import ./people { invited }
+import ./sewing
 
 with scenarios, test_tabs
 
@@ -64,6 +65,49 @@ test "a bundle that's removed elsewhere leaves the tickets to print, and the typ
     for number in [1, 3] { admin.send(Server.bundles.remove(number)) }
     expect becomes_true(3s, () => not tab.is_visible("Print tickets"))
     expect tickets_in(tab).is_empty() and tab.value("Size") == "36C"
+  })
+}
+
+// Something that happens while the form is open. `choice` picks one of the bundles so far.
+type Event = enter_here | enter_elsewhere | remove(choice: u8) | start(choice: u8)
+
+test "the tickets to print are just those entered here that still exist" (events: List<Event>) {
+  set_time_limit(5m)
+  play(() => {
+    (admin, (sue, _)) = (open_floor(), invited("sue", :supervisor))
+    tab = sue.open_tab("/bundles/new?lot=R-1")
+    var last = cut(admin, 5, :strap), entered_here = List<Int>()
+    for event in [Event.enter_here] + events {
+      match event {
+        :enter_here => {
+          tab.type("Size", "34B")
+          for field in ["Cups in a bundle", "Bands in a bundle"] { tab.type(field, "4") }
+          tab.click(css("form button"))
+          entered_here = [last + 1, last + 2] + entered_here
+          last += 2
+        }
+        :enter_elsewhere => last = cut(admin, 5, :strap)
+        :remove(choice) => _ = admin.post_call(Server.bundles.remove(choice % last + 1))
+        :start(choice) => _ = admin.post_call(claiming(choice % last + 1))
+      }
+
+      wait(3s)
+      existing =
+        entered_here.filter(it => admin.post_call(Server.sewing.ticket(it)).status() == 200)
+      expect tickets_in(tab) == existing.map(number => "Bundle {number}")
+      expect tab.is_visible("Print tickets") == not existing.is_empty()
+    }
+  })
+}
+
+// This is the only other screen that prints a ticket.
+test "a removed bundle's own screen stops offering its ticket" {
+  play(() => {
+    boss = open_floor()
+    tab = boss.open_tab("/bundles/{cut(boss, 10, :cup)}")
+    boss.send(Server.bundles.remove(1))
+    expect becomes_true(3s, () => tab.is_visible("Bundle 1 is no longer on the board."))
+    expect tickets_in(tab).is_empty() and not tab.is_visible("Print ticket")
   })
 }
 
