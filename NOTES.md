@@ -44,6 +44,7 @@ Sets:
 - "On the way" is the further sets that the bundles being sewn would complete. "Short of" is what would still have to be cut to use up every piece, counting the unfinished bundles as all good.
 - A size is a band number and cup letters, such as 34B or 75DD. A dye lot's code is up to 16 letters, digits and hyphens. Case and spaces don't matter in either, so "34 b" is 34B.
 - A bundle holds 1 to 9,999 pieces of one part, and one entry makes up to 50 bundles of each part. A recut's form begins with the whole shortage, and the supervisor has to split a larger one.
+- A removed bundle leaves "Just entered", and what's printed, without a reload. The other tickets, and anything typed in the form, stay.
 - Two people may have the same name, and a name can't be changed once its invitation has been accepted.
 - A bundle can be finished with no good pieces.
 - Once a supervisor or an admin has changed a bundle's count, only a supervisor or an admin may change it again, up or down. What matters is a person's role when they recount, so someone who is demoted can't change a count that they corrected as a supervisor.

@@ -146,6 +146,16 @@ pub fn State.numbers_held_by(self, user_id: Text) -> List<Int> {
   @bundles.all_by(it => it.sewer).under((user_id, Int(Stage.sewing))).keys()
 }
 
+// The numbers from `first` on that were given out, and whose bundles have been removed.
+pub fn State.removed_from(self, first: Int) -> List<Int> {
+  var numbers = List<Int>()
+  for number in max(first, 1)..=@last_bundle_number {
+    if not @bundles.has(number) { numbers.push(number) }
+  }
+
+  numbers
+}
+
 // The numbers of the bundles that have all the words, and are at one of the stages, newest first.
 pub fn State.find_bundles(self, caller: Caller, words: [Text], wanted: [Stage]) -> List<Int> {
   var numbers = List<Int>()

@@ -53,6 +53,9 @@ fn open_kit(db: State, cutting: Cutting) -> Kit {
 // A bundle's cut never changes, so its number says all that the supervisor saw.
 export mutation remove(_: Staff, edit db: State, number: Int) { db.remove_bundle(number) }
 
+// For a screen that's holding tickets, of which `first` is the lowest-numbered.
+export query removed_from(_: Staff, db: State, first: Int) -> List<Int> { db.removed_from(first) }
+
 // Every bundle that has been entered, newest first.
 export query list(staff: Staff, db: State, query: Query) -> ServerPage<Ticket> {
   caller = Caller.of(User.of_staff(staff))

@@ -1,5 +1,5 @@
 import test_tabs { BrowserTab, css }
-import server/scenarios { becomes_true, wait }
+import server/scenarios { becomes_true, consistently, kill, start, wait }
 import ./account { joined, signed_in }
 import ./board
 import ./bundles
@@ -65,6 +65,22 @@ test "a bundle that's removed elsewhere leaves the tickets to print, and the typ
     for number in [1, 3] { admin.send(Server.bundles.remove(number)) }
     expect becomes_true(3s, () => not tab.is_visible("Print tickets"))
     expect tickets_in(tab).is_empty() and tab.value("Size") == "36C"
+  })
+}
+
+test "a removed bundle's ticket doesn't come back while the server is out of reach" {
+  is_offline = each(true, false)
+  play(() => {
+    boss = open_floor()
+    tab = boss.open_tab("/bundles/new?lot=R-1&size=34B&cups=20&bands=10")
+    tab.click(css("form button"))
+    boss.send(Server.bundles.remove(1))
+    wait(3s)
+    if is_offline { tab.set_network(:offline) } else { kill() }
+    expect consistently(1m, () => tickets_in(tab) == ["Bundle 2"])
+    if is_offline { tab.set_network(:ok) } else { start([]) }
+    boss.send(Server.bundles.remove(2))
+    expect becomes_true(1m, () => tickets_in(tab).is_empty())
   })
 }
 

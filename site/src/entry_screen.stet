@@ -41,14 +41,25 @@ view EntryScreen(
       on.enter={@entered = value + @entered}
     />
   }
-  if not @entered.is_empty() {
+  if @entered.map(ticket => ticket.number).min() is some(first) {
+    <JustEntered entered={@entered} first={first}/>
+  }
+}
+
+// A bundle's cut never changes, so its ticket stays good unless someone removes it.
+view JustEntered(entered: [Ticket], first: Int) {
+  live removed = Server.bundles.removed_from(first)
+  live gone = Set.of(@removed else [])
+  live printable = entered.filter(ticket => not @gone.has(ticket.number))
+
+  if not @printable.is_empty() {
     <section>
       <header class="screen-only">
         <h2>"Just entered"</h2>
         <button on.click={Window.print()}><Icon name={icons.printer}/>"Print tickets"</button>
       </header>
       <div class="tickets">
-        for ticket in @entered { <TicketCard ticket={ticket}/> }
+        for ticket in @printable { <TicketCard ticket={ticket}/> }
       </div>
     </section>
   }
