@@ -52,7 +52,9 @@ export mutation release(
 export mutation take_back(_: Staff, edit db: State, edit tx: Tx, number: Int) {
   saved = db.saved_release(number)
   if saved.taken_back is none and Caller.making(tx).is_too_late_for(saved, tx.now) {
-    fail calls.forbidden("Release {number} is 24 hours old or more, so only an admin can take it back.")
+    fail calls.forbidden(
+      "Release {number} is 24 hours old or more, so only an admin can take it back."
+    )
   }
 
   db.take_back(number, Stamp { user_id: tx.user_id, at: tx.now })
