@@ -1,7 +1,7 @@
 #!/usr/bin/env python3
 # Runs the built server with 6,000 bundles on the floor. On real threads, four sewers race to claim
-# the same bundles, and three supervisors to release the same sets and to take them back. It prints
-# how long the largest reads take.
+# the same bundles, and three supervisors to release the same sets and to take them back. Then three
+# sewers are disabled in the middle of claiming more. It prints how long the largest reads take.
 import collections, concurrent.futures, itertools, json, os, pathlib, re, subprocess, tempfile, time, uuid
 import urllib.error, urllib.request
 
@@ -110,6 +110,26 @@ def check_picks(boss, releases, numbers):
         assert taken[number] == boss.call("sewing/ticket", number=number)["released"] <= 9999
 
 
+def race_to_disable(boss, sewer, numbers):
+    """The sewer claims on several threads until they're shut out. All that they got is put back."""
+    person_id = next(it["id"] for it in boss.call("people/list") if it["email"] == sewer.email)
+
+    def claim(number):
+        try:
+            sewer.call("sewing/start", seen=number)
+            return [number]
+        except urllib.error.HTTPError as error:
+            assert error.code in (401, 503), error.read()  # 503 is for one that had already begun.
+            return []
+
+    with concurrent.futures.ThreadPoolExecutor(4) as threads:
+        claims = [threads.submit(claim, number) for number in numbers]
+        assert claims[20].result()
+        put_back = boss.call("people/set_disabled", id=person_id, is_disabled=True)
+    assert sorted(put_back) == [number for it in claims for number in it.result()]
+    assert boss.call("people/bundles_held", id=person_id) == []
+
+
 def timed(person, path, **arguments):
     start = time.monotonic()
     result = person.call(path, **arguments)
@@ -128,10 +148,14 @@ def play(admin, log):
     race_to_take_back(bosses, range(1, 11))
     assert race_to_release(bosses) == list(range(36, 46))
     check_picks(admin, range(11, 46), numbers)
+    for sewer in sewers[1:]:
+        race_to_disable(bosses[1], sewer, range(151, 351))
 
     assert timed(admin, "board/overview")["waiting_count"] == 5850
     assert len(timed(sewers[0], "board/my_work")["offers"]) == 5850
     assert timed(admin, "bundles/list", query={"search": "straps 69b"})["total"] == 50
+    admin.call("bundles/remove", number=6000)
+    assert timed(admin, "bundles/removed_from", first=-2**63) == [6000]
 
 
 with tempfile.TemporaryDirectory() as folder:
