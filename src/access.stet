@@ -177,8 +177,7 @@ type Refusal = taken | not_claimed | not_finished | already_finished | not_yours
 
 // Tickets ask this too, so the page offers only what the server would allow.
 fn Caller.refusal(self, step: Step, bundle: Bundle) -> Refusal? {
-  // After a supervisor's correction only supervisors make more, so the latest one is enough to
-  // tell.
+  // Only a supervisor's correction can replace a supervisor's, so the latest one is enough.
   is_final = bundle.correction?.is_by_supervisor == true
   step_rules(step, bundle.stage, bundle.sewer_id == @id, @is_supervisor, is_final)
 }

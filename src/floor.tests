@@ -4,6 +4,7 @@ import tasks
 import server/scenarios { Reply, TestClient }
 import ../share/sets { Part }
 import ./account { signed_in }
+import ./board
 import ./bundles { CutCount, Cutting }
 import ./lots
 import ./sewing { GoodCount, Recount }
@@ -44,6 +45,11 @@ pub fn sew(sewer: TestClient, number: Int, good: GoodCount) {
 
 pub fn ticket_of(viewer: TestClient, number: Int) -> Ticket {
   viewer.send(Server.sewing.ticket(number))
+}
+
+// The sets of 34B in R-1 that are ready.
+pub fn ready(viewer: TestClient) -> Int {
+  viewer.send(Server.board.kit("R-1", "34B")).tally.ready()
 }
 
 pub fn recounting(number: Int, was: GoodCount, now: GoodCount) -> ExportCall<Recount> {

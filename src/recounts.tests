@@ -1,17 +1,16 @@
 // Who has the last word on a count.
+import tasks
 import test_tabs { css }
 import server/scenarios { TestClient, kill, start, wait }
 import ../share/sets { Part }
 import ./account { joined }
-import ./board
-import ./floor { cut, open_floor, race, recounting, sew, ticket_of }
+import ./floor { cut, open_floor, race, ready, recounting, sew, ticket_of }
 import ./main { play }
 import ./people { invited }
 import ./sewing
+import ./board
 
 with scenarios, test_tabs
-
-fn ready(viewer: TestClient) -> Int { viewer.send(Server.board.kit("R-1", "34B")).tally.ready() }
 
 // What the screen of bundle 1 says of its latest recount.
 fn recount_shown(viewer: TestClient) -> List<Text> {
@@ -86,6 +85,25 @@ test "what counts is someone's role when they recount, and not before or after" 
     admin.send(Server.people.set_role(ann_id, :sewer))
     expect ann.send(recounting(1, 17, 18)) fails e and e.message == counted_by_supervisor
     _ = ann.send(recounting(2, 19, 18))
+  })
+}
+
+test "a recount that began before a demotion, and ends after, isn't taken for a supervisor's" {
+  play(() => {
+    (admin, (sue, sue_id)) = (open_floor(), invited("sue", :supervisor))
+    sew(sue, cut(sue, 20, :cup), 20)
+    _ = admin.send(recounting(1, 20, 16))
+    replies = tasks.map_index(2, i => {
+      if i == 0 {
+        return sue.with_slow_body(3s).post_call(recounting(1, 16, 20))
+      }
+
+      wait(1s)
+      admin.post_call(Server.people.set_role(sue_id, :sewer))
+    })
+
+    // The store finds that the role has changed, saves nothing, and has the page try again.
+    expect replies.map(reply => reply.status()) == [503, 200] and ticket_of(sue, 1).good == 16
   })
 }
 

@@ -1,15 +1,12 @@
 // How long a release can be taken back, and by whom.
 import test_tabs { css }
 import server/scenarios { TestClient, becomes_true, move_clock, wait }
-import ./board
-import ./floor { open_floor, race, stock }
+import ./floor { open_floor, race, ready, stock }
 import ./main { play }
 import ./people { invited }
 import ./releases
 
 with scenarios, test_tabs
-
-fn ready(viewer: TestClient) -> Int { viewer.send(Server.board.kit("R-1", "34B")).tally.ready() }
 
 const too_old = "Release 2 is 24 hours old or more, so only an admin can take it back."
 
