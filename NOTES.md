@@ -1,15 +1,13 @@
 # Notes
 
 ## Open questions
-- **May a sewer hold several bundles?** The brief only limits a bundle to one sewer, so here they may, with no limit. One sewer can claim everything, and a supervisor then has to put the bundles back one by one.
-- **Should closing a lot write off its odd pieces?** Here they're only hidden, so that reopening it brings them back. The board and each sewer's queue still read them after every change on the floor. That takes about 0.01 s for 250 closed lots of 20 sizes, and 0.1 s for 2,500, for each open screen. Writing them off would stop that growth, but they could then never be used.
-- **Which sizes does the factory make?** A band has two or three digits and a cup up to three letters, so 8B and 34DDDD are refused. Two names for one size, such as 34DD and 34E, are never matched.
+None.
 
 ## Rules that always hold
 Who may do what:
 - A visitor sees nothing. People join only by invitation.
-- A **sewer** sees the board, including who is sewing what. They claim waiting bundles, and finish, put back or recount their own.
-- A **supervisor** can do all that, and also keeps the dye lots, enters and removes bundles, puts back or recounts anyone's bundle, releases sets, takes releases back, and invites or disables sewers.
+- A **sewer** sees the board, including who is sewing what. They claim waiting bundles, and finish, put back or recount their own, until a supervisor corrects the count.
+- A **supervisor** can do all that, and also keeps the dye lots, enters and removes bundles, puts back or recounts anyone's bundle, releases sets, takes a release back within 24 hours, and invites or disables sewers.
 - An **admin** is a supervisor who also gives out roles, and can take back a release of any age.
 - Once a bundle is finished, only its sewer and the supervisors are shown who sewed it.
 - Only a bundle's sewer and the supervisors are shown or sent its latest recount.
@@ -37,12 +35,14 @@ Sets:
 ## Other rules that you'd notice
 - Among bundles that add equally many sets, the first is the one that would add the most if the other two parts' waiting bundles were sewn too. After that, the oldest is first.
 - Bundles that are being sewn count toward the recommendation, at their cut counts. "Ready" never counts them.
+- A sewer may hold any number of bundles.
 - A sewer may claim any waiting bundle, and not just the recommended one. If they choose one part on their own screen, they're recommended the best bundle of that part.
 - Disabling someone, of any role, puts back every bundle that they're sewing, in the same step. A refused disabling puts nothing back, finished bundles don't change, and enabling them again claims nothing.
 - If they hold any bundles, the People screen asks first and gives the numbers. If they claim another before the answer, that's put back too, and a notice says which to collect.
 - Bundles that an earlier version left with a disabled person stay claimed until a supervisor puts them back.
 - "On the way" is the further sets that the bundles being sewn would complete. "Short of" is what would still have to be cut to use up every piece, counting the unfinished bundles as all good.
 - A size is a band number and cup letters, such as 34B or 75DD. A dye lot's code is up to 16 letters, digits and hyphens. Case and spaces don't matter in either, so "34 b" is 34B.
+- A size's band has two or three digits and its cup up to three letters, which catches slips such as 4B for 34B. The factory uses one name for each size, so 34DD and 34E are never matched.
 - A bundle holds 1 to 9,999 pieces of one part, and one entry makes up to 50 bundles of each part. A recut's form begins with the whole shortage, and the supervisor has to split a larger one.
 - A removed bundle leaves "Just entered", and what's printed, without a reload. The other tickets, and anything typed in the form, stay.
 - Two people may have the same name, and a name can't be changed once its invitation has been accepted.
@@ -51,4 +51,4 @@ Sets:
 - A bundle's own screen shows its latest recount: who made it, when, and the count before. A recount that's refused, or that leaves the count as it was, records nothing and locks nothing. A bundle that an earlier version saved counts as never recounted.
 - A release takes pieces from the lowest-numbered bundles first. It's all or nothing: if too few sets are ready, none are released.
 - Once a release is 24 hours old, its pick list tells a supervisor that only an admin can take it back, in place of the button. The question that an admin is asked then says when it was made.
-- A closed dye lot's odd pieces leave the board. Its ready sets and unfinished bundles stay there. It can be reopened. No lot can be erased, and its code never changes.
+- Closing a dye lot hides its odd pieces from the board, and doesn't write them off. Its ready sets and unfinished bundles stay there. It can be reopened, which brings the odd pieces back. No lot can be erased, and its code never changes.

@@ -6,7 +6,7 @@ A lingerie factory's sewing board. A supervisor enters bundles of cut cups, band
 
 That needs Node 22.15 or later. Open http://127.0.0.1:8081, sign in, add a dye lot, and invite people. Each chooses a password by a mailed link, and `stet run` prints that mail. The server starts with no settings too, but nobody can sign in until it has been given an admin. Admins give roles, and can demote or disable each other.
 
-NOTES.md has the rules, and the questions that the brief leaves open.
+NOTES.md has the rules.
 
 ## What's proved and what's tested
 Proved for every mutation, and checked again as each change is saved:
@@ -14,8 +14,9 @@ Proved for every mutation, and checked again as each change is saved:
 - The pieces that releases hold from a bundle add up to its count of released pieces. With the first check below, that means no piece is in two releases.
 - A release keeps all of its pieces until it's taken back, and holds none after that. It's never erased, or edited in any other way.
 - A bundle has one sewer, who claimed it themselves. Only they finish it, and only they or a supervisor put it back or recount it.
+- Once a supervisor or an admin has changed a bundle's count, no sewer changes it. Each change to a finished bundle's count is recorded with who made it, their role then, the time and the count before, and nothing else changes that record.
 - A bundle's cut never changes, and its number is never used again. A closed lot takes no new bundles.
-- Only a supervisor enters or removes a bundle, changes a dye lot, or makes or takes back a release.
+- Only a supervisor enters or removes a bundle, changes a dye lot, or makes or takes back a release. Only an admin takes back one that's 24 hours old or more, by the server's clock.
 
 Proved of the server's answers, whatever bundles are saved:
 - Each size's counts of finished, claimed and waiting pieces are what its bundles hold, and the board leaves out no size that has a set ready.
@@ -23,6 +24,7 @@ Proved of the server's answers, whatever bundles are saved:
 - No waiting bundle would add more sets than the recommended one, and there is one whenever a bundle is waiting.
 - A sewer's queue has every waiting bundle and no other, each with the sets that it adds, in the order that NOTES.md gives.
 - A claim is accepted just when the bundle is waiting. A finish is accepted just when the caller is sewing the bundle and counts no more than were cut, and it saves that count.
+- Disabling someone leaves them sewing no bundle. Those that they held are waiting, the reply lists just those, and no other bundle changes. Enabling someone changes no bundle. It's Stet's sign-in that refuses a claim that arrives after the disabling, which is only tested.
 - No finish or recount leaves a bundle with more good pieces than were cut, or fewer than have been released.
 - For any counts of pieces, the number of sets is the most that they make, and the shortage is just what would use them all up.
 
@@ -34,14 +36,14 @@ Checked at run time:
 
 Only tested:
 - That the other calls are accepted when they should be, and do what was asked. That a release takes the oldest pieces first, and that its pick list names them. Which counts go into "on the way" and "short of", which sizes are shown with no set ready, and that nothing is listed twice. In generated shifts, four people compare all of that with a model that handles single pieces (src/shifts.tests and src/model.tests).
-- Who may see what. A finished bundle's ticket is proved to name its sewer only to them or a supervisor, but it's only tested that a query knows who is a supervisor, and that no other reply or refusal gives the name away. Everyone sees who is sewing it at the time.
-- Simultaneous claims, releases, take-backs, recounts and removals, and lost replies, crashes and restarts.
-- Accounts and searches, and everything on the page, including its filter of the queue by part, and where each link leads.
+- Who may see what. A finished bundle's ticket is proved to give its sewer's name and its latest recount only to that sewer or a supervisor, but it's only tested that a query knows who is a supervisor, and that no other reply or refusal gives those away. Everyone sees who is sewing it at the time.
+- Simultaneous claims, releases, take-backs, recounts, removals and disablings, and lost replies, crashes and restarts.
+- Accounts and searches, and everything on the page, including its filter of the queue by part, which tickets it prints, and where each link leads.
 
 Run `stet prove --thorough` and `stet test --thorough --scripts` for all of that. One script needs Python 3.
 
 ## Reading the code
-Start at src/state.stet, which has the data, and then src/rules.stet and src/access.stet. share/sets.stet and share/tally.stet have the arithmetic, and src/picking.stet makes a release. The claims about counts are written in the terms of src/piles.stet and src/ranking.stet. The screens are in site/src/, and their tests are src/*_screen.tests. After changing a saved type, run `stet accept`.
+Start at src/state.stet, which has the data, and then src/rules.stet and src/access.stet. share/sets.stet and share/tally.stet have the arithmetic, and src/picking.stet makes a release. The claims about counts are written in the terms of src/piles.stet and src/ranking.stet. The screens are in site/src/, and most of their tests are src/*_screen.tests. After changing a saved type, run `stet accept`.
 
 The page uses Stet's look, data tables, dialogs, toasts, icons and avatars. It leaves out extra/sortable, since the queue's order is worked out and not dragged. It also leaves out the combobox and tabs: a plain select holds the few dye lots that are open, and the choice of part is a filter with no panels.
 

@@ -66,7 +66,7 @@ pub fn Bundle.put_back(self, now: Moment) -> Bundle {
 }
 
 // A bundle leaves the floor once it's finished and has no pieces left. One with odd pieces stays,
-// even in a closed lot, so the board reads it every time (see the open questions in NOTES.md).
+// even in a closed lot, since reopening that brings them back. So the board reads it every time.
 data BundleIndexes {
   on_floor: store.Index<(Text, Text)>,      // by dye lot and size
   sewer: store.Index<(Text, Int, Moment)>,  // by sewer, stage and time

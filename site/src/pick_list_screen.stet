@@ -59,8 +59,12 @@ view PickListScreen(number: Int) at "/releases/{number}" in Shell {
 
 fn take_back(slip: Slip, is_old: Bool) {
   question = "Take back release {slip.number}?"
-  var detail = "Its pieces can then be released again, so only do this if assembly hasn't used them."
-  if is_old { detail += " It was made on {locale.date_time(slip.made.at)}." }
+  var detail =
+    "Its pieces can then be released again, so only do this if assembly hasn't used them."
+  if is_old {
+    detail += " It was made on {locale.date_time(slip.made.at)}."
+  }
+
   if await dialog.confirm(question, detail: detail, accept: "Take it back", is_destructive: true) {
     await Server.releases.take_back(slip.number)
   }
