@@ -87,7 +87,10 @@ test "a removed bundle's ticket doesn't come back while the server is out of rea
 // Something that happens while the form is open. `choice` picks one of the bundles so far.
 type Event = enter_here | enter_elsewhere | remove(choice: u8) | start(choice: u8)
 
-test "the tickets to print are just those entered here that still exist" (events: List<Event>) {
+// Each one checks every ticket, so long runs are slow.
+type Events = List<Event> where it.size <= 10
+
+test "the tickets to print are just those entered here that still exist" (events: Events) {
   set_time_limit(5m)
   play(() => {
     (admin, (sue, _)) = (open_floor(), invited("sue", :supervisor))
