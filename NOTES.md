@@ -6,8 +6,8 @@ None.
 ## Rules that always hold
 Who may do what:
 - A visitor sees nothing. People join only by invitation.
-- A **sewer** sees the board, including who is sewing what. They claim waiting bundles, and finish, put back or recount their own, until a supervisor corrects the count.
-- A **supervisor** can do all that, and also keeps the dye lots, enters and removes bundles, puts back or recounts anyone's bundle, releases sets, takes a release back within 24 hours, and invites or disables sewers.
+- A **sewer** sees the board, including who is sewing what, and every order. They claim waiting bundles, and finish, put back or recount their own, until a supervisor corrects the count.
+- A **supervisor** can do all that, and also keeps the dye lots, enters and removes bundles, enters, changes and cancels orders, puts back or recounts anyone's bundle, releases sets, takes a release back within 24 hours, and invites or disables sewers.
 - An **admin** is a supervisor who also gives out roles, and can take back a release of any age.
 - Once a bundle is finished, only its sewer and the supervisors are shown who sewed it.
 - Only a bundle's sewer and the supervisors are shown or sent its latest recount.
@@ -30,13 +30,24 @@ Sets:
 - A release is never edited or erased. It can only be taken back, once, which returns all of its pieces.
 - Nobody but an admin takes back a release that's 24 hours old or more, by the server's clock.
 - The sets that are shown as ready can be released, and no more than those.
-- No waiting bundle would add more sets than the one that's recommended.
+
+Orders:
+- An order never has more sets released than it wants in any size, even with simultaneous releases and changes.
+- A release is for stock, or for one order that's open and has its lot's shade at that moment. It counts toward that order until it's taken back.
+- No set is counted toward two orders.
+- An order is never erased, and its number, customer and shade never change.
+- Cancelling is final. A cancelled order takes no releases or changes, and the releases that it has stay standing.
+
+What to sew next:
+- The queue goes by the rank of the order that each bundle serves, and those that serve none are last.
+- No waiting bundle that serves the same order as the recommended one, or likewise none, would add more sets.
+- With no open order, no bundle serves one, so no waiting bundle at all would add more sets than the recommended one.
 
 ## Other rules that you'd notice
-- Among bundles that add equally many sets, the first is the one that would add the most if the other two parts' waiting bundles were sewn too. After that, the oldest is first.
+- Among bundles that serve the same order, or none, the one that adds the most sets is first. Of those that add equally many, the first is the one that would add the most if the other two parts' waiting bundles were sewn too. After that, the oldest is first.
 - Bundles that are being sewn count toward the recommendation, at their cut counts. "Ready" never counts them.
 - A sewer may hold any number of bundles.
-- A sewer may claim any waiting bundle, and not just the recommended one. If they choose one part on their own screen, they're recommended the best bundle of that part.
+- A sewer may claim any waiting bundle, and not just the recommended one. If they choose one part on their own screen, they're recommended the queue's first bundle of that part.
 - Disabling someone, of any role, puts back every bundle that they're sewing, in the same step. A refused disabling puts nothing back, finished bundles don't change, and enabling them again claims nothing.
 - If they hold any bundles, the People screen asks first and gives the numbers. If they claim another before the answer, that's put back too, and a notice says which to collect.
 - Bundles that an earlier version left with a disabled person stay claimed until a supervisor puts them back.
@@ -52,3 +63,17 @@ Sets:
 - A release takes pieces from the lowest-numbered bundles first. It's all or nothing: if too few sets are ready, none are released.
 - Once a release is 24 hours old, its pick list tells a supervisor that only an admin can take it back, in place of the button. The question that an admin is asked then says when it was made.
 - Closing a dye lot hides its odd pieces from the board, and doesn't write them off. Its ready sets and unfinished bundles stay there. It can be reopened, which brings the odd pieces back. No lot can be erased, and its code never changes.
+
+Orders:
+- An order has a customer of 1 to 60 characters, a shade, a due date, and 1 to 50 different sizes, each wanting 1 to 9,999 sets. Orders are numbered from 1. The date may be past, and there needn't be a lot of that shade yet.
+- Any lot of its shade can fill it, even a closed one. Shades match whatever their case and spaces, so "Dusty rose" is "DUSTYROSE". Accents count.
+- Until it's cancelled, its date, sizes and counts can be changed, but never to less than has been released for it. Cancelling asks first, even if it's filled.
+- It's filled while all its sets are released, and otherwise open, unless it's cancelled. So raising a count, or taking back a release, opens a filled order again.
+- Open orders rank by due date, and then by number. One is late after its date, in the viewer's time zone. A filled or cancelled order is never late.
+- Each size of an open order shows its sets as released, ready, on the way, waiting and to cut, which add up to the number wanted. "Waiting" is the further sets that the waiting bundles would complete. For each shade and size, sets are counted lot by lot, and given to the orders by rank: ready ones first, then those on the way, then waiting ones. What an order still lacks is to cut.
+- The Orders screen has the open orders by rank, each with its totals, and a search of the others. An order's own screen has its sizes. The board says how many orders are open, are late, and have sets to cut.
+- An order's **gap** in a size is what it and the higher-ranked orders still need in that shade and size, less all such sets that are ready or on the way. A lot's **target** for that order is its own ready and on-the-way sets plus the gap, but no more than it would have with all its waiting bundles sewn. A waiting bundle **serves** the first order of its shade and size for whose target its lot has too few finished or claimed pieces of that part. The recommendation and the queue name that order and its date.
+- The release form begins with the first order that needs that shade and size, and as many sets as it can take from that lot. If there's none, it begins with stock and all that are ready. Choosing another order leaves the count as it was typed.
+- Nothing is reserved. The form warns if a release would leave another order with fewer ready sets, and allows it. If the chosen order stops needing the sets while the form is open, it stays chosen, and the release is refused.
+- A release's pick list, and the list of releases, name its order, even once it's taken back. Releases that an earlier version saved are for stock.
+- Editing a lot's shade affects only its unreleased sets: its releases still count toward their orders. A pick list shows the lot as it's named now, and sets that are taken back have its new shade.
