@@ -1,12 +1,14 @@
 // Helpers that put bundles on the floor, for the scenes in other files.
 import calls { Edit, ExportCall, Seen }
 import tasks
+import time
 import server/scenarios { Reply, TestClient }
 import ../share/sets { Part }
 import ./account { signed_in }
 import ./board
 import ./bundles { CutCount, Cutting }
 import ./lots
+import ./orders { NewOrder, Terms, Wanted, WantedCount }
 import ./sewing { GoodCount, Recount }
 import ./tickets { Ticket }
 
@@ -68,4 +70,38 @@ pub fn race(first: fn() -> Reply, second: fn() -> Reply) -> (Bool, Bool) {
   statuses = tasks.map_index(2, i => if i == 0 { first().status() } else { second().status() })
   expect statuses.all(status => status < 500)
   (statuses[0] == 200, statuses[1] == 200)
+}
+
+// ## Orders
+
+// A scene begins on March 1.
+pub fn march(day: Int) -> time.Date { time.Date.of(2027, 3, day) else panic("it's a date") }
+
+pub fn wanting(sizes: [(Str, WantedCount)]) -> List<Wanted> {
+  sizes.map(((size, sets)) => Wanted { size, sets })
+}
+
+// Enters an order that's due on that day of March, and returns its number.
+pub fn order(
+  boss: TestClient,
+  sizes: [(Str, WantedCount)],
+  day: Int = 10,
+  shade: orders.Shade = "Rose",
+) -> Int {
+  new = NewOrder { customer: "Iris", shade, due: march(day), sizes: wanting(sizes) }
+  boss.send(Server.orders.enter(new))
+}
+
+pub fn changing(
+  viewer: TestClient,
+  number: Int,
+  sizes: [(Str, WantedCount)],
+  day: Int = 10,
+) -> ExportCall<Terms> {
+  was = viewer.send(Server.orders.sheet(number)).terms
+  Server.orders.change(number, Edit.of(was, Terms { due: march(day), sizes: wanting(sizes) }))
+}
+
+pub fn cancelling(viewer: TestClient, number: Int) -> ExportCall<()> {
+  Server.orders.cancel(Seen.of(viewer.send(Server.orders.sheet(number))))
 }

@@ -6,6 +6,7 @@ import ./account_mail
 import ./board
 import ./bundles
 import ./lots
+import ./orders
 import ./people
 import ./releases
 import ./reset
@@ -25,6 +26,7 @@ pub fn add(edit router: backend.Router) {
   board.add_routes(edit router)
   bundles.add_routes(edit router)
   lots.add_routes(edit router)
+  orders.add_routes(edit router)
   people.add_routes(edit router)
   releases.add_routes(edit router)
   reset.add_routes(edit router)

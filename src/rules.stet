@@ -9,7 +9,7 @@ pub State is saved_state.Stored {
 
   fn rules(before: State, after: State, edit tx: saved_state.Tx) {
     // A new table won't compile until it's listed here.
-    State { names, lots, bundles, last_bundle_number, releases, picks } = after
+    State { names, lots, bundles, last_bundle_number, releases, picks, orders } = after
     author = Author {
       id: tx.user_id,
       is_supervisor: tx.role >= Role.supervisor.rank(),
@@ -100,6 +100,12 @@ pub State is saved_state.Stored {
       picks.all_changes(before.picks, (_, was, now) => is_picked_or_returned(after, was, now)),
     )
     proved require kept_picks
+
+    kept_orders = tx.keeps_rule(
+      "only a supervisor enters or changes an order, none is erased, and cancelling is final",
+      orders.all_changes(before.orders, (_, was, now) => is_entered_or_changed(author, was, now)),
+    )
+    proved require kept_orders
   }
 
   // These are about how rows agree, so a new release also tests them on the rows that it finds.
@@ -225,6 +231,21 @@ fn is_picked_or_returned(after: State, was: Pick?, now: Pick?) -> Bool {
   is_taken_back = after.releases.get(later.release)?.taken_back is not none
   earlier = was else return not later.is_returned and not is_taken_back
   later == Pick { ..earlier, is_returned: true } and is_taken_back
+}
+
+fn is_entered_or_changed(author: Author, was: Order?, now: Order?) -> Bool {
+  later = now else return false
+  if not author.is_supervisor { return false }
+  earlier = was else return true
+  later.customer == earlier.customer
+    and later.shade == earlier.shade
+    and (not earlier.is_cancelled or (later.is_cancelled and has_same_terms(earlier, later)))
+}
+
+fn has_same_terms(earlier: Order, later: Order) -> Bool {
+  later.due == earlier.due
+    and earlier.lines.all((size, line) => later.lines.get(size)?.wanted == line.wanted)
+    and later.lines.all((size, _) => earlier.lines.has(size))
 }
 
 fn is_filed_under(key: (Int, Int), now: Pick?) -> Bool {

@@ -2,17 +2,21 @@
 // who may see and do what.
 part access
 part lemmas
+part ordering
 part picking
 part piles
 part rules
 
 import calls
+import time
+import unicode
 import server/backend { User }
 import server/members
 import server/saved_state
 import server/store
 import ../share/codes { BraSize }
 import ../share/color { Color }
+import ../share/order_status { Status }
 import ../share/sets { Part, Pieces }
 import ../share/stages { Stage }
 import ../share/tally { Tally }
@@ -82,6 +86,24 @@ BundleIndexes is store.Indexes<Int, Bundle> {
   }
 }
 
+pub type Customer = Text
+  where not unicode.trim(it).is_empty() and it.char_count() <= 60,
+    "Name the customer, in up to 60 characters."
+
+pub type WantedCount = Int where 1 <= it <= 9_999, "Enter from 1 to 9,999 sets."
+
+// One size of an order. `released` is the sets in its releases that haven't been taken back.
+pub data OrderLine { wanted: WantedCount, released: Size = 0 } where released <= wanted
+
+// Sets that a customer wants by a date, from any dye lots of one shade.
+pub data Order {
+  customer: Customer,
+  shade: Shade,
+  due: time.Date,
+  lines: Map<Text, OrderLine>,  // by size
+  is_cancelled: Bool = false,
+}
+
 pub type SetCount = Size where it >= 1, "Enter how many sets to release, from 1 up."
 
 // Who did something, and when.
@@ -103,6 +125,7 @@ pub type State {
   last_bundle_number: Int = 0,
   pub releases: store.Table<Int, Release> = store.Table(),   // by number
   pub picks: store.Table<(Int, Int), Pick> = store.Table(),  // by release, and then by bundle
+  pub orders: store.Table<Int, Order> = store.Table(),       // by number
 }
 
 pub State is store.Tables

@@ -297,3 +297,48 @@ test "a released set has the right pieces, in its own size and lot" {
   other = Release { ..one_set, kit: each(Kit { ..kit, size: "36B" }, Kit { ..kit, lot: "R-2" }) }
   expect breaks("its size and lot", "sue", db => force_release(edit db, release: other))
 }
+
+// ## Orders
+
+fn wanting(sets: WantedCount, released: Size = 0, size: Str = "34B") -> Order {
+  lines = Map.of([size], it => (Text(it), OrderLine { wanted: sets, released }))
+  Order { customer: "Iris", shade: "ROSE", due: time.date(Moment.epoch()), lines }
+}
+
+fn with_order(order: Order) -> State {
+  var sample = sample_state()
+  sample.orders.put(1, order)
+  sample
+}
+
+test "only a supervisor enters or changes an order, and none is erased or given to another" {
+  (rule, ordered) = ("enters or changes an order", with_order(wanting(5)))
+  number = each(1, 2)
+  expect is_allowed("sue", db => db.orders.put(number, wanting(6)), copy ordered)
+  expect breaks(rule, "ann", db => db.orders.put(number, wanting(6)), copy ordered)
+  expect breaks(rule, "sue", db => db.orders.remove(1), copy ordered)
+  other = each(Order { ..wanting(5), customer: "Vera" }, Order { ..wanting(5), shade: "Navy" })
+  expect breaks(rule, "sue", db => db.orders.put(1, other), ordered)
+}
+
+test "cancelling is final" {
+  cancelled = Order { ..wanting(5), is_cancelled: true }
+  expect is_allowed("sue", db => db.orders.put(1, cancelled), with_order(wanting(5)))
+  var wider = copy cancelled
+  wider.lines["36C"] = OrderLine { wanted: 1 }
+  changes: List<Order> = [
+    wanting(5),
+    wider,
+    Order { ..wanting(6), is_cancelled: true },
+    Order { ..wanting(5, size: "36C"), is_cancelled: true },
+    Order { ..cancelled, due: time.date(Moment.epoch() + 24h) },
+  ]
+  for changed in changes {
+    expect breaks(
+      "cancelling is final",
+      "sue",
+      db => db.orders.put(1, changed),
+      with_order(cancelled),
+    )
+  }
+}
