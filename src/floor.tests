@@ -9,6 +9,8 @@ import ./board
 import ./bundles { CutCount, Cutting }
 import ./lots
 import ./orders { NewOrder, Terms, Wanted, WantedCount }
+import ./people { invited }
+import ./releases { SetCount }
 import ./sewing { GoodCount, Recount }
 import ./tickets { Ticket }
 
@@ -58,10 +60,10 @@ pub fn recounting(number: Int, was: GoodCount, now: GoodCount) -> ExportCall<Rec
   Server.sewing.recount(number, Edit.of(Recount { good: was }, Recount { good: now }))
 }
 
-// Enters and finishes a bundle of each part, which make exactly that many sets of 34B in R-1.
-pub fn stock(boss: TestClient, sets: Int) {
+// Enters and finishes a bundle of each part, which make exactly that many sets of 34B.
+pub fn stock(boss: TestClient, sets: Int, lot: Str = "R-1") {
   for part in Part.all {
-    sew(boss, cut(boss, sets * part.per_set, part), sets * part.per_set)
+    sew(boss, cut(boss, sets * part.per_set, part, lot: lot), sets * part.per_set)
   }
 }
 
@@ -73,6 +75,25 @@ pub fn race(first: fn() -> Reply, second: fn() -> Reply) -> (Bool, Bool) {
 }
 
 // ## Orders
+
+// R-1 is "Rose", R-2 is "rose" and N-1 is "Navy". Returns the admin, and a supervisor.
+pub fn open_shades() -> (TestClient, TestClient) {
+  admin = signed_in("admin")
+  admin.send(Server.lots.add("R-1", "Rose", "#c9748a"))
+  admin.send(Server.lots.add("R-2", "rose", "#c9748a"))
+  admin.send(Server.lots.add("N-1", "Navy", "#1f2a55"))
+  (admin, invited("sue", :supervisor).0)
+}
+
+pub fn reshade(boss: TestClient, code: Str, shade: lots.Shade) {
+  was = boss.send(Server.lots.list()).first_where(it => it.code == code)?.look else panic("no lot")
+  _ = boss.send(Server.lots.change_look(code, Edit.of(was, lots.Look { ..was, shade })))
+}
+
+// Releases sets of 34B, for an order or for stock.
+pub fn releasing(sets: SetCount, number: Int?, lot: Str = "R-1") -> ExportCall<Int> {
+  Server.releases.release(lot, "34B", sets, number)
+}
 
 // A scene begins on March 1.
 pub fn march(day: Int) -> time.Date { time.Date.of(2027, 3, day) else panic("it's a date") }

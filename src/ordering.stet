@@ -1,9 +1,19 @@
-// What a saved order still needs.
+// What a saved order still needs, and counting releases toward it.
 part of state
+
+// Two shades match if they have the same key.
+pub fn shade_key(shade: Str) -> Text { unicode.words(unicode.name_key(shade)).join("") }
+
+expect shade_key(each(" ROSÉ  pâle", "rosé\u{a0}PÂLE\t", "Rose\u{301}pâle"))
+  == shade_key("Rosé pâle")
+
+expect shade_key(each("Rosé", "Rose 2", "Ros")) != shade_key("Rose")
 
 pub fn OrderLine.needed(self) -> Size { @wanted - @released }
 
 pub fn Order.released(self, size: Text) -> Size { @lines.get(size)?.released else 0 }
+
+pub fn Order.needed(self, size: Text) -> Size { @lines.get(size)?.needed() else 0 }
 
 pub fn Order.status(self) -> Status {
   if @is_cancelled { return :cancelled }
@@ -19,4 +29,38 @@ pub fn State.standing_order(self, number: Int) -> Order {
   order = @saved_order(number)
   if order.is_cancelled { fail calls.invalid("Order {number} has been cancelled.") }
   order
+}
+
+fn State.lot_has_shade(self, code: Text, shade: Str) -> Bool {
+  @lots.get(code) is some(lot) and shade_key(lot.shade) == shade_key(shade)
+}
+
+// Fails unless the order can take all of these sets.
+fn State.count_toward(edit self, number: Int, kit: Kit, sets: SetCount) {
+  var order = @standing_order(number)
+  if not @lot_has_shade(kit.lot, order.shade) {
+    fail calls.invalid("Order {number} is for {order.shade.trim()}, which isn't {kit.lot}'s shade.")
+  }
+
+  line = order.lines.get(kit.size) else fail calls.invalid("Order {number} has no {kit.size}.")
+  if sets > line.needed() {
+    fail calls.invalid(too_many(number, kit.size, line.needed()), field: "sets")
+  }
+
+  order.lines[kit.size] = OrderLine { ..line, released: line.released + sets }
+  @orders.put(number, order)
+}
+
+fn too_many(number: Int, size: Str, needed: Size) -> Text {
+  more = if needed == 0 { "no more" } else { "only {needed} more" }
+  "Order {number} needs {more} of {size}, so nothing was released."
+}
+
+// For a release that's being taken back, whatever has become of its order or its lot's shade.
+fn State.stop_counting(edit self, release: Release) {
+  number = release.order else return
+  var order = @saved_order(number)
+  line = order.lines.get(release.kit.size) else panic("a size with sets released is never dropped")
+  order.lines[release.kit.size] = OrderLine { ..line, released: line.released - release.sets }
+  @orders.put(number, order)
 }

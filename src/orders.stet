@@ -44,7 +44,7 @@ export query sheet(_: User, db: State, number: Int) -> Sheet {
 
 // Returns the order's number.
 export mutation enter(_: Staff, edit db: State, new: NewOrder) -> Int {
-  lines = read_lines(new.sizes)
+  lines = read_lines(new.sizes, Map())
   number = db.orders.size() + 1  // No order is ever erased.
   db.orders.insert(number, Order { customer: new.customer, shade: new.shade, due: new.due, lines })
   number
@@ -53,7 +53,7 @@ export mutation enter(_: Staff, edit db: State, new: NewOrder) -> Int {
 export mutation change(_: Staff, edit db: State, number: Int, edited: Edit<Terms>) -> Terms {
   saved = db.standing_order(number)
   terms = edited.over(Terms(saved))
-  order = Order { ..saved, due: terms.due, lines: read_lines(terms.sizes) }
+  order = Order { ..saved, due: terms.due, lines: read_lines(terms.sizes, saved.lines) }
   db.orders.put(number, order)
   Terms(order)
 }
@@ -67,7 +67,8 @@ export mutation cancel(_: Staff, edit db: State, seen: Seen<Sheet>) {
   db.orders.put(number, Order { ..saved, is_cancelled: true })
 }
 
-fn read_lines(sizes: [Wanted]) -> Map<Text, OrderLine> {
+// Each size keeps what has been released for it in `earlier`.
+fn read_lines(sizes: [Wanted], earlier: Map<Text, OrderLine>) -> Map<Text, OrderLine> {
   if not 1 <= sizes.size <= most_sizes { fail calls.invalid("Enter from 1 to {most_sizes} sizes.") }
   var lines = Map<Text, OrderLine>()
   for i, wanted in sizes {
@@ -78,7 +79,18 @@ fn read_lines(sizes: [Wanted]) -> Map<Text, OrderLine> {
       fail calls.invalid("{size} is already in this order.", field: field)
     }
 
-    lines[size] = OrderLine { wanted: wanted.sets }
+    released = earlier.get(size)?.released else 0
+    if wanted.sets < released {
+      fail calls.invalid("{size} already has {released} released.", field: "sizes[{i}].sets")
+    }
+
+    lines[size] = OrderLine { wanted: wanted.sets, released }
+  }
+
+  for size, line in earlier {
+    if line.released > 0 and not lines.has(size) {
+      fail calls.invalid("{size} already has {line.released} released, so it can't be dropped.")
+    }
   }
 
   lines

@@ -1,11 +1,12 @@
 // Taking finished pieces off the shelf for a release, and putting them back.
 part of state
 
-// Releases that many sets, and returns the release's number. If too few are ready it fails, and so
-// nothing is saved.
-pub fn State.release(edit self, kit: Kit, sets: SetCount, made: Stamp) -> Int {
-  claim succeeds == (old self).has_ready(kit.lot, kit.size, sets)
-  claim if succeeds { @releases.row(result) == Release { kit, sets, made } }
+// Releases that many sets, and returns the release's number. If too few are ready, or the order
+// can't take them, it fails, and so nothing is saved.
+pub fn State.release(edit self, kit: Kit, sets: SetCount, made: Stamp, order: Int? = none) -> Int {
+  claim succeeds
+    == ((old self).has_ready(kit.lot, kit.size, sets) and (old self).takes(order, kit, sets))
+  claim if succeeds { @releases.row(result) == Release { kit, sets, made, order } }
   claim if succeeds { has_gained_sets(self, old self, result, sets) }
   claim if succeeds { sets_are_whole(old self, self) }
 
@@ -23,9 +24,10 @@ pub fn State.release(edit self, kit: Kit, sets: SetCount, made: Stamp) -> Int {
 
   ready = @on_shelf(kit).sets()
   if sets > ready { fail calls.invalid(too_few(ready), field: "sets") }
+  if order is some(order_number) { @count_toward(order_number, kit, sets) }
 
   number = @releases.size() + 1  // No release is ever erased.
-  @releases.insert(number, Release { kit, sets, made })
+  @releases.insert(number, Release { kit, sets, made, order })
   @pick(number, kit, :cup, sets)
   @pick(number, kit, :band, sets)
   @pick(number, kit, :strap, sets)
@@ -147,6 +149,7 @@ pub fn State.take_back(edit self, number: Int, stamp: Stamp) {
     fail calls.invalid("Release {number} has already been taken back.")
   }
 
+  @stop_counting(release)
   @releases.put(number, Release { ..release, taken_back: stamp })
   keys = @picks.keys_in(:under(number))
   for done, key in keys {

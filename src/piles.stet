@@ -95,3 +95,16 @@ pub spec fn State.has_put_back_only(self, before: State, user_id: Text) -> Bool 
     }
   }
 }
+
+// ## Orders
+
+// Whether these sets may go to that order. Stock takes any.
+pub spec fn State.takes(self, order: Int?, kit: Kit, sets: Int) -> Bool {
+  number = order else return true
+  @orders.row(number) is some(it)
+    and not it.is_cancelled
+    and @lots.row(kit.lot) is some(lot)
+    and shade_key(lot.shade) == shade_key(it.shade)
+    and it.lines.get(kit.size) is some(line)
+    and line.released + sets <= line.wanted
+}

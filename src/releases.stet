@@ -15,11 +15,15 @@ pub type SetCount = state.SetCount
 // Who did something, by name, and when.
 pub data Signed { name: Text, at: Moment }
 
+pub data ForOrder { number: Int, customer: Text }
+
+// `order` is none for stock.
 pub data Slip {
   key number: Int,
   lot: DyeLot,
   size: Text,
   sets: Int,
+  order: ForOrder?,
   made: Signed,
   taken_back: Signed?,
 }
@@ -31,7 +35,7 @@ pub data PickLine { key bundle: Int, part: Part, pieces: Int }
 // A release, with the bundles that its pieces come from.
 pub data PickList { slip: Slip, lines: List<PickLine> }
 
-// Returns the release's number.
+// Returns the release's number. With no order, it's for stock.
 export mutation release(
   _: Staff,
   edit db: State,
@@ -39,13 +43,18 @@ export mutation release(
   lot: Text,
   size: BraSize,
   sets: SetCount,
+  order: Int? = none,
 ) -> Int {
-  claim succeeds == (old db).has_ready(lot, size, sets)
+  claim succeeds
+    == ((old db).has_ready(lot, size, sets) and (old db).takes(order, Kit { lot, size }, sets))
   claim if succeeds {
-    db.releases.row(result) is some(it) and it.kit == Kit { lot, size } and it.sets == sets
+    db.releases.row(result) is some(it)
+      and it.kit == Kit { lot, size }
+      and it.sets == sets
+      and it.order == order
   }
 
-  db.release(Kit { lot, size }, sets, Stamp { user_id: tx.user_id, at: tx.now })
+  db.release(Kit { lot, size }, sets, Stamp { user_id: tx.user_id, at: tx.now }, order)
 }
 
 // A release never changes, so its number says all that the supervisor saw.
@@ -101,8 +110,16 @@ fn slip(db: State, number: Int, saved: Release) -> Slip {
     lot: lots.dye_lot(db, saved.kit.lot),
     size: saved.kit.size,
     sets: saved.sets,
+    order: saved.order.map(it => for_order(db, it)),
     made: signed(db, saved.made),
     taken_back: saved.taken_back.map(stamp => signed(db, stamp)),
+  }
+}
+
+fn for_order(db: State, number: Int) -> ForOrder {
+  ForOrder {
+    number,
+    customer: db.orders.get(number)?.customer else panic("no order is ever erased"),
   }
 }
 

@@ -106,6 +106,20 @@ pub State is saved_state.Stored {
       orders.all_changes(before.orders, (_, was, now) => is_entered_or_changed(author, was, now)),
     )
     proved require kept_orders
+
+    kept_order_shades = tx.keeps_rule(
+      "a release's order has its lot's shade, and isn't cancelled",
+      releases.all_changes(before.releases, (_, was, now) => suits_its_order(after, was, now)),
+    )
+    proved require kept_order_shades
+
+    // A line's type keeps `released` within what's wanted. So if that follows the releases, no
+    // order has more sets released than it wants.
+    kept_order_counts = tx.keeps_rule(
+      "an order's released sets are those in its standing releases",
+      order_counts_follow(before, after),
+    )
+    proved require kept_order_counts
   }
 
   // These are about how rows agree, so a new release also tests them on the rows that it finds.
@@ -246,6 +260,44 @@ fn has_same_terms(earlier: Order, later: Order) -> Bool {
   later.due == earlier.due
     and earlier.lines.all((size, line) => later.lines.get(size)?.wanted == line.wanted)
     and later.lines.all((size, _) => earlier.lines.has(size))
+}
+
+fn suits_its_order(after: State, was: Release?, now: Release?) -> Bool {
+  (none, some(release)) = (was, now) else return true
+  number = release.order else return true
+  order = after.orders.get(number) else return false
+  not order.is_cancelled and after.lot_has_shade(release.kit.lot, order.shade)
+}
+
+// A count and its releases can only drift apart in a size that a changed row names.
+fn order_counts_follow(before: State, after: State) -> Bool {
+  by_releases = after.releases.all_changes(before.releases, (_, _, now) => {
+    release = now else return true
+    number = release.order else return true
+    count_follows(before, after, number, release.kit.size)
+  })
+
+  by_releases and after.orders.all_changes(before.orders, (number, was, now) => {
+    counts_follow(before, after, number, was) and counts_follow(before, after, number, now)
+  })
+}
+
+fn counts_follow(before: State, after: State, number: Int, saved: Order?) -> Bool {
+  order = saved else return true
+  order.lines.all((size, _) => count_follows(before, after, number, size))
+}
+
+fn count_follows(before: State, after: State, number: Int, size: Text) -> Bool {
+  gained = after.releases.total_change(before.releases, it => it.sets_toward(number, size))
+  gained == i128(after.count_for(number, size)) - i128(before.count_for(number, size))
+}
+
+fn Release.sets_toward(self, order: Int, size: Text) -> Int {
+  if @order == order and @kit.size == size and @taken_back is none { @sets } else { 0 }
+}
+
+fn State.count_for(self, order: Int, size: Text) -> Int {
+  @orders.get(order)?.released(size) else 0
 }
 
 fn is_filed_under(key: (Int, Int), now: Pick?) -> Bool {

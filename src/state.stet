@@ -109,8 +109,14 @@ pub type SetCount = Size where it >= 1, "Enter how many sets to release, from 1 
 // Who did something, and when.
 pub data Stamp { user_id: Text, at: Moment }
 
-// Sets that a supervisor has sent to assembly.
-pub data Release { kit: Kit, sets: SetCount, made: Stamp, taken_back: Stamp? = none }
+// Sets that a supervisor has sent to assembly. `order` is none if they're for stock.
+pub data Release {
+  kit: Kit,
+  sets: SetCount,
+  made: Stamp,
+  taken_back: Stamp? = none,
+  order: Int? = none,
+}
 
 // The pieces that one release took from one bundle. They're returned if it's taken back.
 pub data Pick { release: Int, bundle: Int, part: Part, pieces: Size, is_returned: Bool = false }

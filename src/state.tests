@@ -342,3 +342,35 @@ test "cancelling is final" {
     )
   }
 }
+
+// Records release 2 for order 1, and saves the order as it's given.
+fn force_release_for(edit db: State, order: Order) {
+  force_release(edit db, release: Release { ..one_set, order: 1 })
+  db.orders.put(1, order)
+}
+
+test "a release's order has its lot's shade, and isn't cancelled" {
+  rule = "its lot's shade"
+  expect is_allowed("sue", db => force_release_for(edit db, wanting(5, 1)), with_order(wanting(5)))
+  other = each(Order { ..wanting(5), shade: "Navy" }, Order { ..wanting(5), is_cancelled: true })
+  counted = Order { ..other, lines: wanting(5, 1).lines }
+  expect breaks(rule, "sue", db => force_release_for(edit db, counted), with_order(other))
+  expect breaks(rule, "sue", db => force_release(edit db, release: Release { ..one_set, order: 1 }))
+}
+
+test "an order's released sets are those in its standing releases" {
+  (rule, ordered) = ("its standing releases", with_order(wanting(5)))
+  miscounted = each(wanting(5), wanting(5, 2), wanting(5, 1, "36C"))
+  expect breaks(rule, "sue", db => force_release_for(edit db, miscounted), copy ordered)
+  expect breaks(rule, "sue", db => db.orders.put(each(1, 2), wanting(5, 1)), copy ordered)
+
+  var released = ordered
+  force_release_for(edit released, wanting(5, 1))
+  forgetful = each(wanting(5), wanting(5, size: "36C"))
+  expect breaks(rule, "sue", db => db.orders.put(1, forgetful), copy released)
+  expect is_allowed("sue", db => db.take_back(2, by_sue), copy released)
+  expect breaks(rule, "sue", db => {
+    db.take_back(2, by_sue)
+    db.orders.put(1, wanting(5, 1))
+  }, released)
+}
