@@ -87,7 +87,8 @@ fn try_writes(sewer: TestClient, number: Int) {
 // Each lists what a lower role may use after `except`, so a route that's added later is refused.
 const only_for_supervisors = """
   /_calls/* except /_calls/account/* /_calls/reset/* /_calls/session /_calls/sign_out
-  /_calls/board/* /_calls/sewing/* /_calls/orders/sheet
+  /_calls/board/* /_calls/sewing/*
+  /_calls/orders/sheet /_calls/orders/progress /_calls/orders/open /_calls/orders/history
   """
 
 const only_for_admins = """

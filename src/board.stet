@@ -1,10 +1,12 @@
 // What's on the floor, and what to sew next. Everyone who is signed in sees this.
 import calls
+import time
 import server/backend { User }
 import ../share/codes
 import ../share/sets { Pieces }
 import ../share/tally { Tally }
 import ./lots { DyeLot }
+import ./planning { Plan }
 import ./ranking { Offer }
 import ./state { Caller, Pile, SetCount, State }
 import ./tickets { Ticket }
@@ -12,8 +14,17 @@ import ./tickets { Ticket }
 pub data SizeStock { key size: Text, tally: Tally }
 pub data LotStock { lot: DyeLot, sizes: List<SizeStock> = [] }
 
+// The page works out which are late, since that depends on its time zone.
+pub data OpenOrders { due_dates: List<time.Date>, with_sets_to_cut: Int }
+
 // `next` is the bundle that's recommended, which is none only if no bundle is waiting.
-pub data Board { lots: List<LotStock>, next: Offer?, waiting_count: Int, sewing: List<Ticket> }
+pub data Board {
+  lots: List<LotStock>,
+  next: Offer?,
+  waiting_count: Int,
+  sewing: List<Ticket>,
+  orders: OpenOrders,
+}
 
 export query overview(user: User, db: State) -> Board {
   claim succeeds and is_true_stock(db, result.lots)
@@ -21,12 +32,17 @@ export query overview(user: User, db: State) -> Board {
   claim succeeds and ranking.is_best(db, result.next)
 
   floor = db.floor(Caller.of(user))
+  plan = Plan(db, tallies(floor))
   offers = offers_in(proof_only(db), floor)
   Board {
     lots: stock_by_lot(db, floor),
     next: offers.first(),
     waiting_count: offers.size,
     sewing: floor.filter(ticket => ticket.stage == :sewing).sorted_by(ticket => ticket.since),
+    orders: OpenOrders {
+      due_dates: db.open_orders().map(it => it.0.due),
+      with_sets_to_cut: plan.totals().count((_, progress) => progress.to_cut > 0),
+    },
   }
 }
 
@@ -58,6 +74,8 @@ export query my_work(user: User, db: State) -> Work {
     offers: offers_in(proof_only(db), db.floor(caller)),
   }
 }
+
+pub fn plan_for(db: State, caller: Caller) -> Plan { Plan(db, tallies(db.floor(caller))) }
 
 // By dye lot and size.
 fn tallies(tickets: [Ticket]) -> Map<(Text, Text), Tally> {

@@ -10,6 +10,7 @@ import ./bundles { CutCount, Cutting }
 import ./lots
 import ./orders { NewOrder, Terms, Wanted, WantedCount }
 import ./people { invited }
+import ./planning { Progress }
 import ./releases { SetCount }
 import ./sewing { GoodCount, Recount }
 import ./tickets { Ticket }
@@ -125,4 +126,13 @@ pub fn changing(
 
 pub fn cancelling(viewer: TestClient, number: Int) -> ExportCall<()> {
   Server.orders.cancel(Seen.of(viewer.send(Server.orders.sheet(number))))
+}
+
+// Released, ready, on the way, waiting and to cut, for each size.
+pub fn reads(viewer: TestClient, number: Int) -> Text {
+  viewer.send(Server.orders.progress(number)).map(it => in_figures(it.progress)).join(", ")
+}
+
+pub fn in_figures(it: Progress) -> Text {
+  "{it.released} / {it.share.ready} / {it.share.on_the_way} / {it.share.waiting} / {it.to_cut}"
 }

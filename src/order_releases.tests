@@ -1,7 +1,9 @@
 import calls { ExportCall }
 import server/scenarios { TestClient, kill, start }
 import ../share/order_status { Status }
-import ./floor { cancelling, changing, open_shades, order, race, ready, releasing, reshade, stock }
+import ./floor {
+  cancelling, changing, open_shades, order, race, reads, ready, releasing, reshade, stock,
+}
 import ./main { play }
 import ./orders
 import ./releases
@@ -43,8 +45,12 @@ test "of two releases at once that would overfill an order, just one is accepted
       }
 
       sue.send(Server.releases.take_back(2))
-      expect status_of(sue, number) == :open
+      expect status_of(sue, number) == :open and reads(sue, number) == "6 / 4 / 0 / 0 / 0"
     })
+
+    kill()
+    start([])
+    expect status_of(sue, number) == :open and reads(sue, number) == "6 / 4 / 0 / 0 / 0"
   })
 }
 

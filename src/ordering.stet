@@ -13,11 +13,21 @@ pub fn OrderLine.needed(self) -> Size { @wanted - @released }
 
 pub fn Order.released(self, size: Text) -> Size { @lines.get(size)?.released else 0 }
 
-pub fn Order.needed(self, size: Text) -> Size { @lines.get(size)?.needed() else 0 }
-
 pub fn Order.status(self) -> Status {
   if @is_cancelled { return :cancelled }
   if @lines.any((_, line) => line.needed() > 0) { :open } else { :filled }
+}
+
+// An open order's place in line. The least is first.
+pub data Rank { due: time.Date, number: Int }
+
+pub Rank is Ordered
+
+// By rank.
+pub fn State.open_orders(self) -> List<(Rank, Order)> {
+  @orders
+    .all_by(it => it.open)
+    .map(row => (Rank { due: row.value().due, number: row.key() }, row.value()))
 }
 
 pub fn State.saved_order(self, number: Int) -> Order {

@@ -1,11 +1,16 @@
 // What customers have ordered. Supervisors keep the orders, and everyone who is signed in sees
 // them.
 import calls { Edit, Seen }
+import fields
 import time
+import extra/data_table { Query, ServerPage }
 import server/backend { Staff, User }
 import ../share/codes
 import ../share/order_status { Status }
-import ./state { Order, OrderLine, State }
+import ./board
+import ./planning { Progress }
+import ./searching
+import ./state { Caller, Order, OrderLine, State }
 
 pub type Customer = state.Customer
 pub type Shade = state.Shade
@@ -40,6 +45,81 @@ fn Sheet.new(number: Int, order: Order) -> Sheet {
 
 export query sheet(_: User, db: State, number: Int) -> Sheet {
   Sheet(number, db.saved_order(number))
+}
+
+pub data SizeProgress { key size: Text, progress: Progress }
+
+// In order of size. An order that isn't open only has what was wanted and what's released.
+export query progress(user: User, db: State, number: Int) -> List<SizeProgress> {
+  order = db.saved_order(number)
+  sizes = if order.status() == :open {
+    plan = board.plan_for(db, Caller.of(user))
+    plan.needs
+      .filter(need => need.order.number == number)
+      .map(need => SizeProgress { size: need.goods.size, progress: plan.progress(need) })
+  } else {
+    order.lines.map((size, line) => SizeProgress {
+      size,
+      progress: Progress { wanted: line.wanted, released: line.released },
+    })
+  }
+
+  sizes.sorted_by(it => codes.size_order(it.size))
+}
+
+// An order in a list, with the sum of its sizes.
+pub data Summary {
+  key number: Int,
+  customer: Text,
+  shade: Text,
+  due: time.Date,
+  status: Status,
+  total: Progress,
+}
+
+pub Summary is fields.Fields
+
+fn Summary.new(number: Int, order: Order, total: Progress) -> Summary {
+  Summary {
+    number,
+    customer: order.customer,
+    shade: order.shade,
+    due: order.due,
+    status: order.status(),
+    total,
+  }
+}
+
+// By rank.
+export query open(user: User, db: State) -> List<Summary> {
+  totals = board.plan_for(db, Caller.of(user)).totals()
+  totals.map((number, total) => Summary(number, db.saved_order(number), total))
+}
+
+// The filled and the cancelled orders, newest first.
+export query history(_: User, db: State, query: Query) -> ServerPage<Summary> {
+  words = query.search_words()
+  var numbers = List<Int>()
+  for row in db.orders.all().reversed() {
+    order = row.value()
+    status = order.status()
+    texts: [Text] = ["{row.key()}", order.customer, order.shade, status.title]
+    if status != :open and searching.has_words(words, texts) { numbers.push(row.key()) }
+  }
+
+  page = query.page_of(numbers)
+  rows = page.rows.map(number => {
+    order = db.saved_order(number)
+    lines = order.lines.values()
+    total = Progress {
+      wanted: lines.sum(it => Int(it.wanted)),
+      released: lines.sum(it => Int(it.released)),
+    }
+
+    Summary(number, order, total)
+  })
+
+  ServerPage { rows, total: page.total, query: page.query }
 }
 
 // Returns the order's number.

@@ -1,4 +1,4 @@
-// What the supervisors' two long lists share.
+// What the long lists share.
 import text_search
 
 // Whether each word is somewhere in one of the texts. The words have to be folded already, as those

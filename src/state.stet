@@ -104,6 +104,14 @@ pub data Order {
   is_cancelled: Bool = false,
 }
 
+data OrderIndexes { open: store.Index<time.Date> }  // by due date
+
+OrderIndexes is store.Indexes<Int, Order> {
+  fn add_keys(edit self, _number: Int, order: Order) {
+    if order.status() == :open { @open.add(order.due) }
+  }
+}
+
 pub type SetCount = Size where it >= 1, "Enter how many sets to release, from 1 up."
 
 // Who did something, and when.
@@ -131,7 +139,9 @@ pub type State {
   last_bundle_number: Int = 0,
   pub releases: store.Table<Int, Release> = store.Table(),   // by number
   pub picks: store.Table<(Int, Int), Pick> = store.Table(),  // by release, and then by bundle
-  pub orders: store.Table<Int, Order> = store.Table(),       // by number
+
+  // By number.
+  pub orders: store.Table<Int, Order, store.InMemory, OrderIndexes> = store.Table(),
 }
 
 pub State is store.Tables
