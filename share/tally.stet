@@ -82,6 +82,13 @@ pub fn Tally.leads_to(self, part: Part, cut: Size) -> Size {
   gain(@expected().plus(others), part, cut)
 }
 
+// Whether too few of this part are finished or claimed for the lot to make `gap` more sets than it
+// expects to, or as many more as its waiting bundles allow.
+pub fn Tally.is_short_of(self, part: Part, gap: Int) -> Bool {
+  target = min(@expected().sets() + gap, @all().sets())
+  @expected().count(part) < target * part.per_set
+}
+
 fn gain(pieces: Pieces, part: Part, cut: Size) -> Size {
   pieces.plus(Pieces.only(part, cut)).sets() - pieces.sets()
 }

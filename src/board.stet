@@ -32,8 +32,9 @@ export query overview(user: User, db: State) -> Board {
   claim succeeds and ranking.is_best(db, result.next)
 
   floor = db.floor(Caller.of(user))
-  plan = Plan(db, tallies(floor))
-  offers = offers_in(proof_only(db), floor)
+  by_kit = tallies(floor)
+  plan = Plan(db, by_kit)
+  offers = offers_in(db, floor, by_kit, plan)
   Board {
     lots: stock_by_lot(db, floor),
     next: offers.first(),
@@ -68,10 +69,12 @@ export query my_work(user: User, db: State) -> Work {
   claim succeeds and ranking.is_true_queue(db, result.offers)
 
   caller = Caller.of(user)
+  floor = db.floor(caller)
+  by_kit = tallies(floor)
   Work {
     sewing: db.own_tickets(caller, :sewing, limit: Size.largest()).reversed(),
     finished: db.own_tickets(caller, :finished, limit: 8),
-    offers: offers_in(proof_only(db), db.floor(caller)),
+    offers: offers_in(db, floor, by_kit, Plan(db, by_kit)),
   }
 }
 
@@ -103,16 +106,20 @@ spec fn tallied(by_kit: Map<(Text, Text), Tally>, pile: Pile) -> Int {
   }
 }
 
-// `db` is only for the claim, which judges the offers by the saved bundles.
-fn offers_in(db: ProofOnly<State>, floor: [Ticket]) -> List<Offer> {
+fn offers_in(
+  db: State,
+  floor: [Ticket],
+  by_kit: Map<(Text, Text), Tally>,
+  plan: Plan,
+) -> List<Offer> {
   proved require db.is_whole_floor(floor) and db.lists_all_waiting(floor)
   proved require every ticket in floor { db.has_ticket(ticket) }
   claim ranking.is_true_queue(db, result)
 
-  by_kit = tallies(floor)
-  prove every kit, tally in by_kit { db.has_tally(kit.0, kit.1, tally) }
+  served = plan.orders_served(db, by_kit)
   offers = floor.filter(ticket => ticket.stage == :waiting).map(ticket => {
-    Offer(ticket, by_kit.get((ticket.lot.code, ticket.size)) else panic("it was just tallied"))
+    tally = by_kit.get((ticket.lot.code, ticket.size)) else panic("the whole floor was tallied")
+    Offer(ticket, tally, served.get((ticket.lot.code, ticket.size, ticket.part)))
   })
 
   prove every offer in offers { offer.is_true_of(db) }

@@ -18,10 +18,8 @@ pub fn Order.status(self) -> Status {
   if @lines.any((_, line) => line.needed() > 0) { :open } else { :filled }
 }
 
-// An open order's place in line. The least is first.
+// An open order's place in line, which goes by its due date and then by its number.
 pub data Rank { due: time.Date, number: Int }
-
-pub Rank is Ordered
 
 // By rank.
 pub fn State.open_orders(self) -> List<(Rank, Order)> {

@@ -98,6 +98,14 @@ pub spec fn State.has_put_back_only(self, before: State, user_id: Text) -> Bool 
 
 // ## Orders
 
+pub spec fn Rank.is_ahead_of(self, other: Rank) -> Bool {
+  if @due == other.due {
+    @number < other.number
+  } else {
+    @due.day_number() < other.due.day_number()
+  }
+}
+
 // Whether these sets may go to that order. Stock takes any.
 pub spec fn State.takes(self, order: Int?, kit: Kit, sets: Int) -> Bool {
   number = order else return true

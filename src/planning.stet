@@ -1,5 +1,6 @@
 // What the open orders need, and how the sets on the floor are shared among them. None of this is
 // saved, so nothing is reserved.
+import ../share/sets { Part }
 import ../share/supply { Supply }
 import ../share/tally { Tally }
 import ./lots
@@ -83,4 +84,30 @@ pub fn Plan.totals(self) -> Map<Int, Progress> {
   }
 
   totals
+}
+
+// The order that a waiting bundle would serve, by its dye lot, size and part.
+pub fn Plan.orders_served(
+  self,
+  db: State,
+  by_kit: Map<(Text, Text), Tally>,
+) -> Map<(Text, Text, Part), Rank> {
+  var by_goods = Map<Goods, List<Need>>()
+  for need in @needs { by_goods.get_or_insert(need.goods, []).push(need) }
+
+  var served = Map<(Text, Text, Part), Rank>()
+  for kit, tally in by_kit {
+    needs = by_goods.get(Goods.in_lot(db, kit.0, kit.1)) else continue
+    for part in Part.all {
+      first = needs.first_where(need => tally.is_short_of(part, @gap(need))) else continue
+      served[(kit.0, kit.1, part)] = first.order
+    }
+  }
+
+  served
+}
+
+// This is negative if there are sets to spare.
+fn Plan.gap(self, need: Need) -> Int {
+  Int(need.ahead) + need.line.needed() - @supply(need.goods).expected()
 }

@@ -1,3 +1,4 @@
+import time
 import extra/data_table { Query }
 import server/scenarios { TestClient }
 import ../share/sets { Part }
@@ -5,10 +6,11 @@ import ./account { joined }
 import ./board
 import ./floor {
   cancelling, changing, claiming, cut, in_figures, march, open_shades, order, reads, releasing,
-  reshade, sew, stock,
+  reshade, sew, stock, wanting,
 }
 import ./main { play }
-import ./orders
+import ./orders { NewOrder }
+import ./sewing
 
 with scenarios
 
@@ -26,6 +28,16 @@ pub fn three_lots(sue: TestClient, ann: TestClient) {
   stock(sue, 10, "N-1")
 }
 
+// Each waiting bundle's number, and that of any order that it serves.
+fn queue(viewer: TestClient) -> List<Text> {
+  offers = viewer.send(Server.board.my_work()).offers
+  expect viewer.send(Server.board.overview()).next == offers.first()
+  offers.map(offer => match offer.serves {
+    some(rank) => "{offer.ticket.number} for {rank.number}"
+    none => "{offer.ticket.number}"
+  })
+}
+
 test "sets are counted lot by lot, and go to orders by due date and then by number" {
   play(() => {
     ((_, sue), ann) = (open_shades(), joined("ann"))
@@ -33,10 +45,12 @@ test "sets are counted lot by lot, and go to orders by due date and then by numb
     _ = (order(sue, [("34B", 10)], day: 20), order(sue, [("34B", 7)], day: 10))
     expect [1, 2].map(it => reads(ann, it)) == ["0 / 3 / 2 / 2 / 3", "0 / 7 / 0 / 0 / 0"]
     expect ann.send(Server.orders.open()).map(it => it.number) == [2, 1]
+    expect queue(ann) == ["8 for 1"]
 
     _ = sue.send(changing(sue, 1, [("34B", 10)], day: 10))
     expect [1, 2].map(it => reads(ann, it)) == ["0 / 10 / 0 / 0 / 0", "0 / 0 / 2 / 2 / 3"]
     expect ann.send(Server.orders.open()).map(it => it.number) == [1, 2]
+    expect queue(ann) == ["8 for 2"]
   })
 }
 
@@ -73,5 +87,69 @@ test "only open orders share the sets and are counted on the board, and the rest
       expect rows.map(it => "{it.number}: {it.total.released} of {it.total.wanted}").join(", ")
         == found
     }
+  })
+}
+
+test "an order's bundles come first until its sets are on the way, and again if some are spoiled" {
+  play(() => {
+    ((_, sue), ann) = (open_shades(), joined("ann"))
+    for part in [Part.cup, :strap] { sew(ann, cut(sue, 40, part), 40) }
+    _ = cut(sue, 20, :band)
+    for (count, part) in [(20, Part.cup), (20, Part.cup), (10, Part.band), (20, Part.strap)] {
+      _ = cut(sue, count, part, size: "36C")
+    }
+
+    expect queue(ann)[0] == "3" and ann.send(Server.board.overview()).next?.adds == 20
+    _ = order(sue, [("36C", 10)])
+    expect queue(ann) == ["4 for 1", "5 for 1", "6 for 1", "7 for 1", "3"]
+    ann.send(claiming(4))
+    expect queue(ann) == ["6 for 1", "7 for 1", "3", "5"]
+    for number in [6, 7] { ann.send(claiming(number)) }
+    expect queue(ann) == ["3", "5"] and reads(ann, 1) == "0 / 0 / 10 / 0 / 0"
+    for (number, good) in [(4, 17), (6, 10), (7, 20)] {
+      ann.send(Server.sewing.finish(number, good))
+    }
+
+    expect queue(ann) == ["5 for 1", "3"] and reads(ann, 1) == "0 / 8 / 0 / 2 / 0"
+    expect ann.send(Server.board.overview()).next?.adds == 2
+  })
+}
+
+// Ann has claimed bundle 1, and the rest wait. R-1 34B has 1 to 4, N-1 34B has 5 to 7, and R-1 38D
+// has bundle 8.
+pub fn eight_bundles(sue: TestClient, ann: TestClient) {
+  _ = (cut(sue, 20, :cup), cut(sue, 20, :cup), cut(sue, 20, :band), cut(sue, 40, :strap))
+  for part in Part.all { _ = cut(sue, 30 * part.per_set, part, lot: "N-1") }
+  _ = cut(sue, 20, :cup, size: "38D")
+  ann.send(claiming(1))
+}
+
+test "a bundle serves the first order that it can help, and none once they're cancelled" {
+  play(() => {
+    ((_, sue), ann) = (open_shades(), joined("ann"))
+    eight_bundles(sue, ann)
+    without_orders = ann.send(Server.board.my_work()).offers
+    for (size, day) in [("38D", 5), ("34B", 10), ("34B", 20)] { _ = order(sue, [(size, 10)], day) }
+    expect queue(ann) == ["3 for 2", "4 for 2", "2 for 3", "5", "6", "7", "8"]
+    expect reads(ann, 1) == "0 / 0 / 0 / 0 / 10"
+    for number in 1..=3 { sue.send(cancelling(sue, number)) }
+    expect ann.send(Server.board.my_work()).offers == without_orders
+  })
+}
+
+test "the queue follows due dates of any year, and then numbers, whatever the bundles add" {
+  play(() => {
+    (_, sue) = open_shades()
+    for (size, due) in [
+      ("30A", "9999-12-31"), ("32A", "2027-03-10"), ("34A", "2027-03-10"), ("36A", "1969-01-01"),
+    ] {
+      for part in [Part.cup, :strap] { sew(sue, cut(sue, 20, part, size: size), 20) }
+      _ = cut(sue, if size == "34A" { 9 } else { 1 }, :band, size: size)
+      date = time.Date.parse(due) else panic("it's a date")
+      new = NewOrder { customer: "Iris", shade: "Rose", due: date, sizes: wanting([(size, 10)]) }
+      _ = sue.send(Server.orders.enter(new))
+    }
+
+    expect queue(sue) == ["12 for 4", "6 for 2", "9 for 3", "3 for 1"]
   })
 }

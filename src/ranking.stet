@@ -1,20 +1,21 @@
 // The order in which waiting bundles are recommended.
 import ../share/sets { Part }
 import ../share/tally { Tally }
-import ./state { Pile, State }
+import ./state { Pile, Rank, State }
 import ./tickets { Ticket }
 
-// A waiting bundle, with the sets that it's worth (see tally.stet).
-pub data Offer { ticket: Ticket, adds: Size, leads_to: Size }
+// A waiting bundle, with the sets that it's worth (see tally.stet) and the order that it serves.
+pub data Offer { ticket: Ticket, serves: Rank?, adds: Size, leads_to: Size }
 
-pub fn Offer.new(ticket: Ticket, tally: Tally) -> Offer {
-  claim identical(result.ticket, ticket)
+pub fn Offer.new(ticket: Ticket, tally: Tally, serves: Rank?) -> Offer {
+  claim identical(result.ticket, ticket) and result.serves == serves
   claim every db: State {
     if db.has_tally(ticket.lot.code, ticket.size, tally) { result.is_worth_what_it_says(db) }
   }
 
   Offer {
     ticket,
+    serves,
     adds: tally.adds(ticket.part, ticket.cut),
     leads_to: tally.leads_to(ticket.part, ticket.cut),
   }
@@ -23,10 +24,21 @@ pub fn Offer.new(ticket: Ticket, tally: Tally) -> Offer {
 // The first is the one to recommend.
 pub fn best_first(offers: [Offer]) -> List<Offer> {
   claim is_permutation(result, offers)
-  claim every offer in offers { offer.adds <= result[0].adds }
+  claim every offer in offers {
+    if offer.serves == result[0].serves { offer.adds <= result[0].adds }
+  }
+
   claim is_in_order(result)
 
-  offers.sorted_by(offer => (-offer.adds, -offer.leads_to, offer.ticket.number))
+  offers.sorted_by(
+    offer => (place_of(offer.serves), -offer.adds, -offer.leads_to, offer.ticket.number)
+  )
+}
+
+// Sorts by rank, with none last.
+fn place_of(serves: Rank?) -> (Int, Int) {
+  rank = serves else return (Int.max_value(), 0)
+  (rank.due.day_number(), rank.number)
 }
 
 // ## What's claimed of the queue
@@ -60,6 +72,11 @@ spec fn is_in_order(offers: [Offer]) -> Bool {
 }
 
 spec fn Offer.may_precede(self, other: Offer) -> Bool {
+  if @serves != other.serves {
+    return @serves is some(own)
+      and (other.serves is none or other.serves is some(theirs) and own.is_ahead_of(theirs))
+  }
+
   if @adds != other.adds { return @adds > other.adds }
   if @leads_to != other.leads_to { return @leads_to > other.leads_to }
   @ticket.number <= other.ticket.number
