@@ -20,6 +20,11 @@ pub table Person | is_supervisor: Bool | shown_as: Str {
 pub type Place = waiting | sewing | shelved | released(Int) | spoiled
 pub data Piece { bundle: Int, shelf: Shelf, part: Part, place: Place }
 
+pub type Hue = rose | navy
+
+// `wanted` is by size, and `day` is in March.
+pub data Demand { hue: Hue, day: Int, wanted: Map<Text, Int>, is_cancelled: Bool = false }
+
 // `bundles` and `releases` count all that there have ever been.
 pub data Model {
   pieces: List<Piece> = [],
@@ -28,6 +33,9 @@ pub data Model {
   final_counts: Set<Int> = Set(),  // the bundles whose count a supervisor has ever changed
   closed_lots: Set<Text> = Set(),
   hours_old: Map<Int, Int> = Map(),  // by release
+  hues: Map<Text, Hue> = Map(),  // by lot, if it has been edited
+  orders: List<Demand> = [],  // Order 1 is first.
+  released_for: Map<Int, Int> = Map(),  // by release: its order
   bundles: Int = 0,
   releases: Int = 0,
 }
@@ -72,11 +80,18 @@ pub fn Model.is_on_board(self, shelf: Shelf) -> Bool {
   @ready(shelf) > 0 or here.any(it => it.place != :shelved)
 }
 
-// Each waiting bundle's number, the sets that it adds and the sets that it leads to, best first.
-pub fn Model.queue(self) -> List<(Int, Int, Int)> {
+// Each waiting bundle's number, the sets that it adds and that it leads to, and the order that it
+// serves, best first.
+pub fn Model.queue(self) -> List<(Int, Int, Int, Int?)> {
+  turns: List<Int?> = @open_orders().map(number => some(number)) + [none]
+  turns.flat_map(order => @queue_for(order).map(it => (it.0, it.1, it.2, order)))
+}
+
+fn Model.queue_for(self, order: Int?) -> List<(Int, Int, Int)> {
   var queue = List<(Int, Int, Int)>()
   for piece in @pieces {
     if piece.place != :waiting or queue.any(it => it.0 == piece.bundle) { continue }
+    if @order_served(piece) != order { continue }
     adds = @gain(piece, it => it.is_expected())
     leads_to =
       @gain(piece, it => it.is_expected() or (it.place == :waiting and it.part != piece.part))
@@ -119,6 +134,79 @@ pub fn Model.answers_for(self, person: Person, number: Int) -> Bool {
 pub fn Model.may_recount(self, person: Person, number: Int) -> Bool {
   if @final_counts.has(number) { return person.is_supervisor }
   @stage(number) == :finished and @answers_for(person, number)
+}
+
+// ## Questions about orders
+
+pub fn Model.hue(self, lot: Str) -> Hue { @hues.get(lot) else :rose }
+
+fn Model.shelves_for(self, order: Int, size: Str) -> List<Shelf> {
+  Shelf.all.filter(it => it.size == size and @hue(it.lot) == @orders[order - 1].hue)
+}
+
+// A set has one band.
+fn Model.released(self, order: Int, size: Str) -> Int {
+  @pieces.count(it => {
+    :released(release) = it.place else return false
+    it.part == :band and it.shelf.size == size and @released_for.get(release) == order
+  })
+}
+
+pub fn Model.needed(self, order: Int, size: Str) -> Int {
+  (@orders[order - 1].wanted.get(size) else 0) - @released(order, size)
+}
+
+// By rank.
+pub fn Model.open_orders(self) -> List<Int> {
+  var open = List<Int>()
+  for day in 1..=31 {
+    for i, order in @orders {
+      is_filled = order.wanted.all((size, _) => @needed(i + 1, size) == 0)
+      if order.day == day and not order.is_cancelled and not is_filled { open.push(i + 1) }
+    }
+  }
+
+  open
+}
+
+// An open order's released, ready, on the way, waiting and to cut. It hands out one set at a time.
+pub fn Model.progress(self, order: Int, size: Str) -> List<Int> {
+  var heap = List<Int>()  // each set's place in that list
+  for shelf in @shelves_for(order, size) {
+    expected = @count_sets(shelf, it => it.is_expected())
+    for i in 0..@count_sets(shelf, it => it.is_on_floor()) {
+      heap.push(if i < @ready(shelf) { 1 } else if i < expected { 2 } else { 3 })
+    }
+  }
+
+  heap = heap.sorted().reversed()
+  var figures: List<Int> = [@released(order, size), 0, 0, 0, 0]
+  for taker in @open_orders() {
+    if @orders[taker - 1].hue != @orders[order - 1].hue { continue }
+    for _ in 0..@needed(taker, size) {
+      place = heap.pop() else 4
+      if taker == order { figures[place] += 1 }
+    }
+  }
+
+  figures
+}
+
+fn Model.order_served(self, piece: Piece) -> Int? {
+  shelf = piece.shelf
+  var needed = 0
+  for order in @open_orders() {
+    shelves = @shelves_for(order, shelf.size)
+    if not shelves.has(shelf) or not @orders[order - 1].wanted.has(shelf.size) { continue }
+    needed += @needed(order, shelf.size)
+    gap = needed - shelves.sum(it => @ready(it) + @on_the_way(it))
+    target =
+      min(@ready(shelf) + @on_the_way(shelf) + gap, @count_sets(shelf, it => it.is_on_floor()))
+    pieces = @pieces.count(it => it.shelf == shelf and it.part == piece.part and it.is_expected())
+    if pieces < target * recipe.count(part => part == piece.part) { return order }
+  }
+
+  none
 }
 
 // ## Moves
@@ -191,8 +279,14 @@ pub fn Model.recount(edit self, person: Person, number: Int, good: Int) -> Bool 
   true
 }
 
-pub fn Model.release(edit self, person: Person, shelf: Shelf, count: Int) -> Bool {
+pub fn Model.release(edit self, person: Person, shelf: Shelf, count: Int, order: Int?) -> Bool {
   if not person.is_supervisor or count > @ready(shelf) { return false }
+  if order is some(number) {
+    fits = @open_orders().has(number) and @shelves_for(number, shelf.size).has(shelf)
+    if not fits or count > @needed(number, shelf.size) { return false }
+    @released_for[@releases + 1] = number
+  }
+
   @releases += 1
   @hours_old[@releases] = 0
   for part in recipe {
@@ -212,6 +306,38 @@ pub fn Model.take_back(edit self, person: Person, number: Int) -> Bool {
   if @hours_old[number] >= 24 and person != :admin { return false }
   @move(:shelved, held, it => it.place == :released(number))
   true
+}
+
+pub fn Model.reshade(edit self, person: Person, lot: Str, hue: Hue) -> Bool {
+  if person.is_supervisor { @hues[lot] = hue }
+  person.is_supervisor
+}
+
+pub fn Model.enter_order(edit self, person: Person, order: Demand) -> Bool {
+  if not person.is_supervisor or order.wanted.is_empty() { return false }
+  @orders.push(order)
+  true
+}
+
+// Only the day and the sizes are taken from `edited`.
+pub fn Model.change_order(edit self, person: Person, number: Int, edited: Demand) -> Bool {
+  if not @may_change(person, number) or edited.wanted.is_empty() { return false }
+  if Shelf.all.any(it => (edited.wanted.get(it.size) else 0) < @released(number, it.size)) {
+    return false
+  }
+
+  @orders[number - 1] = Demand { ..edited, hue: @orders[number - 1].hue }
+  true
+}
+
+pub fn Model.cancel_order(edit self, person: Person, number: Int) -> Bool {
+  if not @may_change(person, number) { return false }
+  @orders[number - 1].is_cancelled = true
+  true
+}
+
+fn Model.may_change(self, person: Person, number: Int) -> Bool {
+  person.is_supervisor and @orders.get(number - 1)?.is_cancelled == false
 }
 
 pub fn Model.pass_hours(edit self, hours: Int) {

@@ -9,10 +9,13 @@ import ../share/stages { Stage }
 import ../share/tally { Tally }
 import ./account { joined, signed_in }
 import ./board
-import ./floor { claiming, cut, open_floor, recounting, ticket_of }
+import ./floor {
+  cancelling, changing, claiming, cut, march, open_floor, order, recounting, reshade, ticket_of,
+}
 import ./lots
 import ./main { play }
-import ./model { Model, Person, Shelf }
+import ./model { Demand, Hue, Model, Person, Shelf }
+import ./orders { WantedCount }
 import ./people { id_of, invited }
 import ./releases
 import ./sewing
@@ -32,13 +35,18 @@ type Kind =
   | remove
   | close_or_reopen
   | disable
+  | order
+  | change_order
+  | cancel_order
+  | release_for_order
+  | reshade
 
 type Count = Int where 0 <= it <= 7
 type Choice = Int where 0 <= it <= 20
 
-// Each kind reads the fields that it needs. `choice` picks among the people, bundles or releases
-// that there are by then. Few random moves would be allowed, so a careful one goes to a bundle at
-// the right stage, and is handed to someone who may make it.
+// Each kind reads the fields that it needs. `choice` picks among the people, bundles, releases or
+// orders that there are by then. Few random moves would be allowed, so a careful one goes to a
+// bundle at the right stage, and is handed to someone who may make it.
 data Move {
   kind: Kind,
   person: Person = :sue,
@@ -47,6 +55,28 @@ data Move {
   count: Count = 7,
   choice: Choice = 0,
   is_careful: Bool = true,
+}
+
+// Orders are small and share a few dates, so that they tie, are filled, and compete for the sets.
+fn Move.sizes(self) -> List<(Str, WantedCount)> {
+  var sizes = List<(Str, WantedCount)>()
+  if WantedCount.of(@count) is some(sets) { sizes.push(("34B", sets)) }
+  if WantedCount.of(Int(@part)) is some(sets) { sizes.push(("34C", sets)) }
+  sizes
+}
+
+fn Move.day(self) -> Int { 9 + @choice % 3 }
+
+fn Move.hue(self) -> Hue {
+  if @choice % 5 == 4 { :navy } else { :rose }
+}
+
+fn Move.shade(self) -> lots.Shade {
+  if @hue() == :navy { "Navy" } else if @choice % 2 == 0 { "rose" } else { " RO SE" }
+}
+
+fn Move.demand(self) -> Demand {
+  Demand { hue: @hue(), day: @day(), wanted: Map.of(@sizes(), it => (Text(it.0), Int(it.1))) }
 }
 
 // `clients` is in the order of Person's cases.
@@ -115,11 +145,27 @@ fn Shift.play(edit self, move: Move) -> Bool {
       call = recounting(number, @model.good(number), good)
       (@model.recount(person, number, good), refuses(() => client.send(call)))
     }
-    :release => {
+    :release | :release_for_order => {
       size = codes.BraSize.of(shelf.size) else panic("it's a size")
-      releasing = Server.releases.release(shelf.lot, size, count)
-      (@model.release(person, shelf, count), refuses(() => client.send(releasing)))
+      for_order: Int? = if move.kind == :release { none } else { number }
+      sets = if for_order is none { count } else { 1 + count / 5 }
+      releasing = Server.releases.release(shelf.lot, size, sets, for_order)
+      (@model.release(person, shelf, sets, for_order), refuses(() => client.send(releasing)))
     }
+    :order => (
+      @model.enter_order(person, move.demand()),
+      refuses(() => order(client, move.sizes(), move.day(), move.shade())),
+    )
+    :change_order => (
+      @model.change_order(person, number, move.demand()),
+      refuses(() => client.send(changing(client, number, move.sizes(), move.day()))),
+    )
+    :cancel_order =>
+      (@model.cancel_order(person, number), refuses(() => client.send(cancelling(client, number))))
+    :reshade => (
+      @model.reshade(person, shelf.lot, move.hue()),
+      refuses(() => reshade(client, shelf.lot, move.shade())),
+    )
     :take_back => (
       @model.take_back(person, number),
       refuses(() => client.send(Server.releases.take_back(number))),
@@ -169,8 +215,14 @@ table stage_for(kind: Kind) -> Stage? {
   else                 => none
 }
 
-// The number of the bundle or release that the move is about, which may not exist.
+// The number of the bundle, release or order that the move is about, which may not exist.
 fn Shift.aim(self, move: Move) -> Int {
+  if move.kind is :change_order | :cancel_order | :release_for_order {
+    open = @model.open_orders()
+    if move.is_careful and not open.is_empty() { return open[move.choice % open.size] }
+    return move.choice % (@model.orders.size + 1) + 1
+  }
+
   stage = stage_for(move.kind) else return move.choice % (@model.releases + 1) + 1
   fitting = @model.bundles_at(stage)
   if move.is_careful and not fitting.is_empty() { return fitting[move.choice % fitting.size] }
@@ -188,12 +240,15 @@ fn Shift.mover(self, move: Move, number: Int) -> Person {
 fn Shift.compare(self, viewer: Person) {
   client = @clients[Int(viewer)]
   (shown, work) = (client.send(Server.board.overview()), client.send(Server.board.my_work()))
-  expect work.offers.map(it => (it.ticket.number, Int(it.adds), Int(it.leads_to))) == @model.queue()
+  expect work.offers.map(
+    it => (it.ticket.number, Int(it.adds), Int(it.leads_to), it.serves?.number)
+  ) == @model.queue()
   expect shown.next == work.offers.first() and shown.waiting_count == work.offers.size
   expect numbers_on(shown.sewing) == @model.bundles_at(:sewing)
   expect numbers_on(work.sewing)
     == @model.bundles_at(:sewing).filter(number => @model.sewers.get(number) == viewer)
 
+  @compare_orders(client, shown.orders)
   for shelf in Shelf.all {
     kit = client.send(Server.board.kit(shelf.lot, shelf.size))
     @compare_tally(shelf, kit.tally)
@@ -203,6 +258,27 @@ fn Shift.compare(self, viewer: Person) {
     cards = sizes.filter(it => it.size == shelf.size)
     expect cards.size == Int(@model.is_on_board(shelf)) and cards.all(it => it.tally == kit.tally)
   }
+}
+
+fn Shift.compare_orders(self, client: TestClient, counts: board.OpenOrders) {
+  open = @model.open_orders()
+  expect client.send(Server.orders.open()).map(it => it.number) == open
+  expect counts.due_dates == open.map(number => march(@model.orders[number - 1].day))
+  var with_sets_to_cut = 0
+  for number in open {
+    sizes = client.send(Server.orders.progress(number))
+    expect sizes.map(it => (it.size, Int(it.progress.wanted)))
+      == @model.orders[number - 1].wanted.map((size, sets) => (size, sets))
+    for shown in sizes {
+      it = shown.progress
+      figures = [it.released, it.share.ready, it.share.on_the_way, it.share.waiting, it.to_cut]
+      expect figures.map(sets => Int(sets)) == @model.progress(number, shown.size)
+    }
+
+    with_sets_to_cut += Int(sizes.any(it => it.progress.to_cut > 0))
+  }
+
+  expect counts.with_sets_to_cut == with_sets_to_cut
 }
 
 fn numbers_on(shown: [Ticket]) -> List<Int> { shown.map(it => it.number).sorted() }
@@ -247,7 +323,9 @@ fn play_shift(moves: [Move]) -> List<(Kind, Bool)> {
     is_allowed = shift.play(move)
     outcomes.push((move.kind, is_allowed))
     shift.compare(move.person)
-    if is_allowed and move.kind == :release { shift.compare_newest_pick_list() }
+    if is_allowed and move.kind is :release | :release_for_order {
+      shift.compare_newest_pick_list()
+    }
   }
 
   // The indexes aren't saved, so a restart has to come to the same board from the rows alone.
@@ -265,7 +343,7 @@ test "the server agrees with a heap of single pieces" (moves: List<Move>) {
 test "they agree over a long shift, in which each kind of move is both allowed and refused" {
   set_time_limit(5m)
   var dice = random.new(1), moves = List<Move>()
-  for _ in 0..300 {
+  for _ in 0..450 {
     moves.push(Move {
       kind: Kind.all[dice.below(Kind.all.size)],
       person: Person.all[dice.below(4)],
@@ -283,4 +361,25 @@ test "they agree over a long shift, in which each kind of move is both allowed a
       expect outcomes.has((kind, true)) and outcomes.has((kind, false))
     }
   })
+}
+
+// These have several orders competing for a floor that's kept stocked.
+test "they agree over short shifts that begin with several orders" {
+  set_time_limit(5m)
+  var dice = random.new(each(1..=6)), moves = List<Move>()
+  kinds: List<Kind> = [
+    :enter, :enter, :start, :finish, :release_for_order, :release_for_order, :take_back,
+    :change_order,
+  ]
+  for i in 0..40 {
+    moves.push(Move {
+      kind: if i < 4 { :order } else { kinds[dice.below(kinds.size)] },
+      shelf: Shelf.all[dice.below(3)],
+      part: Part.all[dice.below(3)],
+      count: dice.below(8),
+      choice: dice.below(21),
+    })
+  }
+
+  play(() => { _ = play_shift(moves) })
 }
