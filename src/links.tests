@@ -1,7 +1,7 @@
 import test_tabs { BrowserTab, css }
 import server/scenarios
 import ./account { joined }
-import ./floor { claiming, cut, open_floor, stock }
+import ./floor { claiming, cut, open_floor, order, stock }
 import ./main { play }
 import ./releases
 
@@ -18,24 +18,25 @@ test "a sewer goes back to the board by its link in the header" {
 test "every link that someone is shown leads to a screen that they may use" {
   play(() => {
     (boss, ann) = (open_floor(), joined("ann"))
-    expect titles_reached(ann.open_tab("/")) == ["Board", "My sewing", "Your account"]
+    expect titles_reached(ann.open_tab("/")) == ["Board", "My sewing", "Orders", "Your account"]
     expect titles_reached(boss.open_tab("/")) == [
-      "Board", "Bundles", "Dye lots", "Enter bundles", "My sewing", "People", "Releases",
+      "Board", "Bundles", "Dye lots", "Enter bundles", "My sewing", "Orders", "People", "Releases",
       "Your account",
     ]
 
     stock(boss, 3)
-    _ = boss.send(Server.releases.release("R-1", "34B", 1))
+    _ = boss.send(Server.releases.release("R-1", "34B", 1, order(boss, [("34B", 1)])))
+    _ = order(boss, [("34B", 9)])
     ann.send(claiming(cut(boss, 10, :cup)))
     _ = (cut(boss, 4, :band), cut(boss, 4, :strap))
     expect titles_reached(ann.open_tab("/")) == [
       "34B in R-1", "Board", "Bundle 1", "Bundle 2", "Bundle 3", "Bundle 4", "Bundle 5", "Bundle 6",
-      "My sewing", "Your account",
+      "My sewing", "Order 1", "Order 2", "Orders", "Your account",
     ]
     expect titles_reached(boss.open_tab("/")) == [
       "34B in R-1", "Board", "Bundle 1", "Bundle 2", "Bundle 3", "Bundle 4", "Bundle 5", "Bundle 6",
-      "Bundles", "Dye lots", "Enter bundles", "My sewing", "People", "Release 1", "Releases",
-      "Your account",
+      "Bundles", "Dye lots", "Enter bundles", "My sewing", "Order 1", "Order 2", "Orders", "People",
+      "Release 1", "Releases", "Your account",
     ]
   })
 }

@@ -49,6 +49,8 @@ export query sheet(_: User, db: State, number: Int) -> Sheet {
 
 pub data SizeProgress { key size: Text, progress: Progress }
 
+pub SizeProgress is fields.Fields
+
 // In order of size. An order that isn't open only has what was wanted and what's released.
 export query progress(user: User, db: State, number: Int) -> List<SizeProgress> {
   order = db.saved_order(number)

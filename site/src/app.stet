@@ -9,6 +9,8 @@ import ./bundles_screen
 import ./entry_screen
 import ./kit_screen
 import ./lots_screen
+import ./order_screen
+import ./orders_screen
 import ./people_screen
 import ./pick_list_screen
 import ./releases_screen

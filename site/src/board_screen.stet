@@ -3,9 +3,10 @@ import avatar { Avatar }
 import icons { Icon }
 import widgets/relative_time { RelativeTime }
 import ../../src/account
-import ../../src/board { Board, LotStock }
+import ../../src/board { Board, LotStock, OpenOrders }
 import ../../src/tickets { Ticket }
 import ./bundle_actions { PutBackButton }
+import ./due_date { calendar }
 import ./kit_card { KitCard, Legend }
 import ./layout { Shell }
 import ./lot_name { LotName }
@@ -26,6 +27,7 @@ view BoardScreen() at "/" in Shell {
     }
   </header>
   <Totals floor={@floor}/>
+  <OrderCounts orders={@floor.orders}/>
   if @floor.next is some(offer) {
     <section><h2>"Sew next"</h2> <Recommendation offer={offer}/></section>
   }
@@ -74,6 +76,19 @@ view Totals(floor: Board) {
     <div><dt>"Bundles being sewn"</dt> <dd>{floor.sewing.size.with_commas()}</dd></div>
     <div><dt>"Bundles waiting"</dt> <dd>{floor.waiting_count.with_commas()}</dd></div>
   </dl>
+}
+
+view OrderCounts(orders: OpenOrders) {
+  live days = calendar()
+  live late = orders.due_dates.count(due => @days.is_late(due))
+
+  <p class="row order-counts">
+    <a href="/orders">{orders.due_dates.size.with_noun("open order", "open orders")}</a>
+    <span class="badge" class.danger={@late > 0}>"{@late.with_commas()} late"</span>
+    <span class="badge" class.warning={orders.with_sets_to_cut > 0}>
+      "{orders.with_sets_to_cut.with_commas()} with sets to cut"
+    </span>
+  </p>
 }
 
 view LotGroup(stock: LotStock) {

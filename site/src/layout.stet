@@ -45,6 +45,7 @@ pub view Shell(children: view()) in Layout {
       <nav>
         <NavLink to="/"><Icon name={icons.layout_grid}/>"Board"</NavLink>
         <NavLink to="/sewing"><Icon name={icons.spool}/>"My sewing"</NavLink>
+        <NavLink to="/orders"><Icon name={icons.clipboard_list}/>"Orders"</NavLink>
         if @is_supervisor {
           <NavLink to="/bundles"><Icon name={icons.layers}/>"Bundles"</NavLink>
           <NavLink to="/releases"><Icon name={icons.package_check}/>"Releases"</NavLink>

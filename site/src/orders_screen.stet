@@ -1,0 +1,73 @@
+// The open orders by rank, and a search of the others. Everyone who is signed in sees this.
+import locale
+import extra/data_table { Query, column }
+import ../../src/orders { Summary }
+import ./due_date { DueDate }
+import ./layout { Shell }
+import ./order_progress { StatusBadge, figure, progress_columns }
+
+view OrdersScreen(
+  edit search: Text = "",
+  edit page: Int = 1,
+  edit page_size: Int = 25,
+) at "/orders" in Shell {
+  live open = await Server.orders.open()
+  live found =
+    await Server.orders.history(Query { search: @search, page: @page, page_size: @page_size })
+  live query = Query { search: @search, page: @page, page_size: @page_size }
+  live open_table = data_table.table(@open, order => "{order.number}", order_columns(is_open: true))
+  live past_table = data_table.table(
+    @found.rows,
+    order => "{order.number}",
+    order_columns(is_open: false),
+    @query,
+    server_total: @found.total,
+    is_loading: @found.query != @query,
+    on.query: (@search, @page, @page_size) = (value.search, value.page, value.page_size),
+  )
+
+  <title>"Orders"</title>
+  <header>
+    <hgroup>
+      <h1>"Orders"</h1>
+      <p>"The order that's due first is sewn first. Open one to see its sizes."</p>
+    </hgroup>
+  </header>
+  <section class="open-orders">
+    <h2>"Open"</h2>
+    <data_table.Table table={@open_table} label="Open orders" empty="No orders are open.">
+      view cell(order, field) { <OrderCell order={order} field={field}/> }
+    </data_table.Table>
+    <data_table.Footer table={@open_table}/>
+  </section>
+  <section class="past-orders">
+    <header><h2>"Filled or cancelled"</h2> <div><data_table.Search table={@past_table}/></div></header>
+    <data_table.Table table={@past_table} label="Filled or cancelled orders" empty="No order has been filled or cancelled yet.">
+      view cell(order, field) { <OrderCell order={order} field={field}/> }
+    </data_table.Table>
+    <data_table.Footer table={@past_table}/>
+  </section>
+}
+
+fn order_columns(is_open: Bool) -> List<data_table.Column> {
+  about: List<data_table.Column> = [
+    column("number", "Order", sortable: false),
+    column("customer", "Customer", sortable: false),
+    column("shade", "Shade", sortable: false),
+    column("due", "Due", sortable: false),
+  ]
+  about + progress_columns(is_open)
+}
+
+view OrderCell(order: Summary, field: Str) {
+  match field {
+    "number" => {
+      <a class="row-link" href="/orders/{order.number}">"Order {order.number}"</a>
+      if order.status != :open { " " <StatusBadge status={order.status}/> }
+    }
+    "customer" => "{order.customer}"
+    "shade" => "{order.shade}"
+    "due" => if order.status == :open { <DueDate due={order.due}/> } else { "{locale.date(order.due)}" }
+    else => "{figure(order.total, field)}"
+  }
+}
