@@ -20,8 +20,8 @@ test "every link that someone is shown leads to a screen that they may use" {
     (boss, ann) = (open_floor(), joined("ann"))
     expect titles_reached(ann.open_tab("/")) == ["Board", "My sewing", "Orders", "Your account"]
     expect titles_reached(boss.open_tab("/")) == [
-      "Board", "Bundles", "Dye lots", "Enter bundles", "My sewing", "Orders", "People", "Releases",
-      "Your account",
+      "Board", "Bundles", "Dye lots", "Enter an order", "Enter bundles", "My sewing", "Orders",
+      "People", "Releases", "Your account",
     ]
 
     stock(boss, 3)
@@ -35,8 +35,8 @@ test "every link that someone is shown leads to a screen that they may use" {
     ]
     expect titles_reached(boss.open_tab("/")) == [
       "34B in R-1", "Board", "Bundle 1", "Bundle 2", "Bundle 3", "Bundle 4", "Bundle 5", "Bundle 6",
-      "Bundles", "Dye lots", "Enter bundles", "My sewing", "Order 1", "Order 2", "Orders", "People",
-      "Release 1", "Releases", "Your account",
+      "Bundles", "Dye lots", "Enter an order", "Enter bundles", "My sewing", "Order 1", "Order 2",
+      "Orders", "People", "Release 1", "Releases", "Your account",
     ]
   })
 }

@@ -32,9 +32,9 @@ pub data Model {
   recounts: Map<Int, (Person, Int)> = Map(),  // by bundle: who last changed it, and from what
   final_counts: Set<Int> = Set(),  // the bundles whose count a supervisor has ever changed
   closed_lots: Set<Text> = Set(),
-  hours_old: Map<Int, Int> = Map(),  // by release
-  hues: Map<Text, Hue> = Map(),  // by lot, if it has been edited
-  orders: List<Demand> = [],  // Order 1 is first.
+  hours_old: Map<Int, Int> = Map(),     // by release
+  hues: Map<Text, Hue> = Map(),         // by lot, if it has been edited
+  orders: List<Demand> = [],            // Order 1 is first.
   released_for: Map<Int, Int> = Map(),  // by release: its order
   bundles: Int = 0,
   releases: Int = 0,

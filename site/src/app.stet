@@ -9,6 +9,7 @@ import ./bundles_screen
 import ./entry_screen
 import ./kit_screen
 import ./lots_screen
+import ./order_forms
 import ./order_screen
 import ./orders_screen
 import ./people_screen

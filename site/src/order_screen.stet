@@ -1,16 +1,23 @@
 // One order, with how far along each of its sizes is.
+import calls
 import locale
 import extra/data_table { Query, column }
-import ../../src/orders
+import widgets/dialog
+import ../../src/account
+import ../../src/orders { Sheet }
 import ./due_date { DueDate }
 import ./layout { Shell }
+import ./order_forms { ChangeOrderForm }
 import ./order_progress { StatusBadge, figure, progress_columns }
 
 view OrderScreen(number: Int) at "/orders/{number}" in Shell {
   live sheet = await Server.orders.sheet(number)
   live sizes = await Server.orders.progress(number)
+  live is_supervisor = await Server.account.is_supervisor()
+  var is_changing = false
   live is_open = @sheet.status == :open
   live columns = [column("size", "Size", sortable: false)] + progress_columns(@is_open)
+
   // One page has room for all that an order can have.
   live table = data_table.table(@sizes, it => it.size, @columns, Query { page_size: 50 })
 
@@ -23,7 +30,18 @@ view OrderScreen(number: Int) at "/orders/{number}" in Shell {
         if @is_open { <DueDate due={@sheet.terms.due}/> } else { "{locale.date(@sheet.terms.due)}" }
       </p>
     </hgroup>
+    if @is_supervisor and @sheet.status != :cancelled {
+      <div class="row">
+        <CancelButton sheet={@sheet}/>
+        <button disabled={@is_changing} on.click={@is_changing = true}>"Change"</button>
+      </div>
+    }
   </header>
+
+  // This outlasts the button, so someone whose order has just been cancelled is told so.
+  if @is_changing {
+    <ChangeOrderForm sheet={@sheet} on.close={@is_changing = false}/>
+  }
   <data_table.Table table={@table} label="Sets by size">
     view cell(line, field) {
       if field == "size" { <b>{line.size}</b> } else { "{figure(line.progress, field)}" }
@@ -34,4 +52,27 @@ view OrderScreen(number: Int) at "/orders/{number}" in Shell {
       "Sets of this shade go to the orders that are due first, and none are reserved. Waiting sets are those that the waiting bundles would complete."
     </p>
   }
+}
+
+view CancelButton(sheet: Sheet) {
+  live decision = calls.deciding_on(sheet)
+
+  <button
+    class="ghost"
+    on.click={
+      question = "Cancel order {sheet.number}, for {sheet.customer}?"
+      detail = "This can't be undone. Any sets that have been released for it stay released."
+      if await dialog.confirm(
+        question,
+        detail: detail,
+        accept: "Cancel the order",
+        decline: "Keep it",
+        is_destructive: true,
+      ) {
+        await Server.orders.cancel(@decision.seen)
+      }
+    }
+  >
+    "Cancel order"
+  </button>
 }

@@ -1,6 +1,8 @@
 // The open orders by rank, and a search of the others. Everyone who is signed in sees this.
+import icons { Icon }
 import locale
 import extra/data_table { Query, column }
+import ../../src/account
 import ../../src/orders { Summary }
 import ./due_date { DueDate }
 import ./layout { Shell }
@@ -11,6 +13,7 @@ view OrdersScreen(
   edit page: Int = 1,
   edit page_size: Int = 25,
 ) at "/orders" in Shell {
+  live is_supervisor = await Server.account.is_supervisor()
   live open = await Server.orders.open()
   live found =
     await Server.orders.history(Query { search: @search, page: @page, page_size: @page_size })
@@ -32,6 +35,9 @@ view OrdersScreen(
       <h1>"Orders"</h1>
       <p>"The order that's due first is sewn first. Open one to see its sizes."</p>
     </hgroup>
+    if @is_supervisor {
+      <a class="button primary" href="/orders/new"><Icon name={icons.plus}/>"Enter an order"</a>
+    }
   </header>
   <section class="open-orders">
     <h2>"Open"</h2>
@@ -41,8 +47,14 @@ view OrdersScreen(
     <data_table.Footer table={@open_table}/>
   </section>
   <section class="past-orders">
-    <header><h2>"Filled or cancelled"</h2> <div><data_table.Search table={@past_table}/></div></header>
-    <data_table.Table table={@past_table} label="Filled or cancelled orders" empty="No order has been filled or cancelled yet.">
+    <header>
+      <h2>"Filled or cancelled"</h2> <div><data_table.Search table={@past_table}/></div>
+    </header>
+    <data_table.Table
+      table={@past_table}
+      label="Filled or cancelled orders"
+      empty="No order has been filled or cancelled yet."
+    >
       view cell(order, field) { <OrderCell order={order} field={field}/> }
     </data_table.Table>
     <data_table.Footer table={@past_table}/>
@@ -67,7 +79,11 @@ view OrderCell(order: Summary, field: Str) {
     }
     "customer" => "{order.customer}"
     "shade" => "{order.shade}"
-    "due" => if order.status == :open { <DueDate due={order.due}/> } else { "{locale.date(order.due)}" }
+    "due" => if order.status == :open {
+      <DueDate due={order.due}/>
+    } else {
+      "{locale.date(order.due)}"
+    }
     else => "{figure(order.total, field)}"
   }
 }
