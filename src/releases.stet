@@ -5,8 +5,11 @@ import extra/data_table { Query, ServerPage }
 import server/backend { Now, Staff, Tx, User }
 import ../share/codes { BraSize }
 import ../share/sets { Part }
+import ../share/takers { Demand, Taker }
 import ./account
+import ./board
 import ./lots { DyeLot }
+import ./planning { Goods }
 import ./searching
 import ./state { Caller, Kit, Release, Stamp, State }
 
@@ -34,6 +37,23 @@ pub data PickLine { key bundle: Int, part: Part, pieces: Int }
 
 // A release, with the bundles that its pieces come from.
 pub data PickList { slip: Slip, lines: List<PickLine> }
+
+// The orders that a release from this lot could be for.
+export query demand(staff: Staff, db: State, lot: Text, size: BraSize) -> Demand {
+  if not db.lots.has(lot) { fail calls.not_found("There's no such dye lot.") }
+  (plan, goods) = (board.plan_for(db, Caller.of(User.of_staff(staff))), Goods.in_lot(db, lot, size))
+  needs = plan.needs.filter(need => need.goods == goods and need.line.needed() > 0)
+  Demand {
+    ready: plan.supply(goods).ready,
+    takers: needs.map(need => Taker {
+      number: need.order.number,
+      customer: for_order(db, need.order.number).customer,
+      due: need.order.due,
+      ahead: need.ahead,
+      needed: need.line.needed(),
+    }),
+  }
+}
 
 // Returns the release's number. With no order, it's for stock.
 export mutation release(

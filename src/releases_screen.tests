@@ -37,8 +37,8 @@ test "a supervisor releases some sets, reads the pick list, and takes them back"
     expect tab.has_text(css(".alert"), "Admin took this back") and not tab.is_visible("Take back")
     tab.click("Releases")
     expect tab.texts(css(".ready-sets a")) == ["7 sets of 34B"]
-    expect tab.texts(css("tbody td"))[..5]
-      == ["Release 1 Taken back", "4", "34B", "R-1 Rose", "Admin"]
+    expect tab.texts(css("tbody td"))[..6]
+      == ["Release 1 Taken back", "4", "34B", "R-1 Rose", "Stock", "Admin"]
   })
 }
 

@@ -41,6 +41,13 @@ view PickListScreen(number: Int) at "/releases/{number}" in Shell {
       <div>
         <h2>"{@slip.sets.with_noun("set", "sets")} of {@slip.size}"</h2>
         <LotName lot={@slip.lot}/>
+        <p class="destination">
+          if @slip.order is some(order) {
+            "For " <a href="/orders/{order.number}">"order {order.number}"</a> ", {order.customer}"
+          } else {
+            "For stock"
+          }
+        </p>
       </div>
     </div>
     <ul class="list">

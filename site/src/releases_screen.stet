@@ -21,6 +21,7 @@ view ReleasesScreen(
     column("sets", "Sets", sortable: false, numeric: true),
     column("size", "Size", sortable: false),
     column("lot", "Dye lot", sortable: false),
+    column("order", "For", sortable: false),
     column("by", "Released by", sortable: false),
     column("at", "When", sortable: false),
   ]
@@ -55,6 +56,7 @@ view SlipCell(slip: Slip, field: Str) {
     "sets" => "{slip.sets.with_commas()}"
     "size" => "{slip.size}"
     "lot" => <LotName lot={slip.lot}/>
+    "order" => if slip.order is some(order) { "Order {order.number}" } else { "Stock" }
     "by" => "{slip.made.name}"
     else => "{locale.date_time(slip.made.at)}"
   }
