@@ -1,8 +1,10 @@
 // The order in which waiting bundles are recommended.
 import ../share/sets { Part }
 import ../share/tally { Tally }
-import ./state { Pile, Rank, State }
+import ./state { Pile, State }
 import ./tickets { Ticket }
+
+pub type Rank = state.Rank
 
 // A waiting bundle, with the sets that it's worth (see tally.stet) and the order that it serves.
 pub data Offer { ticket: Ticket, serves: Rank?, adds: Size, leads_to: Size }

@@ -3,8 +3,9 @@ import server/scenarios { becomes_true, wait }
 import ../share/sets { Part }
 import ../share/stages { Stage }
 import ./account { joined }
-import ./floor { claiming, cut, open_floor, sew, ticket_of }
+import ./floor { cancelling, claiming, cut, open_floor, open_shades, order, sew, ticket_of }
 import ./main { play }
+import ./planning { eight_bundles }
 
 with scenarios, test_tabs
 
@@ -59,6 +60,29 @@ test "the queue is best first, and a sewer of one part is recommended that part"
     tab.click("Any part")
     tab.click("Claim bundle 4")
     expect ticket_of(boss, 4).sewer == "ann"
+  })
+}
+
+test "the recommendation and the queue name the order served, also within a chosen part" {
+  play(() => {
+    ((_, sue), ann) = (open_shades(), joined("ann"))
+    eight_bundles(sue, ann)
+    tab = ann.open_tab("/sewing")
+    without_orders = tab.texts(css(".recommended, th, td"))
+    for (size, day) in [("38D", 5), ("34B", 10), ("34B", 20)] { _ = order(sue, [(size, 10)], day) }
+    named = css(".recommended :is(.bundle-number, .serves)")
+    expect ann.open_tab("/").texts(named) == ["Bundle 3", "For order 2, due Mar 10, 2027"]
+    tab.reload()
+    expect tab.texts(named) == ["Bundle 3", "For order 2, due Mar 10, 2027"]
+    expect tab.texts(css("td:first-child")) == ["4", "2", "5", "6", "7", "8"]
+    expect tab.texts(css("td:nth-child(5)"))
+      == ["Order 2, due Mar 10, 2027", "Order 3, due Mar 20, 2027", "", "", "", ""]
+    tab.click("Cups")
+    expect tab.texts(named) == ["Bundle 2", "For order 3, due Mar 20, 2027"]
+
+    tab.click("Any part")
+    for number in 1..=3 { sue.send(cancelling(sue, number)) }
+    expect becomes_true(15s, () => tab.texts(css(".recommended, th, td")) == without_orders)
   })
 }
 

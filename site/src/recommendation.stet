@@ -1,11 +1,20 @@
 // The bundle to sew next, and why.
 import ../../src/ranking { Offer }
 import ./bundle_actions { ClaimButton }
+import ./due_date { DueDate }
 import ./ticket_card { TicketCard }
 
 pub view Recommendation(offer: Offer) {
   <TicketCard ticket={offer.ticket} class="recommended">
     <div class="worth">
+      if offer.serves is some(order) {
+        <span class="serves">
+          "For "
+          <a href="/orders/{order.number}">"order {order.number}"</a>
+          ", due "
+          <DueDate due={order.due}/>
+        </span>
+      }
       if offer.adds > 0 {
         <strong>"Adds {offer.adds.with_noun("set", "sets")}"</strong>
         <small>"Its matching parts are finished or being sewn."</small>
