@@ -20,13 +20,16 @@ dialog { text-align: start; white-space: normal }
 .account { flex-wrap: nowrap; color: inherit; text-decoration: none; --gap: 0.5rem }
 .account > span:last-child { max-width: 10rem; overflow: hidden; text-overflow: ellipsis; white-space: nowrap }
 
-/* On a tablet, a supervisor's six links need the room that the names take. */
-@media (max-width: 76rem) { .account > span:last-child { display: none } }
-@media (48rem < width < 66rem) { .brand > span, .shell > header > nav svg { display: none } }
+/* On a tablet, a supervisor's seven links need the room that the names take. */
+@media (max-width: 80rem) { .account > span:last-child { display: none } }
+@media (48rem < width < 68rem) { .brand > span, .shell > header > nav svg { display: none } }
 
 .tiles { display: grid; grid-template-columns: repeat(auto-fill, minmax(min(100%, 21rem), 1fr)); gap: 0.75rem }
 .tiles > li { margin: 0; padding: 0.75rem 1rem; border: 1px solid var(--border); border-radius: var(--radius); background: var(--card) }
 .tiles small { display: block }
+
+.customer { white-space: normal; overflow-wrap: anywhere }
+h1 .badge { font-family: var(--font-sans); vertical-align: middle }
 
 .narrow-card { max-width: 28rem }
 

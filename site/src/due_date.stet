@@ -20,6 +20,8 @@ pub helper calendar() {
 pub view DueDate(due: time.Date) {
   live days = calendar()
 
-  {locale.date(due)}
-  if @days.is_late(due) { " " <span class="badge danger">"Late"</span> }
+  <span>
+    {locale.date(due)}
+    if @days.is_late(due) { " " <span class="badge danger">"Late"</span> }
+  </span>
 }

@@ -26,7 +26,8 @@ view OrderScreen(number: Int) at "/orders/{number}" in Shell {
     <hgroup>
       <h1>"Order {number} " <StatusBadge status={@sheet.status}/></h1>
       <p>
-        "{@sheet.customer} · {@sheet.shade} · due "
+        <span class="customer">{@sheet.customer}</span>
+        " · {@sheet.shade} · due "
         if @is_open { <DueDate due={@sheet.terms.due}/> } else { "{locale.date(@sheet.terms.due)}" }
       </p>
     </hgroup>

@@ -63,7 +63,7 @@ view OrdersScreen(
 
 fn order_columns(is_open: Bool) -> List<data_table.Column> {
   about: List<data_table.Column> = [
-    column("number", "Order", sortable: false),
+    column("order", "Order", sortable: false, has_data: false),
     column("customer", "Customer", sortable: false),
     column("shade", "Shade", sortable: false),
     column("due", "Due", sortable: false),
@@ -73,11 +73,11 @@ fn order_columns(is_open: Bool) -> List<data_table.Column> {
 
 view OrderCell(order: Summary, field: Str) {
   match field {
-    "number" => {
+    "order" => {
       <a class="row-link" href="/orders/{order.number}">"Order {order.number}"</a>
       if order.status != :open { " " <StatusBadge status={order.status}/> }
     }
-    "customer" => "{order.customer}"
+    "customer" => <span class="customer">{order.customer}</span>
     "shade" => "{order.shade}"
     "due" => if order.status == :open {
       <DueDate due={order.due}/>

@@ -43,7 +43,9 @@ view PickListScreen(number: Int) at "/releases/{number}" in Shell {
         <LotName lot={@slip.lot}/>
         <p class="destination">
           if @slip.order is some(order) {
-            "For " <a href="/orders/{order.number}">"order {order.number}"</a> ", {order.customer}"
+            "For "
+            <a href="/orders/{order.number}">"order {order.number}"</a> ", "
+            <span class="customer">{order.customer}</span>
           } else {
             "For stock"
           }
