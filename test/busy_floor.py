@@ -1,7 +1,8 @@
 #!/usr/bin/env python3
 # Runs the built server with 6,000 bundles on the floor. On real threads, four sewers race to claim
 # the same bundles, and three supervisors to release the same sets and to take them back. Then three
-# sewers are disabled in the middle of claiming more. It prints how long the largest reads take.
+# sewers are disabled in the middle of claiming more, and the supervisors race to fill and to lower
+# orders. It prints how long the largest reads take, with no orders and with 1,000 of the largest.
 import collections, concurrent.futures, itertools, json, os, pathlib, re, subprocess, tempfile, time, uuid
 import urllib.error, urllib.request
 
@@ -87,8 +88,8 @@ def race_to_sew(sewers, numbers):
 
 def race_to_release(bosses):
     # The 50 bundles of cups make 249,975 sets, which is enough for 35 releases of 7,000.
-    orders = [{"lot": "R-1", "size": "30B", "sets": 7000}] * 20
-    return sorted(number for _, _, number in race(bosses, "releases/release", orders, "Only 4975"))
+    calls = [{"lot": "R-1", "size": "30B", "sets": 7000}] * 20
+    return sorted(number for _, _, number in race(bosses, "releases/release", calls, "Only 4975"))
 
 
 def race_to_take_back(bosses, releases):
@@ -130,6 +131,46 @@ def race_to_disable(boss, sewer, numbers):
     assert boss.call("people/bundles_held", id=person_id) == []
 
 
+def enter_order(boss, due, sizes):
+    lines = [{"size": size, "sets": sets} for size, sets in sizes]
+    return boss.call("orders/enter", new={"customer": "é" * 60, "shade": " ROSE ", "due": due, "sizes": lines})
+
+
+def race_to_fill(bosses):
+    """Two supervisors release a set at a time for an order, while the third lowers it from 10 to 5."""
+    number = enter_order(bosses[0], "2027-03-10", [("30B", 10)])
+    was = bosses[0].call("orders/sheet", number=number)["terms"]
+    lowering = {"number": number, "edited": {"was": was, "now": was | {"sizes": [{"size": "30B", "sets": 5}]}}}
+    calls = [{"lot": "R-1", "size": "30B", "sets": 1, "order": number}] * 6
+    with concurrent.futures.ThreadPoolExecutor(2) as threads:
+        releases = threads.submit(race, bosses[1:], "releases/release", calls, "needs no more")
+        time.sleep(number % 5 / 1000)
+        is_lowered = race(bosses[:1], "orders/change", [lowering], "already has")
+    [line] = bosses[0].call("orders/progress", number=number)
+    wanted = 5 if is_lowered else 10
+    assert len(releases.result()) == line["progress"]["released"] == line["progress"]["wanted"] == wanted
+
+
+def check_largest_orders(boss, sewer):
+    """Of 1,000 orders for 9,999 sets in each of 50 sizes, the last to be entered is due first."""
+    sizes = [(f"{band}B", 9999) for band in range(30, 80)]
+    numbers = [enter_order(boss, f"{3999 - i}-01-01", sizes) for i in range(1000)]
+    board = timed(sewer, "board/overview")
+    assert board["next"]["serves"]["number"] == numbers[-1] and board["orders"]["with_sets_to_cut"] == 1000
+    assert len(timed(sewer, "board/my_work")["offers"]) == 5849
+    orders = timed(sewer, "orders/open")
+    assert [order["number"] for order in orders] == numbers[::-1]
+
+    # Each size's 50 bundles of cups make 249,975 sets, but 69B has lost a bundle of straps.
+    assert sum(order["total"]["share"]["waiting"] for order in orders) == 38 * 249975 + 49 * 9999 // 2
+    assert len(timed(sewer, "orders/progress", number=numbers[0])) == 50
+    demand = timed(boss, "releases/demand", lot="R-1", size="30B")
+    assert len(demand["takers"]) == 1000
+    assert sum(order["total"]["share"]["ready"] for order in orders) == demand["ready"] > 0
+    timed(boss, "releases/release", lot="R-1", size="30B", sets=demand["ready"], order=numbers[0])
+    assert timed(sewer, "orders/history", query={"search": "filled"})["total"] == 20
+
+
 def timed(person, path, **arguments):
     start = time.monotonic()
     result = person.call(path, **arguments)
@@ -156,6 +197,10 @@ def play(admin, log):
     assert timed(admin, "bundles/list", query={"search": "straps 69b"})["total"] == 50
     admin.call("bundles/remove", number=6000)
     assert timed(admin, "bundles/removed_from", first=-2**63) == [6000]
+
+    for _ in range(20):
+        race_to_fill(bosses)
+    check_largest_orders(admin, sewers[0])
 
 
 with tempfile.TemporaryDirectory() as folder:
