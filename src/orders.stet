@@ -151,6 +151,12 @@ export mutation cancel(_: Staff, edit db: State, seen: Seen<Sheet>) {
 
 // Each size keeps what has been released for it in `earlier`.
 fn read_lines(sizes: [Wanted], earlier: Map<Text, OrderLine>) -> Map<Text, OrderLine> {
+  claim if succeeds {
+    every size: Text {
+      (result.get(size)?.released else 0) == (earlier.get(size)?.released else 0)
+    }
+  }
+
   if not 1 <= sizes.size <= most_sizes { fail calls.invalid("Enter from 1 to {most_sizes} sizes.") }
   var lines = Map<Text, OrderLine>()
   for i, wanted in sizes {

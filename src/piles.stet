@@ -116,3 +116,34 @@ pub spec fn State.takes(self, order: Int?, kit: Kit, sets: Int) -> Bool {
     and it.lines.get(kit.size) is some(line)
     and line.released + sets <= line.wanted
 }
+
+// The sets in an order's releases that haven't been taken back.
+spec fn State.released_for(self, number: Int, size: Text) -> Int {
+  @releases.sum(it => if it.order == number and it.kit.size == size and it.taken_back is none {
+    it.sets
+  } else {
+    0
+  })
+}
+
+spec fn State.order_line(self, number: Int, size: Text) -> OrderLine? {
+  (try @orders.row(number)).lines.get(size)
+}
+
+spec fn State.has_true_order_counts(self) -> Bool {
+  every number: Int {
+    every size: Text {
+      @released_for(number, size) == (@order_line(number, size)?.released else 0)
+    }
+  }
+}
+
+spec fn State.overfills_no_order(self) -> Bool {
+  every number: Int {
+    every size: Text {
+      @released_for(number, size) <= (@order_line(number, size)?.wanted else 0)
+    }
+  }
+}
+
+pub proof fn empty_floor_has_true_order_counts() { claim State {}.has_true_order_counts() }

@@ -120,6 +120,13 @@ pub State is saved_state.Stored {
       order_counts_follow(before, after),
     )
     proved require kept_order_counts
+
+    // What that rule is for, said of every order and size, and of the releases themselves.
+    if not tx.skips_proof {
+      proved require if before.has_true_order_counts() {
+        after.has_true_order_counts() and after.overfills_no_order()
+      }
+    }
   }
 
   // These are about how rows agree, so a new release also tests them on the rows that it finds.
