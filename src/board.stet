@@ -35,13 +35,14 @@ export query overview(user: User, db: State) -> Board {
   by_kit = tallies(floor)
   plan = Plan(db, by_kit)
   offers = offers_in(db, floor, by_kit, plan)
+  proof ranking.first_is_best(db, offers)
   Board {
     lots: stock_by_lot(db, floor),
     next: offers.first(),
     waiting_count: offers.size,
     sewing: floor.filter(ticket => ticket.stage == :sewing).sorted_by(ticket => ticket.since),
     orders: OpenOrders {
-      due_dates: db.open_orders().map(it => it.0.due),
+      due_dates: db.open_orders().map(number => db.listed_order(number).due),
       with_sets_to_cut: plan.totals().count((_, progress) => progress.to_cut > 0),
     },
   }
@@ -78,7 +79,11 @@ export query my_work(user: User, db: State) -> Work {
   }
 }
 
-pub fn plan_for(db: State, caller: Caller) -> Plan { Plan(db, tallies(db.floor(caller))) }
+pub fn plan_for(db: State, caller: Caller) -> Plan {
+  claim result.is_true_of(db)
+
+  Plan(db, tallies(db.floor(caller)))
+}
 
 // By dye lot and size.
 fn tallies(tickets: [Ticket]) -> Map<(Text, Text), Tally> {
@@ -114,13 +119,19 @@ fn offers_in(
 ) -> List<Offer> {
   proved require db.is_whole_floor(floor) and db.lists_all_waiting(floor)
   proved require every ticket in floor { db.has_ticket(ticket) }
+  proved require db.has_tallies(by_kit) and plan.is_true_of(db)
   claim ranking.is_true_queue(db, result)
 
   served = plan.orders_served(db, by_kit)
   offers = floor.filter(ticket => ticket.stage == :waiting).map(ticket => {
-    tally = by_kit.get((ticket.lot.code, ticket.size)) else panic("the whole floor was tallied")
-    Offer(ticket, tally, served.get((ticket.lot.code, ticket.size, ticket.part)))
+    kit = (ticket.lot.code, ticket.size)
+    Offer(ticket, by_kit[kit], served[kit].by(ticket.part))
   })
+
+  prove every offer in offers {
+    served.get((offer.ticket.lot.code, offer.ticket.size)) is some(it)
+      and it.by(offer.ticket.part) == offer.serves
+  }
 
   prove every offer in offers { offer.is_true_of(db) }
 

@@ -8,7 +8,8 @@ import ./state { Lot, State }
 
 pub type Shade = state.Shade
 
-// What a lot looks like. This helps people to spot it, but only its code decides what matches.
+// What a lot looks like. Its shade decides which orders it can fill, but only its code decides
+// which pieces make a set.
 pub data Look { shade: Shade, color: Color }
 pub data DyeLot { key code: Text, look: Look, is_closed: Bool }
 

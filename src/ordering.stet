@@ -21,11 +21,18 @@ pub fn Order.status(self) -> Status {
 // An open order's place in line, which goes by its due date and then by its number.
 pub data Rank { due: time.Date, number: Int }
 
-// By rank.
-pub fn State.open_orders(self) -> List<(Rank, Order)> {
-  @orders
-    .all_by(it => it.open)
-    .map(row => (Rank { due: row.value().due, number: row.key() }, row.value()))
+// Their numbers, by rank.
+pub fn State.open_orders(self) -> List<Int> {
+  claim @lists_open_orders(result)
+
+  // The index has them in this order, and each once, but a proof doesn't know that.
+  numbers = Set.of(@orders.all_by(it => it.open).keys()).into_list()
+  numbers.sorted_by(number => (@listed_order(number).due.day_number(), number))
+}
+
+// For a number that comes from a saved row.
+pub fn State.listed_order(self, number: Int) -> Order {
+  @orders.get(number) else panic("no order is ever erased")
 }
 
 pub fn State.saved_order(self, number: Int) -> Order {

@@ -10,6 +10,7 @@ import ../share/order_status { Status }
 import ./board
 import ./planning { Progress }
 import ./searching
+import ./shares
 import ./state { Caller, Order, OrderLine, State }
 
 pub type Customer = state.Customer
@@ -53,6 +54,10 @@ pub SizeProgress is fields.Fields
 
 // In order of size. An order that isn't open only has what was wanted and what's released.
 export query progress(user: User, db: State, number: Int) -> List<SizeProgress> {
+  claim if db.is_open(number) {
+    succeeds and every it in result { shares.is_true_progress(db, number, it.size, it.progress) }
+  }
+
   order = db.saved_order(number)
   sizes = if order.status() == :open {
     plan = board.plan_for(db, Caller.of(user))
@@ -95,7 +100,7 @@ fn Summary.new(number: Int, order: Order, total: Progress) -> Summary {
 // By rank.
 export query open(user: User, db: State) -> List<Summary> {
   totals = board.plan_for(db, Caller.of(user)).totals()
-  totals.map((number, total) => Summary(number, db.saved_order(number), total))
+  totals.map((number, total) => Summary(number, db.listed_order(number), total))
 }
 
 // The filled and the cancelled orders, newest first.
@@ -111,7 +116,7 @@ export query history(_: User, db: State, query: Query) -> ServerPage<Summary> {
 
   page = query.page_of(numbers)
   rows = page.rows.map(number => {
-    order = db.saved_order(number)
+    order = db.listed_order(number)
     lines = order.lines.values()
     total = Progress {
       wanted: lines.sum(it => Int(it.wanted)),

@@ -13,6 +13,8 @@ spec fn Bundle.pieces_in(self, pile: Pile) -> Int {
 }
 
 pub spec fn State.pieces_in(self, pile: Pile) -> Int {
+  claim result >= 0
+
   @bundles.sum(bundle => bundle.pieces_in(pile))
 }
 
@@ -75,6 +77,11 @@ pub spec fn State.has_tally(self, lot: Text, size: Text, tally: Tally) -> Bool {
   }
 }
 
+// A kit that's left out has no pieces.
+pub spec fn State.has_tallies(self, by_kit: Map<(Text, Text), Tally>) -> Bool {
+  every kit: (Text, Text) { @has_tally(kit.0, kit.1, by_kit.get(kit) else Tally {}) }
+}
+
 // ## Who is sewing what
 
 pub spec fn State.is_sewing(self, user_id: Text, number: Int) -> Bool {
@@ -104,6 +111,26 @@ pub spec fn Rank.is_ahead_of(self, other: Rank) -> Bool {
   } else {
     @due.day_number() < other.due.day_number()
   }
+}
+
+pub spec fn State.outranks(self, first: Int, second: Int) -> Bool {
+  @orders.row(first) is some(a)
+    and @orders.row(second) is some(b)
+    and Rank { due: a.due, number: first }.is_ahead_of(Rank { due: b.due, number: second })
+}
+
+pub spec fn State.is_open(self, number: Int) -> Bool {
+  @orders.row(number) is some(order)
+    and not order.is_cancelled
+    and any _, line in order.lines { line.released < line.wanted }
+}
+
+// Every open order and no other, by rank.
+pub spec fn State.lists_open_orders(self, numbers: [Int]) -> Bool {
+  (every number: Int { numbers.has(number) == @is_open(number) })
+    and (every later in 0..numbers.size {
+      every earlier in 0..later { @outranks(numbers[earlier], numbers[later]) }
+    })
 }
 
 // Whether these sets may go to that order. Stock takes any.

@@ -1,6 +1,7 @@
 // The order in which waiting bundles are recommended.
 import ../share/sets { Part }
 import ../share/tally { Tally }
+import ./shares
 import ./state { Pile, State }
 import ./tickets { Ticket }
 
@@ -57,14 +58,66 @@ pub spec fn is_true_queue(db: State, offers: [Offer]) -> Bool {
     and is_in_order(offers)
 }
 
-// No waiting bundle would add more sets, and there's none only if no bundle is waiting.
+// No waiting bundle could serve a higher-ranked order, and none that serves the same would add more
+// sets. There's none only if no bundle is waiting.
 pub spec fn is_best(db: State, next: Offer?) -> Bool {
+  opaque
+
   (if next is some(best) { best.is_true_of(db) })
     and (every other: Ticket {
       if other.stage == :waiting and db.has_ticket(other) {
-        next is some(best) and sets_gained(db, other, false) <= best.adds
+        next is some(best) and best.is_as_good_as(db, other)
       }
     })
+}
+
+spec fn Offer.is_as_good_as(self, db: State, other: Ticket) -> Bool {
+  (lot, size, part) = (other.lot.code, other.size, other.part)
+  (every number: Int {
+    if shares.could_serve(db, lot, size, part, number) {
+      @serves is some(rank) and not db.outranks(number, rank.number)
+    }
+  }) and if shares.serves(db, lot, size, part, @serves) { sets_gained(db, other, false) <= @adds }
+}
+
+pub proof fn first_is_best(db: State, queue: [Offer]) {
+  require is_true_queue(db, queue)
+  claim is_best(db, queue.first())
+
+  prove every other: Ticket {
+    if other.stage == :waiting and db.has_ticket(other) {
+      queue.first() is some(best) and best.is_as_good_as(db, other)
+    }
+  } by {
+    if queue.find_where(it => it.ticket.number == other.number) is some(at) {
+      prove queue[0].may_precede(queue[at])
+      first_is_as_good(db, queue[0], queue[at], other)
+    }
+  }
+}
+
+proof fn first_is_as_good(db: State, best: Offer, offer: Offer, other: Ticket) {
+  require best.is_true_of(db) and offer.is_true_of(db) and best.may_precede(offer)
+  require db.has_ticket(other) and other.number == offer.ticket.number
+  claim best.is_as_good_as(db, other)
+
+  prove shares.serves(db, other.lot.code, other.size, other.part, offer.serves)
+  prove if shares.serves(db, other.lot.code, other.size, other.part, best.serves) {
+    best.serves == offer.serves
+  }
+}
+
+// With no open order, the queue goes by the sets that its bundles add, and no waiting bundle at all
+// would add more than the recommended one.
+pub proof fn without_orders_most_sets_come_first(db: State, queue: [Offer], next: Offer?) {
+  require every number: Int { not db.is_open(number) }
+  require is_true_queue(db, queue) and is_best(db, next)
+  claim every offer in queue { offer.serves is none and offer.adds <= queue[0].adds }
+  claim every other: Ticket {
+    if other.stage == :waiting and db.has_ticket(other) {
+      next is some(best) and best.serves is none and sets_gained(db, other, false) <= best.adds
+    }
+  }
 }
 
 spec fn is_in_order(offers: [Offer]) -> Bool {
@@ -85,7 +138,10 @@ spec fn Offer.may_precede(self, other: Offer) -> Bool {
 }
 
 pub spec fn Offer.is_true_of(self, db: State) -> Bool {
-  @ticket.stage == :waiting and db.has_ticket(@ticket) and @is_worth_what_it_says(db)
+  @ticket.stage == :waiting
+    and db.has_ticket(@ticket)
+    and @is_worth_what_it_says(db)
+    and shares.serves(db, @ticket.lot.code, @ticket.size, @ticket.part, @serves)
 }
 
 spec fn Offer.is_worth_what_it_says(self, db: State) -> Bool {

@@ -47,7 +47,7 @@ export query demand(staff: Staff, db: State, lot: Text, size: BraSize) -> Demand
     ready: plan.supply(goods).ready,
     takers: needs.map(need => Taker {
       number: need.order.number,
-      customer: for_order(db, need.order.number).customer,
+      customer: db.listed_order(need.order.number).customer,
       due: need.order.due,
       ahead: need.ahead,
       needed: need.line.needed(),
@@ -130,16 +130,9 @@ fn slip(db: State, number: Int, saved: Release) -> Slip {
     lot: lots.dye_lot(db, saved.kit.lot),
     size: saved.kit.size,
     sets: saved.sets,
-    order: saved.order.map(it => for_order(db, it)),
+    order: saved.order.map(it => ForOrder { number: it, customer: db.listed_order(it).customer }),
     made: signed(db, saved.made),
     taken_back: saved.taken_back.map(stamp => signed(db, stamp)),
-  }
-}
-
-fn for_order(db: State, number: Int) -> ForOrder {
-  ForOrder {
-    number,
-    customer: db.orders.get(number)?.customer else panic("no order is ever erased"),
   }
 }
 
