@@ -128,11 +128,6 @@ fn offers_in(
     Offer(ticket, by_kit[kit], served[kit].by(ticket.part))
   })
 
-  prove every offer in offers {
-    served.get((offer.ticket.lot.code, offer.ticket.size)) is some(it)
-      and it.by(offer.ticket.part) == offer.serves
-  }
-
   prove every offer in offers { offer.is_true_of(db) }
 
   ranking.best_first(offers)

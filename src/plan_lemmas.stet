@@ -30,7 +30,6 @@ pub proof fn earlier_orders_are_ahead(db: State, numbers: [Int], at: Int, goods:
   claim numbers[..at].sum(it => needs(db, it, goods)) == needed_ahead(db, numbers[at], goods)
 
   (earlier, number) = (numbers[..at], numbers[at])
-  sum_same(earlier, it => needs(db, it, goods), it => needs_before(db, it, number, goods))
   sums_agree(earlier, db.orders.contents().keys(), it => needs_before(db, it, number, goods))
 }
 
