@@ -46,6 +46,19 @@ test "the form begins with the first order that needs these sets, and as many as
   })
 }
 
+test "a form that's opened again begins with an order that has been entered since" {
+  play(() => {
+    (admin, sue) = open_shades()
+    stock(sue, 6)
+    tab = sue.open_tab("/releases")
+    tab.click("Release 34B in R-1")
+    tab.click("Cancel")
+    _ = order(admin, [("34B", 4)])
+    tab.click("Release 34B in R-1")
+    expect tab.value("Release for") == "1" and tab.value("Sets to release") == "4"
+  })
+}
+
 test "the form warns of a release for stock that leaves an order short, and allows it" {
   play(() => {
     (_, sue) = open_shades()
