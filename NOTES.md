@@ -68,10 +68,11 @@ Orders:
 - An order has a customer of 1 to 60 characters, a shade, a due date, and 1 to 50 different sizes, each wanting 1 to 9,999 sets. Orders are numbered from 1. The date may be past, and there needn't be a lot of that shade yet.
 - Any lot of its shade can fill it, even a closed one. Shades match whatever their case and spaces, so "Dusty rose" is "DUSTYROSE". Accents count.
 - Until it's cancelled, its date, sizes and counts can be changed, but never to less than has been released for it. Cancelling asks first, even if it's filled.
+- A change or a cancelling is stopped once if someone else has changed the order since it was shown. A release doesn't stop a change, unless the change would go below it.
 - It's filled while all its sets are released, and otherwise open, unless it's cancelled. So raising a count, or taking back a release, opens a filled order again.
 - Open orders rank by due date, and then by number. One is late after its date, in the viewer's time zone. A filled or cancelled order is never late.
 - Each size of an open order shows its sets as released, ready, on the way, waiting and to cut, which add up to the number wanted. "Waiting" is the further sets that the waiting bundles would complete. For each shade and size, sets are counted lot by lot, and given to the orders by rank: ready ones first, then those on the way, then waiting ones. What an order still lacks is to cut.
-- The Orders screen has the open orders by rank, each with its totals, and a search of the others. An order's own screen has its sizes. The board says how many orders are open, are late, and have sets to cut.
+- The Orders screen has the open orders by rank, each with its totals, and a search of the others by number, customer, shade or status. An order's own screen has its sizes. The board says how many orders are open, are late, and have sets to cut.
 - An order's **gap** in a size is what it and the higher-ranked orders still need in that shade and size, less all such sets that are ready or on the way. A lot's **target** for that order is its own ready and on-the-way sets plus the gap, but no more than it would have with all its waiting bundles sewn. A waiting bundle **serves** the first order of its shade and size for whose target its lot has too few finished or claimed pieces of that part. The recommendation and the queue name that order and its date.
 - The release form begins with the first order that needs that shade and size, and as many sets as it can take from that lot. If there's none, it begins with stock and all that are ready. Choosing another order leaves the count as it was typed.
 - Nothing is reserved. The form warns if a release would leave another order with fewer ready sets, and allows it. If the chosen order stops needing the sets while the form is open, it stays chosen, and the release is refused.

@@ -1,6 +1,6 @@
 # Parts That Make a Set
 
-A lingerie factory's sewing board. A supervisor enters bundles of cut cups, bands and straps. Sewers claim the one that would complete the most sets, and finish it with a count of good pieces. The board shows the sets that are ready in each size and dye lot, and what each is short of. Releasing sets to assembly gives a pick list, which says how many pieces to take from which bundle.
+A lingerie factory's sewing board. A supervisor enters bundles of cut cups, bands and straps. They also enter customers' orders. Sewers claim the bundle that does the most for the order that's due first, or else the one that would complete the most sets, and finish it with a count of good pieces. The board shows the sets that are ready in each size and dye lot, and what each is short of, and each order shows how far along it is. Releasing sets to assembly, for an order or for stock, gives a pick list, which says how many pieces to take from which bundle.
 
     ADMIN_EMAIL=you@example.com ADMIN_PASSWORD=a-long-password stet run --watch
 
@@ -17,18 +17,21 @@ Proved for every mutation, and checked again as each change is saved:
 - Once a supervisor or an admin has changed a bundle's count, no sewer changes it. Each change to a finished bundle's count is recorded with who made it, their role then, the time and the count before, and nothing else changes that record.
 - A bundle's cut never changes, and its number is never used again. A closed lot takes no new bundles.
 - Only a supervisor enters or removes a bundle, changes a dye lot, or makes or takes back a release. Only an admin takes back one that's 24 hours old or more, by the server's clock.
+- Only a supervisor enters, changes or cancels an order. None is erased, its customer and shade never change, and once it's cancelled it stays so, with the same date, sizes and counts.
+- An order's count of released sets in each size follows its releases that haven't been taken back, so it never has more released than it wants. A release is only made for an order that has its lot's shade and isn't cancelled.
 
 Proved of the server's answers, whatever bundles are saved:
 - Each size's counts of finished, claimed and waiting pieces are what its bundles hold, and the board leaves out no size that has a set ready.
-- A supervisor's release is accepted just when it asks for at least one set, and no more than the board would show as ready at that moment. It saves the size, lot and number that were asked for.
-- No waiting bundle would add more sets than the recommended one, and there is one whenever a bundle is waiting.
-- A sewer's queue has every waiting bundle and no other, each with the sets that it adds, in the order that NOTES.md gives.
+- A supervisor's release is accepted just when it asks for at least one set, and no more than the board would show as ready at that moment, and any order that it's for is open, has that shade and still needs that many of that size. It saves the size, lot, number and order that were asked for.
+- No waiting bundle serves a higher-ranked order than the recommended one, and none that serves the same order, or likewise none, would add more sets. There is a recommendation whenever a bundle is waiting.
+- A sewer's queue has every waiting bundle and no other, each with the sets that it adds and the order that it serves, in the order that NOTES.md gives. With no open order, none serves one, and no waiting bundle would add more sets than the recommended one.
+- Each size that's shown for an open order has its true sets released, ready, on the way, waiting and to cut, which add up to the number wanted. Counted that way, no set goes to two orders, and none is held back from an order that needs it.
 - A claim is accepted just when the bundle is waiting. A finish is accepted just when the caller is sewing the bundle and counts no more than were cut, and it saves that count.
 - Disabling someone leaves them sewing no bundle. Those that they held are waiting, the reply lists just those, and no other bundle changes. Enabling someone changes no bundle. It's Stet's sign-in that refuses a claim that arrives after the disabling, which is only tested.
 - No finish or recount leaves a bundle with more good pieces than were cut, or fewer than have been released.
 - For any counts of pieces, the number of sets is the most that they make, and the shortage is just what would use them all up.
 
-The proofs take Stet's store and sign-in on trust, and stop at the value that an export returns. They say nothing of a call that panics, which saves nothing. Only a release is proved not to, apart from the store's own checks and a count past 2^56. Rows that another version of the app saved are only checked at a start, by `State.invariants`.
+The proofs take Stet's store and sign-in on trust, and stop at the value that an export returns. They share the code's test of whether two shades match, which is only tested. They say nothing of a call that panics, which saves nothing. Only a release is proved not to, apart from the store's own checks and a count past 2^56. Rows that another version of the app saved are only checked at a start, by `State.invariants`, which doesn't cover orders.
 
 Checked at run time:
 - Whatever saves a bundle, its released pieces are no more than its good ones, and those are no more than were cut.
@@ -36,16 +39,17 @@ Checked at run time:
 
 Only tested:
 - That the other calls are accepted when they should be, and do what was asked. That a release takes the oldest pieces first, and that its pick list names them. Which counts go into "on the way" and "short of", which sizes are shown with no set ready, and that nothing is listed twice. In generated shifts, four people compare all of that with a model that handles single pieces (src/shifts.tests and src/model.tests).
+- That an order is saved as it was typed, and within its limits. That the lists of orders and of an order's sizes are complete and in order, each order's status and totals, the board's counts of orders, and the orders that the release form offers. The generated shifts compare most of that with the model too.
 - Who may see what. A finished bundle's ticket is proved to give its sewer's name and its latest recount only to that sewer or a supervisor, but it's only tested that a query knows who is a supervisor, and that no other reply or refusal gives those away. Everyone sees who is sewing it at the time.
-- Simultaneous claims, releases, take-backs, recounts, removals and disablings, and lost replies, crashes and restarts.
-- Accounts and searches, and everything on the page, including its filter of the queue by part, which tickets it prints, and where each link leads.
+- Simultaneous claims, releases, take-backs, recounts, removals, disablings and changes to orders, and lost replies, crashes and restarts.
+- Accounts and searches, and everything on the page, including its filter of the queue by part, which orders are late, the release form's warning, which tickets it prints, and where each link leads.
 
 Run `stet prove --thorough` and `stet test --thorough --scripts` for all of that. One script needs Python 3.
 
 ## Reading the code
-Start at src/state.stet, which has the data, and then src/rules.stet and src/access.stet. share/sets.stet and share/tally.stet have the arithmetic, and src/picking.stet makes a release. The claims about counts are written in the terms of src/piles.stet and src/ranking.stet. The screens are in site/src/, and most of their tests are src/*_screen.tests. After changing a saved type, run `stet accept`.
+Start at src/state.stet, which has the data, and then src/rules.stet and src/access.stet. share/sets.stet and share/tally.stet have the arithmetic, src/picking.stet makes a release, and src/planning.stet shares the sets among the orders. The claims about counts are written in the terms of src/piles.stet, src/shares.stet and src/ranking.stet. The screens are in site/src/, and most of their tests are src/*_screen.tests. After changing a saved type, run `stet accept`.
 
-The page uses Stet's look, data tables, dialogs, toasts, icons and avatars. It leaves out extra/sortable, since the queue's order is worked out and not dragged. It also leaves out the combobox and tabs: a plain select holds the few dye lots that are open, and the choice of part is a filter with no panels.
+The page uses Stet's look, data tables, dialogs, toasts, icons and avatars. It leaves out extra/sortable, since the queue's order is worked out and not dragged. It also leaves out the combobox and tabs: a plain select holds the few dye lots that are open or the orders that need one size, the browser's own list suggests an order's shade (a combobox's would make that form's tests need Chromium), and the choice of part is a filter with no panels.
 
 ## Putting it online
 Stet's pages are experimental, and `stet doc KNOWN.pages` lists their known bugs.

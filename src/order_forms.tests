@@ -44,6 +44,7 @@ test "the form says what's wrong with an order, and saves nothing" {
     fill_in(tab)
     for (label, typed, message) in [
       ("Customer", " ", "Name the customer, in up to 60 characters."),
+      ("Shade", " ", "Name the shade, in up to 40 characters."),
       ("Size 1", "34 b", "34B is already in this order."),
       ("Size 2", "4B", "Enter a size such as 34B or 75DD."),
       ("Sets of size 2", "0", "Enter from 1 to 9,999 sets."),
