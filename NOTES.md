@@ -1,7 +1,7 @@
 # Notes
 
 ## Open questions
-None.
+- Should a sewer see who sewed other people's bundles on an order's screen? The ticket for that list names each line's sewer, and gives the list to everyone. But a rule below, which the ticket doesn't mention, keeps a finished bundle's sewer from the other sewers, and each line links to the bundle's count of spoiled pieces. So the rule stands: supervisors see every name, and a sewer sees every line, but only their own name.
 
 ## Rules that always hold
 Who may do what:
@@ -35,6 +35,8 @@ Orders:
 - An order never has more sets released than it wants in any size, even with simultaneous releases and changes.
 - A release is for stock, or for one order that's open and has its lot's shade at that moment. It counts toward that order until it's taken back.
 - No set is counted toward two orders.
+- An order's list of releases has every release that was made for it, once, and no other.
+- In each size, the listed releases that haven't been taken back add up to the order's released sets.
 - An order is never erased, and its number, customer and shade never change.
 - Cancelling is final. A cancelled order takes no releases or changes, and the releases that it has stay standing.
 
@@ -77,4 +79,6 @@ Orders:
 - The release form begins with the first order that needs that shade and size, and as many sets as it can take from that lot. If there's none, it begins with stock and all that are ready. Choosing another order leaves the count as it was typed.
 - Nothing is reserved. The form warns if a release would leave another order with fewer ready sets, and allows it. If the chosen order stops needing the sets while the form is open, it stays chosen, and the release is refused.
 - A release's pick list, and the list of releases, name its order, even once it's taken back. Releases that an earlier version saved are for stock.
-- Editing a lot's shade affects only its unreleased sets: its releases still count toward their orders. A pick list shows the lot as it's named now, and sets that are taken back have its new shade.
+- Under its sizes, an order's screen lists its releases, newest first, whether it's open, filled or cancelled, or says that it has none. Each has its number, time, size, dye lot and sets, and its pick list's lines, which link to their bundles. One that was taken back stays, with its lines, and is marked. The list follows changes without a reload.
+- Each of those lines names whoever finished the bundle, even if they've since been disabled, to that person and to supervisors. Only for a supervisor does a release's number link to its pick list, which says who made it or took it back.
+- Editing a lot's shade affects only its unreleased sets: its releases still count toward their orders. A pick list, or an order's list of releases, shows the lot as it's named now, and sets that are taken back have its new shade.
