@@ -89,6 +89,11 @@ pub fn State.ticket(self, caller: Caller, number: Int) -> Ticket {
   @as_ticket(caller, number, @saved_bundle(number))
 }
 
+// The name that the bundle's ticket would give the caller.
+pub fn State.sewn_by(self, caller: Caller, number: Int) -> Text? {
+  @sewer_name(caller, @saved_bundle(number))
+}
+
 // The bundles that are unfinished, or that still have pieces on the shelf.
 pub fn State.floor(self, caller: Caller) -> List<Ticket> {
   claim @is_whole_floor(result)

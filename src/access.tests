@@ -4,7 +4,9 @@ import server/scenarios { Reply, TestClient, anonymous }
 import server/two_worlds
 import ./account { joined, signed_in }
 import ./bundles { Cutting }
-import ./floor { claiming, cut, open_floor, recounting, ticket_of }
+import ./floor {
+  changing, claiming, cut, open_floor, order, recounting, releasing, stock, ticket_of,
+}
 import ./lots { Look }
 import ./main { play }
 import ./people { invited }
@@ -49,6 +51,29 @@ test "a sewer can't tell which of the others finished a bundle" with scenarios {
   })
 }
 
+test "a sewer can't tell which of the others sewed a bundle that went into an order"
+    with scenarios {
+  set_time_limit(5m)
+  two_worlds.run(play, worlds => {
+    (admin, ann, amy, bo) = (open_floor(), joined("ann"), joined("amy"), joined("bo"))
+    number = cut(admin, 10, :cup)
+    stock(admin, 2)
+    _ = worlds.secretly_either(
+      owner: admin,
+      outsiders: [bo, anonymous()],
+      () => finish_as(ann, number),
+      () => finish_as(amy, number),
+    )
+    _ = admin.send(releasing(2, order(admin, [("34B", 5)])))
+    expect bo.send(Server.releases.for_order(1))[0].lines[0].pick.bundle == number
+    _ = bo.post_call(changing(bo, 1, [("34B", 1)]))
+    own = cut(admin, 10, :band)
+    bo.send(claiming(own))
+    bo.send(Server.sewing.put_back(Seen.of(ticket_of(bo, own))))
+    try_writes(bo, number)
+  })
+}
+
 test "a sewer can't tell that someone else's bundle was recounted" with scenarios {
   set_time_limit(5m)
   two_worlds.run(play, worlds => {
@@ -89,6 +114,7 @@ const only_for_supervisors = """
   /_calls/* except /_calls/account/* /_calls/reset/* /_calls/session /_calls/sign_out
   /_calls/board/* /_calls/sewing/*
   /_calls/orders/sheet /_calls/orders/progress /_calls/orders/open /_calls/orders/history
+  /_calls/releases/for_order
   """
 
 const only_for_admins = """

@@ -32,10 +32,11 @@ pub data Model {
   recounts: Map<Int, (Person, Int)> = Map(),  // by bundle: who last changed it, and from what
   final_counts: Set<Int> = Set(),  // the bundles whose count a supervisor has ever changed
   closed_lots: Set<Text> = Set(),
-  hours_old: Map<Int, Int> = Map(),     // by release
-  hues: Map<Text, Hue> = Map(),         // by lot, if it has been edited
-  orders: List<Demand> = [],            // Order 1 is first.
-  released_for: Map<Int, Int> = Map(),  // by release: its order
+  hours_old: Map<Int, Int> = Map(),      // by release
+  hues: Map<Text, Hue> = Map(),          // by lot, if it has been edited
+  orders: List<Demand> = [],             // Order 1 is first.
+  released_for: Map<Int, Int> = Map(),   // by release: its order
+  taken: Map<Int, List<Piece>> = Map(),  // by release: its pieces, even once they've gone back
   bundles: Int = 0,
   releases: Int = 0,
 }
@@ -154,6 +155,11 @@ fn Model.released(self, order: Int, size: Str) -> Int {
 
 pub fn Model.needed(self, order: Int, size: Str) -> Int {
   (@orders[order - 1].wanted.get(size) else 0) - @released(order, size)
+}
+
+// Newest first.
+pub fn Model.releases_for(self, order: Int) -> List<Int> {
+  List.filled_by(@releases, i => @releases - i).filter(it => @released_for.get(it) == order)
 }
 
 // By rank.
@@ -297,6 +303,7 @@ pub fn Model.release(edit self, person: Person, shelf: Shelf, count: Int, order:
     )
   }
 
+  @taken[@releases] = @pieces.filter(it => it.place == :released(@releases))
   true
 }
 

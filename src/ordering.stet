@@ -30,6 +30,11 @@ pub fn State.open_orders(self) -> List<Int> {
   numbers.sorted_by(number => (@listed_order(number).due.day_number(), number))
 }
 
+// The numbers of the releases that were made for an order, newest first.
+pub fn State.releases_for(self, order: Int) -> List<Int> {
+  @releases.all_with_key(it => it.order, order).keys().reversed()
+}
+
 // For a number that comes from a saved row.
 pub fn State.listed_order(self, number: Int) -> Order {
   @orders.get(number) else panic("no order is ever erased")

@@ -99,14 +99,46 @@ export query age(staff: Staff, db: State, now: Now, number: Int) -> Age {
 }
 
 export query pick_list(_: Staff, db: State, number: Int) -> PickList {
-  picks = db.picks.all().under(number).values().sorted_by(pick => Int(pick.part))
-  PickList {
-    slip: slip(db, number, db.saved_release(number)),
-    lines: picks.map(pick => PickLine {
-      bundle: pick.bundle,
-      part: pick.part,
-      pieces: pick.pieces,
-    }),
+  PickList { slip: slip(db, number, db.saved_release(number)), lines: pick_lines(db, number) }
+}
+
+fn pick_lines(db: State, release: Int) -> List<PickLine> {
+  picks = db.picks.all().under(release).values().sorted_by(pick => Int(pick.part))
+  picks.map(pick => PickLine { bundle: pick.bundle, part: pick.part, pieces: pick.pieces })
+}
+
+// `sewer` is a name, or none if the caller isn't to know.
+pub data SewnLine { pick: PickLine, sewer: Text? }
+
+// A release as its order's screen shows it. Sewers get this too, so unlike a Slip it doesn't say
+// who made the release or took it back.
+pub data OrderRelease {
+  key number: Int,
+  made_at: Moment,
+  size: Text,
+  lot: DyeLot,
+  sets: Int,
+  is_taken_back: Bool,
+  lines: List<SewnLine>,
+}
+
+// What went into an order, newest first.
+export query for_order(user: User, db: State, order: Int) -> List<OrderRelease> {
+  _ = db.saved_order(order)
+  db.releases_for(order).map(number => order_release(db, Caller.of(user), number))
+}
+
+fn order_release(db: State, caller: Caller, number: Int) -> OrderRelease {
+  saved = db.saved_release(number)
+  OrderRelease {
+    number,
+    made_at: saved.made.at,
+    size: saved.kit.size,
+    lot: lots.dye_lot(db, saved.kit.lot),
+    sets: saved.sets,
+    is_taken_back: saved.taken_back is not none,
+    lines: pick_lines(db, number)
+      .map(pick => SewnLine { pick, sewer: db.sewn_by(caller, pick.bundle) }),
   }
 }
 

@@ -17,7 +17,7 @@ import ./main { play }
 import ./model { Demand, Hue, Model, Person, Shelf }
 import ./orders { WantedCount }
 import ./people { id_of, invited }
-import ./releases
+import ./releases { OrderRelease }
 import ./sewing
 import ./tickets { Ticket }
 import ./bundles
@@ -249,6 +249,7 @@ fn Shift.compare(self, viewer: Person) {
     == @model.bundles_at(:sewing).filter(number => @model.sewers.get(number) == viewer)
 
   @compare_orders(client, shown.orders)
+  @compare_order_releases(viewer)
   for shelf in Shelf.all {
     kit = client.send(Server.board.kit(shelf.lot, shelf.size))
     @compare_tally(shelf, kit.tally)
@@ -314,6 +315,34 @@ fn Shift.compare_newest_pick_list(self) {
   listed = lines.flat_map(line => List.filled(line.pieces, (Int(line.part), line.bundle)))
   taken = @model.pieces.filter(it => it.place == :released(number))
   expect listed == taken.map(it => (Int(it.part), it.bundle)).sorted()
+}
+
+// For every order, whatever has become of it.
+fn Shift.compare_order_releases(self, viewer: Person) {
+  client = @clients[Int(viewer)]
+  for number in 1..=@model.orders.size {
+    shown = client.send(Server.releases.for_order(number))
+    expect shown.map(it => it.number) == @model.releases_for(number)
+    for release in shown { @compare_order_release(viewer, release) }
+    for line in client.send(Server.orders.progress(number)) {
+      standing = shown.filter(it => it.size == line.size and not it.is_taken_back)
+      expect standing.sum(it => it.sets) == line.progress.released
+    }
+  }
+}
+
+fn Shift.compare_order_release(self, viewer: Person, shown: OrderRelease) {
+  taken = @model.taken[shown.number]
+  expect taken.all(it => it.shelf.lot == shown.lot.code and it.shelf.size == shown.size)
+  expect shown.sets == taken.count(it => it.part == :band)
+  expect shown.is_taken_back == not @model.pieces.any(it => it.place == :released(shown.number))
+  listed =
+    shown.lines.flat_map(it => List.filled(it.pick.pieces, (Int(it.pick.part), it.pick.bundle)))
+  expect listed == taken.map(it => (Int(it.part), it.bundle)).sorted()
+  for line in shown.lines {
+    sewer = Text(@model.sewers[line.pick.bundle].shown_as)
+    expect line.sewer == if @model.answers_for(viewer, line.pick.bundle) { sewer } else { none }
+  }
 }
 
 // Plays a whole shift, and returns each move's kind and whether it was allowed.

@@ -126,6 +126,14 @@ pub data Release {
   order: Int? = none,
 }
 
+data ReleaseIndexes { order: store.Index<Int> }
+
+ReleaseIndexes is store.Indexes<Int, Release> {
+  fn add_keys(edit self, _number: Int, release: Release) {
+    if release.order is some(number) { @order.add(number) }
+  }
+}
+
 // The pieces that one release took from one bundle. They're returned if it's taken back.
 pub data Pick { release: Int, bundle: Int, part: Part, pieces: Size, is_returned: Bool = false }
 
@@ -137,7 +145,9 @@ pub type State {
   // By number. This is private, so it's only read through access.stet.
   bundles: store.Table<Int, Bundle, store.InMemory, BundleIndexes> = store.Table(),
   last_bundle_number: Int = 0,
-  pub releases: store.Table<Int, Release> = store.Table(),   // by number
+
+  // By number.
+  pub releases: store.Table<Int, Release, store.InMemory, ReleaseIndexes> = store.Table(),
   pub picks: store.Table<(Int, Int), Pick> = store.Table(),  // by release, and then by bundle
 
   // By number.
