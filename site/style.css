@@ -35,6 +35,7 @@ h1 .badge { font-family: var(--font-sans); vertical-align: middle }
 
 .lot-name { display: inline-flex; align-items: center; gap: 0.4em; max-width: 100% }
 .lot-name b { white-space: nowrap }
+.order-releases .lot-name { flex-wrap: wrap; row-gap: 0; overflow-wrap: anywhere }
 .swatch { flex: none; width: 1em; height: 1em; border-radius: 50%; box-shadow: inset 0 0 0 1px color-mix(in srgb, var(--foreground) 35%, transparent) }
 
 :root { --ready: light-dark(#166b45, #6fd6a3); --font-heading: "Iowan Old Style", "Palatino Linotype", Palatino, Georgia, serif }

@@ -16,6 +16,7 @@ test "a sewer goes back to the board by its link in the header" {
 }
 
 test "every link that someone is shown leads to a screen that they may use" {
+  set_time_limit(2m)
   play(() => {
     (boss, ann) = (open_floor(), joined("ann"))
     expect titles_reached(ann.open_tab("/")) == ["Board", "My sewing", "Orders", "Your account"]

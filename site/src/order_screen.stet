@@ -1,18 +1,21 @@
-// One order, with how far along each of its sizes is.
+// One order, with how far along each of its sizes is, and what went into it.
 import calls
 import locale
 import extra/data_table { Query, column }
 import widgets/dialog
 import ../../src/account
 import ../../src/orders { Sheet }
+import ../../src/releases
 import ./due_date { DueDate }
 import ./layout { Shell }
 import ./order_forms { ChangeOrderForm }
 import ./order_progress { StatusBadge, figure, progress_columns }
+import ./order_releases { OrderReleases }
 
 view OrderScreen(number: Int) at "/orders/{number}" in Shell {
   live sheet = await Server.orders.sheet(number)
   live sizes = await Server.orders.progress(number)
+  live made = await Server.releases.for_order(number)
   live is_supervisor = await Server.account.is_supervisor()
   var is_changing = false
   live is_open = @sheet.status == :open
@@ -53,6 +56,7 @@ view OrderScreen(number: Int) at "/orders/{number}" in Shell {
       "Sets of this shade go to the orders that are due first, and none are reserved. Waiting sets are those that the waiting bundles would complete."
     </p>
   }
+  <OrderReleases made={@made} is_supervisor={@is_supervisor}/>
 }
 
 view CancelButton(sheet: Sheet) {

@@ -7,6 +7,7 @@ import ../../src/releases { Slip }
 import ./bra { Bra }
 import ./layout { Shell }
 import ./lot_name { LotName }
+import ./pick_line { PickedPieces }
 
 view PickListScreen(number: Int) at "/releases/{number}" in Shell {
   live picks = await Server.releases.pick_list(number)
@@ -53,15 +54,7 @@ view PickListScreen(number: Int) at "/releases/{number}" in Shell {
       </div>
     </div>
     <ul class="list">
-      for line in @picks.lines {
-        <li>
-          <span>
-            <b>{line.part.counted(line.pieces)}</b>
-            " from "
-            <a href="/bundles/{line.bundle}">"bundle {line.bundle}"</a>
-          </span>
-        </li>
-      }
+      for line in @picks.lines { <li><PickedPieces line={line}/></li> }
     </ul>
   </div>
 }
