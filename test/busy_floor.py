@@ -2,7 +2,8 @@
 # Runs the built server with 6,000 bundles on the floor. On real threads, four sewers race to claim
 # the same bundles, and three supervisors to release the same sets and to take them back. Then three
 # sewers are disabled in the middle of claiming more, and the supervisors race to fill and to lower
-# orders. It prints how long the largest reads take, with no orders and with 1,000 of the largest.
+# orders. It prints how long the largest reads take, with no orders and with 1,000 of the largest,
+# and for an order that has 2,000 releases.
 import collections, concurrent.futures, itertools, json, os, pathlib, re, subprocess, tempfile, time, uuid
 import urllib.error, urllib.request
 
@@ -149,6 +150,27 @@ def race_to_fill(bosses):
     [line] = bosses[0].call("orders/progress", number=number)
     wanted = 5 if is_lowered else 10
     assert len(releases.result()) == line["progress"]["released"] == line["progress"]["wanted"] == wanted
+    listed = [it["number"] for it in bosses[0].call("releases/for_order", order=number)]
+    assert listed == sorted((release for _, _, release in releases.result()), reverse=True)
+
+
+def check_long_list(bosses, sewer):
+    """Two supervisors release 2,000 single sets for an order, and then take every other one back."""
+    number = enter_order(bosses[0], "2027-03-10", [("30B", 2000)])
+    calls = [{"lot": "R-1", "size": "30B", "sets": 1, "order": number}] * 1010
+    made = sorted((it for _, _, it in race(bosses[1:], "releases/release", calls, "needs no more")), reverse=True)
+    race_to_take_back(bosses[1:], made[::2])
+    listed = timed(bosses[0], "releases/for_order", order=number)
+    assert [it["number"] for it in listed] == made and len(made) == 2000
+    assert [it["number"] for it in listed if it["is_taken_back"]] == made[::2]
+    assert bosses[0].call("orders/progress", number=number)[0]["progress"]["released"] == 1000
+
+    # The sewer gets the same list, without the others' names.
+    for line in (line for it in listed for line in it["lines"]):
+        assert line["sewer"] in ["ann", "bo", "cy", "di"]
+        if line["sewer"] != sewer.name:
+            del line["sewer"]
+    assert timed(sewer, "releases/for_order", order=number) == listed
 
 
 def check_largest_orders(boss, sewer):
@@ -201,6 +223,8 @@ def play(admin, log):
     for _ in range(20):
         race_to_fill(bosses)
     check_largest_orders(admin, sewers[0])
+    bosses[0].call("releases/take_back", number=11)  # That frees 7,000 sets.
+    check_long_list(bosses, sewers[0])
 
 
 with tempfile.TemporaryDirectory() as folder:

@@ -6,3 +6,7 @@ h3 .badge { font-family: var(--font-sans); vertical-align: middle }
 .list { margin: 0 }
 .list > li { flex-wrap: wrap; justify-content: space-between; gap: 0 1rem }
 .sewer { min-width: 0; overflow-wrap: anywhere }
+
+/* A long list opens sooner if its later cards are laid out as they're scrolled to. Unlike with
+   `row_height`, a phone's Find still reaches them. */
+.card:nth-of-type(n + 50) { content-visibility: auto; contain-intrinsic-height: auto 13rem }
