@@ -1,5 +1,5 @@
-// Steps in the proofs of access.stet and picking.stet. You needn't read these to know what's
-// proved.
+// Steps in the proofs of access.stet, picking.stet and releases.stet. You needn't read these to
+// know what's proved.
 part of state
 
 // ## Adding up bundles
@@ -19,39 +19,48 @@ proof fn State.adds_up(self, numbers: [Int], pile: Pile) {
   require every number: Int { @bundle_gives(number, pile) == 0 or numbers.has(number) }
   claim @bundles_give(numbers, pile) == @pieces_in(pile)
 
-  prove @pieces_in(pile) == rows_give(@bundles.contents(), pile)
+  prove @pieces_in(pile)
+    == @bundles.contents().entry_list().sum(entry => entry.value.pieces_in(pile))
 
-  rows_add_up(@bundles.contents(), numbers, pile)
+  rows_add_up(@bundles.contents(), numbers, bundle => bundle.pieces_in(pile))
   sum_same(
     numbers,
     number => @bundle_gives(number, pile),
-    number => row_gives(@bundles.contents().get(number), pile),
+    number => row_gives(@bundles.contents().get(number), bundle => bundle.pieces_in(pile)),
   )
 }
 
-spec fn row_gives(row: Bundle?, pile: Pile) -> Int {
-  if row is some(bundle) { bundle.pieces_in(pile) } else { 0 }
-}
-
-spec fn rows_give(rows: SpecMap<Int, Bundle>, pile: Pile) -> Int {
-  rows.entry_list().sum(entry => entry.value.pieces_in(pile))
+spec fn row_gives<T>(row: T?, amount: pure fn(T) -> Int) -> Int {
+  if row is some(it) { amount(it) } else { 0 }
 }
 
 // By induction, taking away one row at a time.
-proof fn rows_add_up(rows: SpecMap<Int, Bundle>, numbers: [Int], pile: Pile) {
+proof fn rows_add_up<T>(rows: SpecMap<Int, T>, numbers: [Int], amount: pure fn(T) -> Int) {
   require numbers.all_distinct(number => number)
   require every number: Int {
-    row_gives(rows.get(number), pile) == 0 or numbers.has(number)
+    row_gives(rows.get(number), amount) == 0 or numbers.has(number)
   }
 
-  claim numbers.sum(number => row_gives(rows.get(number), pile)) == rows_give(rows, pile)
+  claim numbers.sum(number => row_gives(rows.get(number), amount))
+    == rows.entry_list().sum(entry => amount(entry.value))
 
   if numbers.last() is some(last) {
-    others = numbers[..numbers.size - 1]
-    rest = rows.without(last)
-    rows_add_up(rest, others, pile)
-    prove rows_give(rows, pile) == rows_give(rest, pile) + row_gives(rows.get(last), pile)
+    rows_add_up(rows.without(last), numbers[..numbers.size - 1], amount)
   }
+}
+
+// ## Adding up an order's releases
+
+pub spec fn release_gives(row: Release?, order: Int, size: Text) -> Int {
+  if row is some(release) { release.sets_toward(order, size) } else { 0 }
+}
+
+pub proof fn State.releases_add_up(self, order: Int, numbers: [Int], size: Text) {
+  require @lists_releases_for(order, numbers)
+  claim numbers.sum(it => release_gives(@releases.row(it), order, size))
+    == @released_for(order, size)
+
+  rows_add_up(@releases.contents(), numbers, release => release.sets_toward(order, size))
 }
 
 // ## Picking

@@ -32,6 +32,8 @@ pub fn State.open_orders(self) -> List<Int> {
 
 // The numbers of the releases that were made for an order, newest first.
 pub fn State.releases_for(self, order: Int) -> List<Int> {
+  claim @lists_releases_for(order, result)
+
   @releases.all_with_key(it => it.order, order).keys().reversed()
 }
 

@@ -144,8 +144,18 @@ pub spec fn State.takes(self, order: Int?, kit: Kit, sets: Int) -> Bool {
     and line.released + sets <= line.wanted
 }
 
+// Every release that was made for the order and no other, each once, newest first.
+pub spec fn State.lists_releases_for(self, order: Int, numbers: [Int]) -> Bool {
+  (every number: Int {
+    numbers.has(number) == (@releases.row(number)?.order == order)
+  })
+    and (every later in 0..numbers.size {
+      every earlier in 0..later { numbers[earlier] > numbers[later] }
+    })
+}
+
 // The sets in an order's releases that haven't been taken back.
-spec fn State.released_for(self, number: Int, size: Text) -> Int {
+pub spec fn State.released_for(self, number: Int, size: Text) -> Int {
   @releases.sum(it => if it.order == number and it.kit.size == size and it.taken_back is none {
     it.sets
   } else {
@@ -153,11 +163,11 @@ spec fn State.released_for(self, number: Int, size: Text) -> Int {
   })
 }
 
-spec fn State.order_line(self, number: Int, size: Text) -> OrderLine? {
+pub spec fn State.order_line(self, number: Int, size: Text) -> OrderLine? {
   (try @orders.row(number)).lines.get(size)
 }
 
-spec fn State.has_true_order_counts(self) -> Bool {
+pub spec fn State.has_true_order_counts(self) -> Bool {
   every number: Int {
     every size: Text {
       @released_for(number, size) == (@order_line(number, size)?.released else 0)

@@ -10,6 +10,7 @@ import ./account
 import ./board
 import ./lots { DyeLot }
 import ./planning { Goods }
+import ./roles { Role }
 import ./searching
 import ./state { Caller, Kit, Release, Stamp, State }
 
@@ -124,12 +125,87 @@ pub data OrderRelease {
 
 // What went into an order, newest first.
 export query for_order(user: User, db: State, order: Int) -> List<OrderRelease> {
+  claim if succeeds { db.lists_releases_for(order, result.map(it => it.number)) }
+  claim if succeeds {
+    every it in result { is_as_saved(db, it) }
+  }
+
+  // An empty floor has true counts, and rules.stet shows that every mutation keeps them so.
+  claim if succeeds and db.has_true_order_counts() {
+    every size: Text {
+      standing_sets(result, size) == (db.order_line(order, size)?.released else 0)
+    }
+  }
+
+  claim if succeeds {
+    every it in result {
+      every line in it.lines { names_its_sewer(db, user, line) }
+    }
+  }
+
   _ = db.saved_order(order)
-  db.releases_for(order).map(number => order_release(db, Caller.of(user), number))
+  numbers = db.releases_for(order)
+  var listed = List<OrderRelease>()
+  for done, number in numbers {
+    invariant listed.map(it => it.number) == numbers[..done]
+
+    listed.push(order_release(db, user, number))
+  }
+
+  prove every size: Text { standing_sets(listed, size) == db.released_for(order, size) } by {
+    list_adds_up(db, order, listed, size)
+  }
+
+  listed
 }
 
-fn order_release(db: State, caller: Caller, number: Int) -> OrderRelease {
-  saved = db.saved_release(number)
+spec fn is_as_saved(db: State, shown: OrderRelease) -> Bool {
+  saved = db.releases.row(shown.number) else return false
+  shown.made_at == saved.made.at
+    and shown.size == saved.kit.size
+    and shown.lot.code == saved.kit.lot
+    and shown.sets == saved.sets
+    and shown.is_taken_back == (saved.taken_back is not none)
+}
+
+spec fn standing_sets(listed: [OrderRelease], size: Text) -> Int {
+  listed.sum(it => if it.size == size and not it.is_taken_back { it.sets } else { 0 })
+}
+
+proof fn list_adds_up(db: State, order: Int, listed: [OrderRelease], size: Text) {
+  require db.lists_releases_for(order, listed.map(it => it.number))
+  require every it in listed { is_as_saved(db, it) }
+  claim standing_sets(listed, size) == db.released_for(order, size)
+
+  db.releases_add_up(order, listed.map(it => it.number), size)
+  prove every it in listed { listed.map(shown => shown.number).has(it.number) }
+  sum_same(
+    listed,
+    it => if it.size == size and not it.is_taken_back { it.sets } else { 0 },
+    it => state.release_gives(db.releases.row(it.number), order, size),
+  )
+}
+
+// Who sewed a finished bundle is told to that sewer and the supervisors, and to nobody else.
+spec fn names_its_sewer(db: State, user: User, line: SewnLine) -> Bool {
+  bundle = db.bundle(line.pick.bundle) else return false
+  id = bundle.sewer_id else return line.sewer is none
+  may_know = bundle.stage != :finished or id == user.id or user.role >= Role.supervisor.rank()
+  line.sewer == if may_know { db.names.row(id) } else { none }
+}
+
+fn order_release(db: State, user: User, number: Int) -> OrderRelease {
+  claim if succeeds { result.number == number and is_as_saved(db, result) }
+  claim if succeeds {
+    every line in result.lines { names_its_sewer(db, user, line) }
+  }
+
+  (caller, saved) = (Caller.of(user), db.saved_release(number))
+  var lines = List<SewnLine>()
+  for pick in pick_lines(db, number) {
+    lines.push(SewnLine { pick, sewer: db.sewn_by(caller, pick.bundle) })
+  }
+
   OrderRelease {
     number,
     made_at: saved.made.at,
@@ -137,8 +213,7 @@ fn order_release(db: State, caller: Caller, number: Int) -> OrderRelease {
     lot: lots.dye_lot(db, saved.kit.lot),
     sets: saved.sets,
     is_taken_back: saved.taken_back is not none,
-    lines: pick_lines(db, number)
-      .map(pick => SewnLine { pick, sewer: db.sewn_by(caller, pick.bundle) }),
+    lines,
   }
 }
 
