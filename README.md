@@ -1,6 +1,6 @@
 # Parts That Make a Set
 
-A lingerie factory's sewing board. A supervisor enters bundles of cut cups, bands and straps. They also enter customers' orders. Sewers claim the bundle that does the most for the order that's due first, or else the one that would complete the most sets, and finish it with a count of good pieces. The board shows the sets that are ready in each size and dye lot, and what each is short of, and each order shows how far along it is. Releasing sets to assembly, for an order or for stock, gives a pick list, which says how many pieces to take from which bundle.
+A lingerie factory's sewing board. A supervisor enters bundles of cut cups, bands and straps. They also enter customers' orders. Sewers claim the bundle that does the most for the order that's due first, or else the one that would complete the most sets, and finish it with a count of good pieces. The board shows the sets that are ready in each size and dye lot, and what each is short of, and each order shows how far along it is, and which lots and bundles went into it. Releasing sets to assembly, for an order or for stock, gives a pick list, which says how many pieces to take from which bundle.
 
     ADMIN_EMAIL=you@example.com ADMIN_PASSWORD=a-long-password stet run --watch
 
@@ -26,6 +26,8 @@ Proved of the server's answers, whatever bundles are saved:
 - No waiting bundle serves a higher-ranked order than the recommended one, and none that serves the same order, or likewise none, would add more sets. There is a recommendation whenever a bundle is waiting.
 - A sewer's queue has every waiting bundle and no other, each with the sets that it adds and the order that it serves, in the order that NOTES.md gives. With no open order, none serves one, and no waiting bundle would add more sets than the recommended one.
 - Each size that's shown for an open order has its true sets released, ready, on the way, waiting and to cut, which add up to the number wanted. Counted that way, no set goes to two orders, and none is held back from an order that needs it.
+- An order's list of releases has every release that was made for it, once, and no other, newest first. Each has its saved time, size, lot's code and sets, and says whether it was taken back. In each size, those that weren't add up to the order's count of released sets, so long as that count has only been changed by this app's mutations.
+- A line of that list names its finished bundle's sewer to that sewer and the supervisors, and to nobody else. Which lines a release has there is only tested.
 - A claim is accepted just when the bundle is waiting. A finish is accepted just when the caller is sewing the bundle and counts no more than were cut, and it saves that count.
 - Disabling someone leaves them sewing no bundle. Those that they held are waiting, the reply lists just those, and no other bundle changes. Enabling someone changes no bundle. It's Stet's sign-in that refuses a claim that arrives after the disabling, which is only tested.
 - No finish or recount leaves a bundle with more good pieces than were cut, or fewer than have been released.
@@ -38,9 +40,9 @@ Checked at run time:
 - Only a supervisor sets someone else's name.
 
 Only tested:
-- That the other calls are accepted when they should be, and do what was asked. That a release takes the oldest pieces first, and that its pick list names them. Which counts go into "on the way" and "short of", which sizes are shown with no set ready, and that nothing is listed twice. In generated shifts, four people compare all of that with a model that handles single pieces (src/shifts.tests and src/model.tests).
+- That the other calls are accepted when they should be, and do what was asked. That a release takes the oldest pieces first, and that its pick list, and its order's list of releases, name them. Which counts go into "on the way" and "short of", which sizes are shown with no set ready, and that nothing is listed twice. In generated shifts, four people compare all of that with a model that handles single pieces (src/shifts.tests and src/model.tests).
 - That an order is saved as it was typed, and within its limits. That the lists of orders and of an order's sizes are complete and in order, each order's status and totals, the board's counts of orders, and the orders that the release form offers. The generated shifts compare most of that with the model too.
-- Who may see what. A finished bundle's ticket is proved to give its sewer's name and its latest recount only to that sewer or a supervisor, but it's only tested that a query knows who is a supervisor, and that no other reply or refusal gives those away. Everyone sees who is sewing it at the time.
+- Who may see what. A finished bundle's ticket is proved to give its sewer's name and its latest recount only to that sewer or a supervisor, but it's only tested that a query for tickets knows who is a supervisor, and that no other reply or refusal gives those away. Everyone sees who is sewing it at the time.
 - Simultaneous claims, releases, take-backs, recounts, removals, disablings and changes to orders, and lost replies, crashes and restarts.
 - Accounts and searches, and everything on the page, including its filter of the queue by part, which orders are late, the release form's warning, which tickets it prints, and where each link leads.
 
@@ -49,7 +51,7 @@ Run `stet prove --thorough` and `stet test --thorough --scripts` for all of that
 ## Reading the code
 Start at src/state.stet, which has the data, and then src/rules.stet and src/access.stet. share/sets.stet and share/tally.stet have the arithmetic, src/picking.stet makes a release, and src/planning.stet shares the sets among the orders. The claims about counts are written in the terms of src/piles.stet, src/shares.stet and src/ranking.stet. The screens are in site/src/, and most of their tests are src/*_screen.tests. After changing a saved type, run `stet accept`.
 
-The page uses Stet's look, data tables, dialogs, toasts, icons and avatars. It leaves out extra/sortable, since the queue's order is worked out and not dragged. It also leaves out the combobox and tabs: a plain select holds the few dye lots that are open or the orders that need one size, the browser's own list suggests an order's shade (a combobox's would make that form's tests need Chromium), and the choice of part is a filter with no panels.
+The page uses Stet's look, data tables, dialogs, toasts, icons and avatars. It leaves out extra/sortable, since the queue's order is worked out and not dragged. It also leaves out the combobox and tabs: a plain select holds the few dye lots that are open or the orders that need one size, the browser's own list suggests an order's shade (a combobox's would make that form's tests need Chromium), and the choice of part is a filter with no panels. An order's releases are cards, and not a data table or a tree, since each has its own pick list, which is always open and is never sorted or selected from.
 
 ## Putting it online
 Stet's pages are experimental, and `stet doc KNOWN.pages` lists their known bugs.
