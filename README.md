@@ -9,31 +9,37 @@ That needs Node 22.15 or later. Open http://127.0.0.1:8081, sign in, add a dye l
 NOTES.md has the rules.
 
 ## What's proved and what's tested
-Proved for every mutation, and checked again as each change is saved:
-- A release has two cups, one band and two straps for each set, all from bundles of its own size and dye lot. Those pieces are filed where its pick list looks for them.
-- The pieces that releases hold from a bundle add up to its count of released pieces. With the first check below, that means no piece is in two releases.
+Proved for every change that the app can save, and checked again as it's saved:
+- A release has two cups, one band and two straps for each set, all from bundles of its own size and dye lot.
+- No piece is in two releases. What's proved is that a bundle's count of released pieces is just what the releases hold from it. That this is no more than its good pieces is checked on every save.
 - A release keeps all of its pieces until it's taken back, and holds none after that. It's never erased, or edited in any other way.
 - A bundle has one sewer, who claimed it themselves. Only they finish it, and only they or a supervisor put it back or recount it.
-- Once a supervisor or an admin has changed a bundle's count, no sewer changes it. Each change to a finished bundle's count is recorded with who made it, their role then, the time and the count before, and nothing else changes that record.
+- Once a supervisor or an admin has changed a bundle's count, no sewer changes it. A recount that leaves the count as it was doesn't lock it.
+- A finished bundle records the latest change to its count: who made it, their role then, the time and the count before. Earlier changes aren't kept.
 - A bundle's cut never changes, and its number is never used again. A closed lot takes no new bundles.
 - Only a supervisor enters or removes a bundle, changes a dye lot, or makes or takes back a release. Only an admin takes back one that's 24 hours old or more, by the server's clock.
-- Only a supervisor enters, changes or cancels an order. None is erased, its customer and shade never change, and once it's cancelled it stays so, with the same date, sizes and counts.
-- An order's count of released sets in each size follows its releases that haven't been taken back, so it never has more released than it wants. A release is only made for an order that has its lot's shade and isn't cancelled.
+- Only a supervisor enters, changes or cancels an order. None is erased, its customer and shade never change, and once it's cancelled it stays so, with the same date, sizes and sets wanted.
+- An order never has more sets released than it wants in any size. Its count of released sets is just those in its releases that haven't been taken back.
+- A release is only made for an order that has its lot's shade and isn't cancelled.
 
 Proved of the server's answers, whatever bundles are saved:
 - Each size's counts of finished, claimed and waiting pieces are what its bundles hold, and the board leaves out no size that has a set ready.
 - A supervisor's release is accepted just when it asks for at least one set, and no more than the board would show as ready at that moment, and any order that it's for is open, has that shade and still needs that many of that size. It saves the size, lot, number and order that were asked for.
-- No waiting bundle serves a higher-ranked order than the recommended one, and none that serves the same order, or likewise none, would add more sets. There is a recommendation whenever a bundle is waiting.
+- The board recommends a bundle whenever one is waiting. No other waiting bundle serves a higher-ranked order. Of those that serve the same order, or no order, none would add more sets. That counts the bundles being sewn as finished and all good.
 - A sewer's queue has every waiting bundle and no other, each with the sets that it adds and the order that it serves, in the order that NOTES.md gives. With no open order, none serves one, and no waiting bundle would add more sets than the recommended one.
 - Each size that's shown for an open order has its true sets released, ready, on the way, waiting and to cut, which add up to the number wanted. Counted that way, no set goes to two orders, and none is held back from an order that needs it.
-- An order's list of releases has every release that was made for it, once, and no other, newest first. Each has its saved time, size, lot's code and sets, and says whether it was taken back. In each size, those that weren't add up to the order's count of released sets, so long as that count has only been changed by this app's mutations.
+- An order's list of releases has every release that was made for it, once, and no other, newest first. Each has its true time, size, lot's code and sets, and says whether it was taken back. In each size, those that weren't add up to the order's saved count of released sets, unless another version of the app has changed that count.
 - A line of that list names its finished bundle's sewer to that sewer and the supervisors, and to nobody else. Which lines a release has there is only tested.
-- A claim is accepted just when the bundle is waiting. A finish is accepted just when the caller is sewing the bundle and counts no more than were cut, and it saves that count.
+- Claiming a bundle is accepted just when it's waiting. Finishing one is accepted just when the caller is sewing the bundle and counts no more than were cut, and it saves that count.
 - Disabling someone leaves them sewing no bundle. Those that they held are waiting, the reply lists just those, and no other bundle changes. Enabling someone changes no bundle. It's Stet's sign-in that refuses a claim that arrives after the disabling, which is only tested.
 - No finish or recount leaves a bundle with more good pieces than were cut, or fewer than have been released.
 - For any counts of pieces, the number of sets is the most that they make, and the shortage is just what would use them all up.
 
-The proofs take Stet's store and sign-in on trust, and stop at the value that an export returns. They share the code's test of whether two shades match, which is only tested. They say nothing of a call that panics, which saves nothing. Only a release is proved not to, apart from the store's own checks and a count past 2^56. Rows that another version of the app saved are only checked at a start, by `State.invariants`, which doesn't cover orders.
+The proofs have these limits:
+- They trust Stet's store and sign-in, and stop at the server's answer. What the page does with it is only tested.
+- Wherever a rule above depends on two shades matching, the matching itself is only tested. REVIEWS.md has a case that it gets wrong.
+- They say nothing of a call that stops with an internal error, which saves nothing. Only making a release is proved not to, apart from the store's own checks and a count past 2^56.
+- Data that another version of the app saved is checked at a start, but its orders aren't.
 
 Checked at run time:
 - Whatever saves a bundle, its released pieces are no more than its good ones, and those are no more than were cut.
@@ -41,7 +47,7 @@ Checked at run time:
 
 Only tested:
 - That the other calls are accepted when they should be, and do what was asked. That a release takes the oldest pieces first, and that its pick list, and its order's list of releases, name them. Which counts go into "on the way" and "short of", which sizes are shown with no set ready, and that nothing is listed twice. In generated shifts, four people compare all of that with a model that handles single pieces (src/shifts.tests and src/model.tests).
-- That an order is saved as it was typed, and within its limits. That the lists of orders and of an order's sizes are complete and in order, each order's status and totals, the board's counts of orders, and the orders that the release form offers. The generated shifts compare most of that with the model too.
+- That an order is saved as it was typed, and within its limits. That the lists of orders and of an order's sizes are complete and in order, each order's status and totals, the figures shown for a filled or cancelled order, the board's counts of orders, and the orders that the release form offers. The generated shifts compare most of that with the model too.
 - Who may see what. A finished bundle's ticket is proved to give its sewer's name and its latest recount only to that sewer or a supervisor, but it's only tested that a query for tickets knows who is a supervisor, and that no other reply or refusal gives those away. Everyone sees who is sewing it at the time.
 - Simultaneous claims, releases, take-backs, recounts, removals, disablings and changes to orders, and lost replies, crashes and restarts.
 - Accounts and searches, and everything on the page, including its filter of the queue by part, which orders are late, the release form's warning, which tickets it prints, and where each link leads.
