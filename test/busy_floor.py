@@ -4,8 +4,8 @@
 # sewers are disabled in the middle of claiming more, and the supervisors race to fill and to lower
 # orders. It prints how long the largest reads take, with no orders and with 1,000 of the largest,
 # and for an order that has 2,000 releases.
-import collections, concurrent.futures, itertools, json, os, pathlib, re, subprocess, tempfile, time, uuid
-import urllib.error, urllib.request
+import collections, concurrent.futures, contextlib, itertools, json, os, pathlib, re, subprocess, tempfile, time
+import urllib.error, urllib.request, uuid
 
 URL = os.environ["URL"]
 PASSWORD = "a-password"
@@ -227,16 +227,22 @@ def play(admin, log):
     check_long_list(bosses, sewers[0])
 
 
-with tempfile.TemporaryDirectory() as folder:
-    admin, log = Person("admin"), pathlib.Path(folder, "log")
-    settings = {"DATA": f"{folder}/data", "ADMIN_EMAIL": admin.email, "ADMIN_PASSWORD": PASSWORD, "SMTP": "log"}
+@contextlib.contextmanager
+def serving(program, log, **settings):
     with log.open("w") as output:
-        server = subprocess.Popen([os.environ["PROGRAM"]], env=os.environ | settings, stdout=output, stderr=output)
+        server = subprocess.Popen([program], env=os.environ | {"SMTP": "log"} | settings, stdout=output, stderr=output)
         try:
-            play(admin, log)
+            yield
         except BaseException:
             print(log.read_text()[-2000:])
             raise
         finally:
             server.terminate()
             server.wait()
+
+
+if __name__ == "__main__":
+    with tempfile.TemporaryDirectory() as folder:
+        admin, log = Person("admin"), pathlib.Path(folder, "log")
+        with serving(os.environ["PROGRAM"], log, DATA=f"{folder}/data", ADMIN_EMAIL=admin.email, ADMIN_PASSWORD=PASSWORD):
+            play(admin, log)
