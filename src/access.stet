@@ -177,7 +177,13 @@ pub fn State.find_bundles(self, caller: Caller, words: [Text], wanted: [Stage]) 
 
 // ## Changing bundles
 
-pub type Step = start | finish | put_back | recount
+pub table Step | from_stage: Stage {
+  start        | :waiting
+  finish       | :sewing
+  put_back     | :sewing
+  recount      | :finished
+}
+
 type Refusal = taken | not_claimed | not_finished | already_finished | not_yours | final_count
 
 // Tickets ask this too, so the page offers only what the server would allow.
@@ -210,6 +216,9 @@ table step_rules(
 
 // Returns the bundle if the caller may take this step with it, and otherwise says why they may not.
 pub fn State.bundle_for(self, caller: Caller, step: Step, number: Int) -> Bundle {
+  // A release needs this for sewing.stet's guards, though `stet prove` doesn't.
+  claim if succeeds { result.stage == step.from_stage }
+
   bundle = @saved_bundle(number)
   reason = caller.refusal(step, bundle) else return bundle
   is_theirs = bundle.sewer_id == caller.id

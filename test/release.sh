@@ -4,4 +4,5 @@
 set -e
 project=$(dirname "$0")/..
 cp -R "$project/package.stet" "$project/proofs" "$project/saved" "$project/share" "$project/site" "$project/src" .
+rm -rf site/tmp
 exec stet release --no-tests --target x86_64-linux-gnu
