@@ -1,6 +1,7 @@
 // What becomes of someone's invitations when they're disabled or demoted.
+import random
 import test_tabs { css }
-import server/scenarios { TestClient, anonymous, checkpoint, kill, start, wait }
+import server/scenarios { Reply, TestClient, anonymous, checkpoint, kill, start, wait }
 import ./account { mailed_code, signed_in }
 import ./main { play }
 import ./people { id_of, invited }
@@ -76,5 +77,120 @@ test "a demotion withdraws the invitations that are theirs, and that the new rol
     expect tab.is_visible("Withdrew n's invitation to q@example.com.")
     tab.click("Make n@example.com admin")
     expect invitees(m) == ["r"] and not accept(q_link) and accept(r_link)
+  })
+}
+
+// ## Drawn histories
+
+// `link` is the latest one, and is none once the invitee's own disabling has ended it.
+data Pending { sender: Text, role: Role, link: Text? }
+
+// The server says which moves are allowed, and this says what they do to the invitations.
+type Office {
+  clients: Map<Text, TestClient>,  // those who can sign in
+  pending: Map<Text, Pending> = Map(),
+  joined: Set<Text> = Set(),
+  dead_links: List<Text> = [],
+}
+
+type Kind = invite | set_role | disable | enable | accept | delete
+
+table could_send(sender: Role, role: Role) -> Bool {
+  :admin      | _      => true
+  :supervisor | :sewer => true
+  _           | _      => false
+}
+
+// A broken rule would stop a call too, but that isn't a refusal.
+fn is_allowed(reply: Reply) -> Bool {
+  expect reply.status() < 500
+  reply.status() == 200
+}
+
+fn Office.withdraw(edit self, name: Str) {
+  if @pending.swap_remove(name)?.link is some(link) { @dead_links.push(link) }
+}
+
+// Returns how many invitations the move took from their sender.
+fn Office.play(edit self, kind: Kind, actor: Str, name: Str, role: Role) -> Int {
+  client = copy (@clients.get(actor) else return 0)
+  is_listed = @pending.has(name) or @joined.has(name)
+  if kind != :invite and not is_listed { return 0 }
+  id = if is_listed { id_of(@clients["admin"], name) } else { "" }
+  var lost = List<Text>()
+  match kind {
+    :invite => {
+      link = invite(client, name, role) catch e {
+        expect e.kind is :forbidden | :invalid
+        return 0
+      }
+
+      @withdraw(name)
+      @pending[name] = Pending { sender: actor, role, link }
+    }
+    :set_role => {
+      if not is_allowed(client.post_call(Server.people.set_role(id, role))) { return 0 }
+      if edit @pending.get(name) is some(it) { (it.sender, it.role) = (actor, role) }
+      lost = @pending.keys().filter(key => {
+        @pending[key].sender == name and not could_send(role, @pending[key].role)
+      })
+    }
+    :disable => {
+      if not is_allowed(client.post_call(Server.people.set_disabled(id, true))) { return 0 }
+      _ = @clients.swap_remove(name)
+      if edit @pending.get(name) is some(it) { it.link = none }
+      lost = @pending.keys().filter(key => @pending[key].sender == name)
+    }
+    :enable => {
+      if not is_allowed(client.post_call(Server.people.set_disabled(id, false))) { return 0 }
+      if @joined.has(name) { @clients[name] = signed_in(name) }
+    }
+    :accept => {
+      expect accept(@pending.get(name)?.link else return 0)
+      _ = @pending.swap_remove(name)
+      @joined.add(name)
+      @clients[name] = signed_in(name)
+    }
+    :delete => if is_allowed(client.post_call(Server.people.withdraw(id))) { @withdraw(name) }
+  }
+
+  for invitee in lost { @withdraw(invitee) }
+  lost.size
+}
+
+fn Office.compare(self) {
+  listed = @clients["admin"].send(Server.people.list())
+  expect listed.filter(it => it.is_invited).map(it => (it.name, it.role.name)).sorted()
+    == @pending.map((name, it) => (name, it.role.name)).sorted()
+  expect listed.count(it => not it.is_invited) == @joined.size + 1
+}
+
+test "whatever happens, just the invitations that their senders could still send are left" {
+  set_time_limit(5m)
+  var dice = random.new(each(1..=4))
+  kinds: List<Kind> = [
+    :invite, :invite, :invite, :invite, :set_role, :set_role, :set_role, :disable, :enable, :enable,
+    :accept, :delete,
+  ]
+  play(() => {
+    var office = Office { clients: Map.of(["admin"], name => (Text(name), signed_in(name))) }
+    for name in ["m", "n", "s"] {
+      _ = office.play(:invite, "admin", name, :admin) + office.play(:accept, "admin", name, :admin)
+    }
+
+    var withdrawn = 0
+    for _ in 0..150 {
+      (kind, role) = (kinds[dice.below(kinds.size)], Role.all[min(dice.below(4), 2)])
+      is_about_staff = kind is :set_role | :disable | :enable and dice.below(3) > 0
+      name = if is_about_staff { ["m", "n", "s"][dice.below(3)] } else { "x{dice.below(6)}" }
+      actor = office.clients.keys()[dice.below(office.clients.size)]
+      withdrawn += office.play(kind, actor, name, role)
+      office.compare()
+    }
+
+    kill()
+    start([])
+    office.compare()
+    expect withdrawn > 0 and not office.dead_links.any(link => accept(link))
   })
 }
