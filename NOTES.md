@@ -6,6 +6,7 @@
 ## Rules that always hold
 Who may do what:
 - A visitor sees nothing. People join only by invitation.
+- Once someone is disabled or demoted, nobody joins by an invitation of theirs that they could no longer send.
 - A **sewer** sees the board, including who is sewing what, and every order. They claim waiting bundles, and finish, put back or recount their own, until a supervisor corrects the count.
 - A **supervisor** can do all that, and also keeps the dye lots, enters and removes bundles, enters, changes and cancels orders, puts back or recounts anyone's bundle, releases sets, takes a release back within 24 hours, and invites or disables sewers.
 - An **admin** is a supervisor who also gives out roles, and can take back a release of any age.
@@ -52,6 +53,8 @@ What to sew next:
 - A sewer may claim any waiting bundle, and not just the recommended one. If they choose one part on their own screen, they're recommended the queue's first bundle of that part.
 - Disabling someone, of any role, puts back every bundle that they're sewing, in the same step. A refused disabling puts nothing back, finished bundles don't change, and enabling them again claims nothing.
 - If they hold any bundles, the People screen asks first and gives the numbers. If they claim another before the answer, that's put back too, and a notice says which to collect.
+- An invitation belongs to whoever was the last to send it or to set its role. Disabling someone withdraws all of theirs that haven't been accepted, in the same step, and lowering their role withdraws those that the new role couldn't send. A refused change withdraws nothing, and enabling or promoting them brings none back.
+- A withdrawn invitation leaves People, its link is dead, and its address can be invited again. A notice lists the addresses, and stays until it's dismissed.
 - Bundles that an earlier version left with a disabled person stay claimed until a supervisor puts them back.
 - "On the way" is the further sets that the bundles being sewn would complete. "Short of" is what would still have to be cut to use up every piece, counting the unfinished bundles as all good.
 - A size is a band number and cup letters, such as 34B or 75DD. A dye lot's code is up to 16 letters, digits and hyphens. Case and spaces don't matter in either, so "34 b" is 34B.

@@ -4,7 +4,7 @@ A lingerie factory's sewing board. A supervisor enters bundles of cut cups, band
 
     ADMIN_EMAIL=you@example.com ADMIN_PASSWORD=a-long-password stet run --watch
 
-That needs Node 22.15 or later. Open http://127.0.0.1:8081, sign in, add a dye lot, and invite people. Each chooses a password by a mailed link, and `stet run` prints that mail. The server starts with no settings too, but nobody can sign in until it has been given an admin. Admins give roles, and can demote or disable each other.
+That needs Node 22.15 or later. Open http://127.0.0.1:8081, sign in, add a dye lot, and invite people. Each chooses a password by a mailed link, and `stet run` prints that mail. The server starts with no settings too, but nobody can sign in until it has been given an admin. Admins give roles, and can demote or disable each other. That withdraws the invitations which that person could no longer send. But an invitation that an earlier version saved has no known sender, so it stands. After upgrading, look through People for those, and delete any that you don't want.
 
 NOTES.md has the rules.
 
@@ -32,6 +32,7 @@ Proved of the server's answers, whatever bundles are saved:
 - A line of that list names its finished bundle's sewer to that sewer and the supervisors, and to nobody else. Which lines a release has there is only tested.
 - Claiming a bundle is accepted just when it's waiting. Finishing one is accepted just when the caller is sewing the bundle and counts no more than were cut, and it saves that count.
 - Disabling someone leaves them sewing no bundle. Those that they held are waiting, the reply lists just those, and no other bundle changes. Enabling someone changes no bundle. It's Stet's sign-in that refuses a claim that arrives after the disabling, which is only tested.
+- Disabling someone takes every invitation that's recorded as theirs off the record. Changing their role does that to those that the new role couldn't send. Nobody else's goes. That the right sender is recorded, and that the invitee's account and link go too, is only tested.
 - No finish or recount leaves a bundle with more good pieces than were cut, or fewer than have been released.
 - For any counts of pieces, the number of sets is the most that they make, and the shortage is just what would use them all up.
 
@@ -44,12 +45,13 @@ The proofs have these limits:
 Checked at run time:
 - Whatever saves a bundle, its released pieces are no more than its good ones, and those are no more than were cut.
 - Only a supervisor sets someone else's name.
+- Nobody accepts an invitation whose recorded sender is disabled, or has a role that couldn't send it.
 
 Only tested:
 - That the other calls are accepted when they should be, and do what was asked. That a release takes the oldest pieces first, and that its pick list, and its order's list of releases, name them. Which counts go into "on the way" and "short of", which sizes are shown with no set ready, and that nothing is listed twice. In generated shifts, four people compare all of that with a model that handles single pieces (src/shifts.tests and src/model.tests).
 - That an order is saved as it was typed, and within its limits. That the lists of orders and of an order's sizes are complete and in order, each order's status and totals, the figures shown for a filled or cancelled order, the board's counts of orders, and the orders that the release form offers. The generated shifts compare most of that with the model too.
 - Who may see what. A finished bundle's ticket is proved to give its sewer's name and its latest recount only to that sewer or a supervisor, but it's only tested that a query for tickets knows who is a supervisor, and that no other reply or refusal gives those away. Everyone sees who is sewing it at the time.
-- Simultaneous claims, releases, take-backs, recounts, removals, disablings and changes to orders, and lost replies, crashes and restarts.
+- Simultaneous claims, releases, take-backs, recounts, removals, disablings, acceptances and changes to orders, and lost replies, crashes and restarts.
 - Accounts and searches, and everything on the page, including its filter of the queue by part, which orders are late, the release form's warning, which tickets it prints, and where each link leads.
 
 Run `stet prove --thorough` and `stet test --thorough --scripts` for all of that. One script needs Python 3.

@@ -1,5 +1,6 @@
 // What becomes of someone's invitations when they're disabled or demoted.
 import random
+import tasks
 import test_tabs { css }
 import server/scenarios { Reply, TestClient, anonymous, checkpoint, kill, start, wait }
 import ./account { mailed_code, signed_in }
@@ -77,6 +78,46 @@ test "a demotion withdraws the invitations that are theirs, and that the new rol
     expect tab.is_visible("Withdrew n's invitation to q@example.com.")
     tab.click("Make n@example.com admin")
     expect invitees(m) == ["r"] and not accept(q_link) and accept(r_link)
+  })
+}
+
+// Disables them, or makes them a supervisor.
+fn oust(admin: TestClient, id: Text, is_disabled: Bool) -> Reply {
+  if is_disabled { return admin.post_call(Server.people.set_disabled(id, true)) }
+  admin.post_call(Server.people.set_role(id, :supervisor))
+}
+
+test "an invitation that's on its way as its sender is disabled or demoted is refused" {
+  is_disabled = each(true, false)
+  play(() => {
+    (m, (n, n_id)) = (signed_in("admin"), invited("n", :admin))
+    inviting = Server.people.invite("x", "x@example.com", :admin)
+    replies = tasks.map_index(2, i => {
+      if i == 0 { return n.with_slow_body(3s).post_call(inviting) }
+      wait(1s)
+      oust(m, n_id, is_disabled)
+    })
+
+    expect replies.map(reply => reply.status()) == [503, 200] and invitees(m).is_empty()
+  })
+}
+
+test "an acceptance races the sender's disabling or demotion, and is either kept or withdrawn" {
+  is_disabled = each(true, false)
+  play(() => {
+    (m, (n, n_id)) = (signed_in("admin"), invited("n", :admin))
+    link = invite(n, "x", :admin)
+    simulate(only: [], () => {
+      replies = tasks.map_index(2, i => {
+        if i == 0 { return oust(m, n_id, is_disabled) }
+        anonymous().post_call(Server.reset.set_password(link, "a-password"))
+      })
+
+      is_in = is_allowed(replies[1])
+      expect is_allowed(replies[0]) and replies[0].contains("x@example.com") != is_in
+      expect m.send(Server.people.list()).any(it => it.name == "x") == is_in
+      expect invitees(m).is_empty()
+    })
   })
 }
 

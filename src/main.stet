@@ -16,8 +16,10 @@ import ./people
 import ./routes
 import ./state { database }
 
-// Any other way to disable someone would have to put their bundles back too.
+// Any other way to disable someone would have to put their bundles back too. That, or any other way
+// to give a role, would also have to keep track of invitations.
 claim never uses members.disable except [people.set_disabled]
+claim never uses members.set_role except [people.give_role]
 
 fn main() {
   system.private_file_modes()  // so that this machine's other users can't read what it saves

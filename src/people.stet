@@ -4,6 +4,7 @@
 //
 // Nothing here sets a password or an address, since whoever can do that can sign in as anyone, and
 // read what's private to them. People choose their own passwords, by a link that's mailed to them.
+import calls
 import server/backend { After, Staff, Tx }
 import server/members
 import server/password_reset
@@ -12,7 +13,7 @@ import ./account { UserName }
 import ./account_mail
 import ./roles
 import ./roles { Role }
-import ./state { database, State }
+import ./state { database, OpenInvitation, State }
 
 // If the role went to whoever joined first, a stranger could take over a new server. If no admin
 // can sign in, a new ADMIN_EMAIL adds another, who can then disable the old ones.
@@ -61,49 +62,141 @@ data Invitation { name: UserName, email: Text, role: Role }
 
 Invitation is backend.Change {
   fn save(self, staff: Staff, edit db: State, edit tx: Tx) {
-    if @role is not :sewer { roles.check_at_least(staff.role, :admin) }
+    if not roles.with_rank(staff.role).may_invite(@role) {
+      fail calls.forbidden("You aren't allowed to do that.")
+    }
+
     member = password_reset.invite(edit tx, @email, members.as_staff(staff), database)
-    members.set_role(edit tx, member.id, @role.rank(), members.as_staff(staff), database)
+    _ = give_role(staff, edit db, edit tx, member.id, @role)
     db.names.put(member.id, @name)
   }
 }
 
-// Removes someone who hasn't accepted, which ends their link and frees their address.
 export mutation withdraw(staff: Staff, edit db: State, edit tx: Tx, id: Text) {
-  members.withdraw_invitation(edit tx, id, members.as_staff(staff), database)
-  db.names.remove(id)
+  remove_invitee(staff, edit db, edit tx, id)
 }
 
-export mutation set_role(staff: Staff, edit _db: State, edit tx: Tx, id: Text, role: Role) {
+// Removes someone who hasn't accepted, which ends their link and frees their address.
+fn remove_invitee(staff: Staff, edit db: State, edit tx: Tx, id: Text) {
+  members.withdraw_invitation(edit tx, id, members.as_staff(staff), database)
+  db.names.remove(id)
+  db.invitations.remove(id)
+}
+
+// Withdraws the invitations that their sender couldn't send in this role, which is none if they're
+// disabled. Returns the addresses.
+fn withdraw_sent(
+  staff: Staff,
+  edit db: State,
+  edit tx: Tx,
+  sender_id: Text,
+  role: Role?,
+) -> List<Text> {
+  claim if succeeds {
+    every id: Text { is_gone_if_unbacked(old db, db, id, sender_id, role) }
+  }
+
+  var addresses = List<Text>()
+  ids = db.invitations.all().keys()
+  for done, id in ids {
+    invariant every other: Text {
+      if ids[..done].has(other) {
+        is_gone_if_unbacked(old db, db, other, sender_id, role)
+      } else {
+        db.invitations.row(other) == (old db).invitations.row(other)
+      }
+    }
+
+    invitation = db.invitations.get(id) else continue
+    if invitation.sender_id != sender_id or role?.may_invite(invitation.role) == true { continue }
+    addresses.push(tx.members.get(id)?.name else panic("an invitation goes with its account"))
+    remove_invitee(staff, edit db, edit tx, id)
+  }
+
+  addresses
+}
+
+// Returns the addresses whose invitations this withdraws.
+export mutation set_role(
+  staff: Staff,
+  edit db: State,
+  edit tx: Tx,
+  id: Text,
+  role: Role,
+) -> List<Text> {
+  claim if succeeds {
+    every other: Text {
+      other == id or is_gone_if_unbacked(old db, db, other, id, role)
+    }
+  }
+
   roles.check_at_least(staff.role, :admin)
+  give_role(staff, edit db, edit tx, id, role)
+}
+
+// If they haven't accepted yet, their invitation becomes the caller's. If they have, those of their
+// own that the role couldn't send are withdrawn, and this returns the addresses.
+pub fn give_role(staff: Staff, edit db: State, edit tx: Tx, id: Text, role: Role) -> List<Text> {
   members.set_role(edit tx, id, role.rank(), members.as_staff(staff), database)
+  withdrawn = withdraw_sent(staff, edit db, edit tx, id, role)
+  if tx.members.get(id)?.invited == true {
+    db.invitations.put(id, OpenInvitation { sender_id: tx.user_id, role })
+  }
+
+  withdrawn
 }
 
 // The numbers of the bundles that disabling them would put back.
 export query bundles_held(_: Staff, db: State, id: Text) -> List<Int> { db.numbers_held_by(id) }
 
-// For someone who has left. They're signed out and can't sign in, and a claim of theirs that's on
-// its way is refused. Returns the numbers of the bundles that they were sewing, which wait again.
+// The numbers of the bundles that wait again, and the addresses whose invitations were withdrawn.
+pub data Undone { put_back: List<Int> = [], withdrawn: List<Text> = [] }
+
+// For someone who has left. They're signed out and can't sign in, and a claim or an invitation of
+// theirs that's on its way is refused.
 export mutation set_disabled(
   staff: Staff,
   edit db: State,
   edit tx: Tx,
   id: Text,
   is_disabled: Bool,
-) -> List<Int> {
+) -> Undone {
   claim if succeeds and is_disabled { db.sews_nothing(id) }
   claim if succeeds and is_disabled { db.has_put_back_only(old db, id) }
   claim if succeeds and is_disabled {
-    every number: Int { result.has(number) == (old db).is_sewing(id, number) }
+    every number: Int {
+      result.put_back.has(number) == (old db).is_sewing(id, number)
+    }
+  }
+
+  claim if succeeds and is_disabled {
+    every other: Text { is_gone_if_unbacked(old db, db, other, id, none) }
   }
 
   claim if succeeds and not is_disabled { identical(db, old db) }
 
   if is_disabled {
     members.disable(edit tx, id, members.as_staff(staff), database)
-    db.put_back_all(id, tx.now)
+    withdrawn = withdraw_sent(staff, edit db, edit tx, id, none)
+    Undone { put_back: db.put_back_all(id, tx.now), withdrawn }
   } else {
     members.enable(edit tx, id, members.as_staff(staff), database)
-    []
+    Undone {}
   }
+}
+
+// Whether an invitation has gone if it's this sender's and their new role couldn't send it, and is
+// otherwise as it was.
+spec fn is_gone_if_unbacked(
+  before: State,
+  after: State,
+  id: Text,
+  sender_id: Text,
+  role: Role?,
+) -> Bool {
+  was = before.invitations.row(id)
+  is_lost = was is some(it)
+    and it.sender_id == sender_id
+    and not (role == :admin or (role == :supervisor and it.role == :sewer))
+  after.invitations.row(id) == if is_lost { none } else { was }
 }

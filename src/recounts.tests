@@ -80,9 +80,9 @@ test "what counts is someone's role when they recount, and not before or after" 
     (admin, (ann, ann_id)) = (open_floor(), invited("ann"))
     for _ in 0..2 { sew(ann, cut(admin, 20, :cup), 20) }
     _ = (admin.send(recounting(1, 20, 16)), ann.send(recounting(2, 20, 19)))
-    admin.send(Server.people.set_role(ann_id, :supervisor))
+    _ = admin.send(Server.people.set_role(ann_id, :supervisor))
     _ = ann.send(recounting(1, 16, 17))
-    admin.send(Server.people.set_role(ann_id, :sewer))
+    _ = admin.send(Server.people.set_role(ann_id, :sewer))
     expect ann.send(recounting(1, 17, 18)) fails e and e.message == counted_by_supervisor
     _ = ann.send(recounting(2, 19, 18))
   })

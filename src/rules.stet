@@ -9,7 +9,7 @@ pub State is saved_state.Stored {
 
   fn rules(before: State, after: State, edit tx: saved_state.Tx) {
     // A new table won't compile until it's listed here.
-    State { names, lots, bundles, last_bundle_number, releases, picks, orders } = after
+    State { names, invitations, lots, bundles, last_bundle_number, releases, picks, orders } = after
     author = Author {
       id: tx.user_id,
       is_supervisor: tx.role >= Role.supervisor.rank(),
@@ -22,6 +22,12 @@ pub State is saved_state.Stored {
       "only a supervisor sets someone else's name",
       only_own_name or author.is_supervisor,
     )
+
+    are_backed = invitations.all_changes(before.invitations, (id, was, now) => {
+      is_backed_if_accepted(tx.members, id, was, now)
+    })
+
+    tx.guard_rule("nobody joins by an invitation that its sender could no longer send", are_backed)
 
     kept_lots = tx.keeps_rule(
       "only a supervisor changes a lot, and none is erased",
@@ -192,6 +198,19 @@ pub State is saved_state.Stored {
 data Author { id: Text, is_supervisor: Bool, is_admin: Bool, at: Moment }
 
 // In each of these, `was` is none for a row that's being added, and `now` for one that's removed.
+
+// A withdrawn invitation's account goes with its row, and an accepted one's stays.
+fn is_backed_if_accepted(
+  everyone: members.Members,
+  id: Text,
+  was: OpenInvitation?,
+  now: OpenInvitation?,
+) -> Bool {
+  (some(invitation), none) = (was, now) else return true
+  invitee = everyone.get(id) else return true
+  sender = everyone.get(invitation.sender_id) else return false
+  not sender.disabled and roles.with_rank(sender.role).may_invite(roles.with_rank(invitee.role))
+}
 
 fn keeps_its_cut(author: Author, was: Bundle?, now: Bundle?) -> Bool {
   match (was, now) {

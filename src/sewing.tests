@@ -72,7 +72,7 @@ test "a disabled sewer can't finish their bundle, and another sewer can claim it
     (boss, (ann, ann_id), bo) = (open_floor(), invited("ann"), joined("bo"))
     number = cut(boss, 10, :cup)
     ann.send(claiming(number))
-    expect boss.send(Server.people.set_disabled(ann_id, true)) == [number]
+    expect boss.send(Server.people.set_disabled(ann_id, true)).put_back == [number]
     expect ann.send(Server.sewing.finish(number, 10)) fails e and e.kind is :signed_out
     sew(bo, number, 10)
   })

@@ -33,6 +33,9 @@ pub type UserName = Text
 pub type Shade = Text
   where not it.is_blank() and it.char_count() <= 40, "Name the shade, in up to 40 characters."
 
+// Whoever was the last to send an invitation or to set its role, and the role that they gave.
+pub data OpenInvitation { sender_id: Text, role: Role }
+
 // Fabric that was colored in one bath. Two lots may have the same shade, and still don't match.
 pub data Lot { shade: Shade, color: Color, is_closed: Bool = false }
 
@@ -140,6 +143,9 @@ pub data Pick { release: Int, bundle: Int, part: Part, pieces: Size, is_returned
 pub type State {
   // By user id. Show these to others, and not email addresses.
   pub names: store.Table<Text, UserName> = store.Table(),
+
+  // By the invitee's id, until they accept. One that an earlier version saved has no row.
+  pub invitations: store.Table<Text, OpenInvitation> = store.Table(),
   pub lots: store.Table<Text, Lot> = store.Table(),  // by code
 
   // By number. This is private, so it's only read through access.stet.

@@ -49,6 +49,33 @@ test "only a supervisor sets someone else's name" {
   expect breaks("someone else's name", "bo", db => db.names.put("ann", "Ann"))
 }
 
+// Adds an account, and returns its id.
+fn add_member(edit tx: saved_state.Tx, name: Str, role: Role) -> Text {
+  id = members.add_account(edit tx, "{name}@example.com", members.no_password(), database).id
+  members.set_role(edit tx, id, role.rank(), members.allowed_by_app(), database)
+  id
+}
+
+test "nobody joins by an invitation that its sender could no longer send" {
+  (sender, is_disabled, role, may_join) = each(
+    (Role.admin, false, Role.admin, true),
+    (Role.supervisor, false, Role.sewer, true),
+    (Role.admin, true, Role.sewer, false),
+    (Role.supervisor, false, Role.supervisor, false),
+    (Role.sewer, false, Role.sewer, false),
+  )
+  var tx = saved_state.fake_tx("", Moment.epoch()), before = State {}
+  (sender_id, id) = (add_member(edit tx, "sue", sender), add_member(edit tx, "ann", role))
+  if is_disabled {
+    members.disable(edit tx, sender_id, members.allowed_by_app(), database)
+  }
+
+  before.invitations.put(id, OpenInvitation { sender_id, role })
+  saved_state.run_rules(before, State {}, edit tx)
+  expect tx.broken_rule.map(rule => rule.text().contains("could no longer send"))
+    == if may_join { none } else { true }
+}
+
 test "only a supervisor changes a lot, and none is erased" {
   expect is_allowed("sue", db => db.lots.put("R-2", rose))
   expect breaks("changes a lot", "ann", db => db.lots.put("R-2", rose))

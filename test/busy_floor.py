@@ -127,7 +127,7 @@ def race_to_disable(boss, sewer, numbers):
     with concurrent.futures.ThreadPoolExecutor(4) as threads:
         claims = [threads.submit(claim, number) for number in numbers]
         assert claims[20].result()
-        put_back = boss.call("people/set_disabled", id=person_id, is_disabled=True)
+        put_back = boss.call("people/set_disabled", id=person_id, is_disabled=True)["put_back"]
     assert sorted(put_back) == [number for it in claims for number in it.result()]
     assert boss.call("people/bundles_held", id=person_id) == []
 

@@ -5,7 +5,7 @@ import locale
 import widgets/dialog
 import widgets/toasts
 import ../../src/account
-import ../../src/people { Person }
+import ../../src/people { Person, Undone }
 import ../../src/roles { Role }
 import ./layout { Field, Shell }
 
@@ -60,7 +60,7 @@ view PersonRow(person: Person, is_admin: Bool) {
         <button
           class="ghost small"
           aria-label="Make {person.email} {role.name}"
-          on.click={await Server.people.set_role(person.id, role)}
+          on.click={report_withdrawn(person, await Server.people.set_role(person.id, role))}
         >
           "Make {role.name}"
         </button>
@@ -99,11 +99,19 @@ fn disable(person: Person) {
   }
 
   // They can go on claiming and finishing while the question is open.
-  put_back = await Server.people.set_disabled(person.id, true)
+  Undone { put_back, withdrawn } = await Server.people.set_disabled(person.id, true)
+  report_withdrawn(person, withdrawn)
   if put_back.any(number => not held.has(number)) {
     notice = "{person.name} had just claimed more. Collect {bundles_named(put_back)} from them."
     toasts.show(notice, kind: :warning, duration: 0s)
   }
+}
+
+fn report_withdrawn(sender: Person, addresses: [Text]) {
+  if addresses.is_empty() { return }
+  noun = if addresses.size == 1 { "invitation" } else { "invitations" }
+  notice = "Withdrew {sender.name}'s {noun} to {locale.list(addresses.sorted())}."
+  toasts.show(notice, kind: :warning, duration: 0s)
 }
 
 fn bundles_named(numbers: [Int]) -> Text {
