@@ -1,10 +1,16 @@
 // What a press on "Claim this bundle" does when the recommendation has changed.
+import calls { Seen }
+import random { Rng }
 import test_tabs { BrowserTab, css }
-import server/scenarios { becomes_true, wait }
+import server/scenarios { TestClient, becomes_true, wait }
+import ../share/sets { Part }
 import ./account { joined }
 import ./floor { claiming, cut, open_floor, ticket_of }
 import ./main { play }
 import ./people { invited }
+import ./board
+import ./bundles
+import ./sewing
 
 with scenarios, test_tabs
 
@@ -55,5 +61,100 @@ test "the first press on a bundle that someone else has just put there claims no
     expect tab.is_visible(changed) and [2, 3].all(it => ticket_of(boss, it).sewer is none)
     tab.click("Claim this bundle")
     expect ticket_of(boss, 2).sewer == "ann" and not tab.is_visible(changed)
+  })
+}
+
+// ## Drawn shifts
+
+type Move = take_best | take_any | finish | put_back | recount | enter | remove | choose_part
+
+fn pick<T: Copy + Owned>(edit dice: Rng, choices: [T]) -> T? {
+  if choices.is_empty() { none } else { copy choices[dice.below(choices.size)] }
+}
+
+// A supervisor somewhere else. They put back anyone's bundle.
+fn move_elsewhere(boss: TestClient, move: Move, shown: Int?, edit dice: Rng) {
+  work = boss.send(Server.board.my_work())
+  waiting = pick(edit dice, work.offers.map(it => it.ticket.number))
+  match move {
+    :take_best => boss.send(claiming(shown else return))
+    :take_any => boss.send(claiming(waiting else return))
+    :remove => boss.send(Server.bundles.remove(shown else return))
+    :finish => boss.send(Server.sewing.finish(pick(edit dice, work.sewing)?.number else return, 0))
+    :put_back => {
+      ticket = pick(edit dice, boss.send(Server.board.overview()).sewing) else return
+      boss.send(Server.sewing.put_back(Seen.of(ticket)))
+    }
+    else => _ = cut(boss, 2 + dice.below(20), Part.all[dice.below(3)])
+  }
+
+  wait(300ms)
+}
+
+// Presses one of the screen's buttons whose label begins so, and returns whether it had any.
+fn press_any(tab: BrowserTab, label: Str, edit dice: Rng) -> Bool {
+  numbers = List.filled_by(80, i => i).filter(it => tab.is_visible("{label} bundle {it}"))
+  tab.click("{label} bundle {pick(edit dice, numbers) else return false}")
+  true
+}
+
+fn move_on_screen(tab: BrowserTab, move: Move, edit dice: Rng) {
+  if move == :put_back {
+    if press_any(tab, "Put back", edit dice) { tab.click("Put it back") }
+  } else if tab.address() == "/sewing" {
+    match move {
+      :take_any => _ = press_any(tab, "Claim", edit dice)
+      :finish => if tab.count(css("form.finish")) > 0 {
+        tab.type(css("article:first-of-type form.finish input"), "{dice.below(2)}")
+        tab.click(css("article:first-of-type form.finish button"))
+      }
+      :recount => if press_any(tab, "Recount", edit dice) {
+        tab.type("Good pieces in all", "2")
+        tab.click("Save count")
+      }
+      else => tab.click(["Any part", "Any part", "Cups", "Bands", "Straps"][dice.below(5)])
+    }
+  }
+}
+
+test "whatever changes it, a press claims what's shown, unless someone else just put it there" {
+  set_time_limit(5m)
+  address = each("/sewing", "/")
+  var dice = random.new(each(1..=4))
+  play(() => {
+    (boss, (sue, _)) = (open_floor(), invited("sue", :supervisor))
+    tab = sue.open_tab(address)
+    var surprised_at: Moment? = none, outcomes = Set<Bool>()
+    for _ in 0..120 {
+      (move, is_own) = (Move.all[dice.below(Move.all.size)], dice.below(2) == 0)
+      shown = recommended(tab)
+      if not is_own {
+        move_elsewhere(boss, move, shown, edit dice)
+      } else if move is not :take_best | :remove {
+        move_on_screen(tab, move, edit dice)
+      } else if shown is some(number) {
+        // The test can't tell just when the screen changed, so it stays clear of the third second.
+        if surprised_at is some(at) and Clock.now() - at > 2500ms { wait(1s) }
+        is_stopped = surprised_at is some(at) and Clock.now() - at < 3s
+        held = sue.send(Server.board.my_work()).sewing.map(it => it.number)
+        tab.click("Claim this bundle")
+        gained = sue.send(Server.board.my_work()).sewing
+          .map(it => it.number)
+          .filter(it => not held.has(it))
+        expect gained == if is_stopped { [] } else { [number] }
+        expect tab.is_visible(changed) == is_stopped
+        if tab.address() != address { tab.click("Board") }
+        outcomes.add(is_stopped)
+        surprised_at = none
+      }
+
+      if recommended(tab) != shown {
+        surprised_at = if is_own { none } else { Clock.now() }
+      }
+
+      wait([600ms, 600ms, 600ms, 2s, 1m][dice.below(5)])
+    }
+
+    expect outcomes.size == 2
   })
 }
