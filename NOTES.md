@@ -16,6 +16,7 @@ Who may do what:
 
 Bundles:
 - A bundle has only one sewer. Nobody can claim one that's taken, or claim one for someone else.
+- A press never claims any bundle but the one shown.
 - Only a bundle's sewer can finish it, and a finished bundle stays finished.
 - Disabling someone leaves them sewing no bundle, even if they claim one at that moment.
 - A bundle's part, size, dye lot and cut count never change, and only a waiting bundle can be removed.
@@ -51,6 +52,8 @@ What to sew next:
 - Bundles that are being sewn count toward the recommendation, at their cut counts. "Ready" never counts them.
 - A sewer may hold any number of bundles.
 - A sewer may claim any waiting bundle, and not just the recommended one. If they choose one part on their own screen, they're recommended the queue's first bundle of that part.
+- One press of "Claim this bundle" claims the bundle shown, if it's still waiting. But if someone else's action put it on the screen less than three seconds ago, the first press claims nothing, and says that the recommendation has changed. A double click is one press.
+- Opening that screen, even by Back, or choosing a part is a person's own action. So is a change that comes while they're saving something there, unless someone else has taken the bundle that was shown. What they do in another tab or on another device counts as someone else's.
 - Disabling someone, of any role, puts back every bundle that they're sewing, in the same step. A refused disabling puts nothing back, finished bundles don't change, and enabling them again claims nothing.
 - If they hold any bundles, the People screen asks first and gives the numbers. If they claim another before the answer, that's put back too, and a notice says which to collect.
 - An invitation belongs to whoever was the last to send it or to set its role. Disabling someone withdraws all of theirs that haven't been accepted, in the same step, and lowering their role withdraws those that the new role couldn't send. A refused change withdraws nothing, and enabling or promoting them brings none back.

@@ -52,7 +52,7 @@ Only tested:
 - That an order is saved as it was typed, and within its limits. That the lists of orders and of an order's sizes are complete and in order, each order's status and totals, the figures shown for a filled or cancelled order, the board's counts of orders, and the orders that the release form offers. The generated shifts compare most of that with the model too.
 - Who may see what. A finished bundle's ticket is proved to give its sewer's name and its latest recount only to that sewer or a supervisor, but it's only tested that a query for tickets knows who is a supervisor, and that no other reply or refusal gives those away. Everyone sees who is sewing it at the time.
 - Simultaneous claims, releases, take-backs, recounts, removals, disablings, acceptances and changes to orders, and lost replies, crashes and restarts.
-- Accounts and searches, and everything on the page, including its filter of the queue by part, which orders are late, the release form's warning, which tickets it prints, and where each link leads.
+- Accounts and searches, and everything on the page, including its filter of the queue by part, which bundle a press claims and when it's stopped, which orders are late, the release form's warning, which tickets it prints, and where each link leads.
 
 Run `stet prove --thorough` and `stet test --thorough --scripts` for all of that. One script needs Python 3.
 

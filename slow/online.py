@@ -19,7 +19,7 @@ def release_two_of_five(admin, log):
     sue.call("lots/add", code="R-1", shade="Rose", color="#c9748a")
     cutting = {"lot": "R-1", "size": "34B", "cups": 10, "bands": 5, "straps": 10}
     for ticket in sue.call("bundles/enter", cutting=cutting):
-        ann.call("sewing/start", seen=ticket["number"])
+        ann.call("sewing/start", number=ticket["number"])
         ann.call("sewing/finish", number=ticket["number"], good=ticket["cut"])
     sue.call("releases/release", lot="R-1", size="34B", sets=2)
 

@@ -73,7 +73,8 @@ test "a sewer claims the recommended bundle, and another's board moves on to the
 
     // The first press is stopped, since Ann may have been looking at bundle 8.
     other.click("Claim this bundle")
-    expect other.has_text(css("body"), "has changed since") and ticket_of(boss, 5).sewer is none
+    expect other.has_text(css("body"), "recommendation has changed")
+      and ticket_of(boss, 5).sewer is none
     other.click("Claim this bundle")
     expect ticket_of(boss, 5).sewer == "ann"
   })

@@ -40,7 +40,7 @@ pub fn cut(
   boss.send(Server.bundles.enter(cutting))[0].number
 }
 
-pub fn claiming(number: Int) -> ExportCall<()> { Server.sewing.start(Seen.of(number)) }
+pub fn claiming(number: Int) -> ExportCall<()> { Server.sewing.start(number) }
 
 // Has someone claim a bundle and finish it.
 pub fn sew(sewer: TestClient, number: Int, good: GoodCount) {

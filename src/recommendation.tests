@@ -5,7 +5,7 @@ import test_tabs { BrowserTab, css }
 import server/scenarios { TestClient, becomes_true, wait }
 import ../share/sets { Part }
 import ./account { joined }
-import ./floor { claiming, cut, open_floor, ticket_of }
+import ./floor { claiming, cut, open_floor, sew, ticket_of }
 import ./main { play }
 import ./people { invited }
 import ./board
@@ -64,6 +64,72 @@ test "the first press on a bundle that someone else has just put there claims no
   })
 }
 
+test "a bundle that appears where there was none stops a press, and a row's own button never does" {
+  play(() => {
+    (boss, ann) = (open_floor(), joined("ann"))
+    tab = ann.open_tab("/sewing")
+    for _ in 0..4 { _ = cut(boss, 10, :band) }
+    expect becomes_true(15s, () => tab.is_visible("Claim bundle 4"))
+    tab.click("Claim this bundle")
+    expect tab.is_visible(changed)
+    boss.send(claiming(1))
+    expect becomes_true(15s, () => recommended(tab) == 2)
+    tab.click("Claim bundle 3")
+    expect [2, 3, 4].map(it => ticket_of(boss, it).sewer) == [none, "ann", none]
+  })
+}
+
+test "someone else's claim stops a press, even if it arrives with the answer to her own save" {
+  play(() => {
+    (boss, ann, bo) = (open_floor(), joined("ann"), joined("bo"))
+    for _ in 0..4 { _ = cut(boss, 10, :band) }
+    ann.send(claiming(1))
+    tab = ann.open_tab("/sewing")
+    tab.type("Good bands, out of 10", "10")
+    tab.set_network(:late_request(2s))
+    tab.click(each("Finish bundle 1", "Claim this bundle", "Claim bundle 4"))
+    tab.set_network(:ok)
+    bo.send(claiming(2))
+    expect becomes_true(15s, () => recommended(tab) == 3)
+    wait(2s)
+    tab.click("Claim this bundle")
+    expect tab.is_visible(changed) and ticket_of(boss, 3).sewer is none
+  })
+}
+
+test "her own claim, finish, recount or put-back changes the recommendation, and stops nothing" {
+  play(() => {
+    (boss, ann) = (open_floor(), joined("ann"))
+    sew(boss, cut(boss, 40, :strap), 40)
+    ann.send(claiming(cut(boss, 40, :cup)))
+    for _ in 0..5 { _ = cut(boss, 2, :band) }  // 3 to 7
+    for _ in 0..2 { _ = cut(boss, 2, :cup) }   // 8 and 9
+    tab = ann.open_tab("/sewing")
+    tab.set_network(each(:ok, :late_request(400ms)))
+    expect [press(tab), press(tab)] == [3, 4]
+    tab.type("Good cups, out of 40", "0")
+    tab.click("Finish bundle 2")
+    expect press(tab) == 8
+    tab.click("Recount bundle 2")
+    tab.type("Good pieces in all", "40")
+    tab.click("Save count")
+    expect press(tab) == 5
+    tab.click("Put back bundle 3")
+    tab.click("Put it back")
+    expect press(tab) == 3
+  })
+}
+
+// Presses once the last save has had time to end, and returns the bundle that this has claimed.
+fn press(tab: BrowserTab) -> Int {
+  wait(1500ms)
+  number = recommended(tab) else panic("a bundle is waiting")
+  tab.click("Claim this bundle")
+  wait(1s)
+  expect tab.is_visible("Finish bundle {number}")
+  number
+}
+
 // ## Drawn shifts
 
 type Move = take_best | take_any | finish | put_back | recount | enter | remove | choose_part
@@ -93,7 +159,8 @@ fn move_elsewhere(boss: TestClient, move: Move, shown: Int?, edit dice: Rng) {
 
 // Presses one of the screen's buttons whose label begins so, and returns whether it had any.
 fn press_any(tab: BrowserTab, label: Str, edit dice: Rng) -> Bool {
-  numbers = List.filled_by(80, i => i).filter(it => tab.is_visible("{label} bundle {it}"))
+  screen = tab.screen()
+  numbers = List.filled_by(120, i => i).filter(it => screen.contains("[{label} bundle {it}]"))
   tab.click("{label} bundle {pick(edit dice, numbers) else return false}")
   true
 }
@@ -126,7 +193,8 @@ test "whatever changes it, a press claims what's shown, unless someone else just
     tab = sue.open_tab(address)
     var surprised_at: Moment? = none, outcomes = Set<Bool>()
     for _ in 0..120 {
-      (move, is_own) = (Move.all[dice.below(Move.all.size)], dice.below(2) == 0)
+      var move = Move.all[dice.below(Move.all.size)], is_own = dice.below(2) == 0
+      if surprised_at is not none and dice.below(3) == 0 { (move, is_own) = (:take_best, true) }
       shown = recommended(tab)
       if not is_own {
         move_elsewhere(boss, move, shown, edit dice)

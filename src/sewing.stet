@@ -13,13 +13,11 @@ export query ticket(user: User, db: State, number: Int) -> Ticket {
   db.ticket(Caller.of(user), number)
 }
 
-// This takes a Seen so that the page can stop a press on a recommendation that has just changed.
-// A bundle's cut never changes, so here there's nothing more to compare.
-export mutation start(edit db: State, edit tx: Tx, seen: Seen<Int>) {
-  claim succeeds == (old db).is_waiting(seen.value)
-  claim if succeeds { is_being_sewn_by(db.bundle(seen.value), tx.user_id) }
+// A bundle's cut never changes, so its number says all that the sewer saw.
+export mutation start(edit db: State, edit tx: Tx, number: Int) {
+  claim succeeds == (old db).is_waiting(number)
+  claim if succeeds { is_being_sewn_by(db.bundle(number), tx.user_id) }
 
-  number = seen.value
   bundle = db.bundle_for(Caller.making(tx), :start, number)
   db.put_bundle(number, Bundle { ..bundle, stage: :sewing, since: tx.now, sewer_id: tx.user_id })
 }

@@ -77,12 +77,12 @@ def enter_bundles(boss):
 
 
 def race_to_sew(sewers, numbers):
-    claims = race(sewers, "sewing/start", [{"seen": n} for n in numbers], "already claimed")
-    assert [call["seen"] for _, call, _ in claims] == numbers
+    claims = race(sewers, "sewing/start", [{"number": n} for n in numbers], "already claimed")
+    assert [call["number"] for _, call, _ in claims] == numbers
 
     # The losers are told "Bundle 7 isn't yours" or "Bundle 7 is already finished".
     for winner, call, _ in claims:
-        number = call["seen"]
+        number = call["number"]
         finishes = race(sewers, "sewing/finish", [{"number": number, "good": 9999}], f"Bundle {number} is")
         assert [sewer for sewer, _, _ in finishes] == [winner]
 
@@ -118,7 +118,7 @@ def race_to_disable(boss, sewer, numbers):
 
     def claim(number):
         try:
-            sewer.call("sewing/start", seen=number)
+            sewer.call("sewing/start", number=number)
             return [number]
         except urllib.error.HTTPError as error:
             assert error.code in (401, 503), error.read()  # 503 is for one that had already begun.

@@ -4,17 +4,23 @@ import icons { Icon }
 import widgets/relative_time { RelativeTime }
 import ../../src/account
 import ../../src/board { Board, LotStock, OpenOrders }
+import ../../src/sewing
 import ../../src/tickets { Ticket }
 import ./bundle_actions { PutBackButton }
 import ./due_date { calendar }
 import ./kit_card { KitCard, Legend }
 import ./layout { Shell }
 import ./lot_name { LotName }
-import ./recommendation { Recommendation }
+import ./recommendation { Recommendation, press_guard }
 
 view BoardScreen() at "/" in Shell {
   live floor = await Server.board.overview()
   live is_supervisor = await Server.account.is_supervisor()
+  live guard = press_guard(
+    @floor.next?.ticket.number,
+    is_saving: not Server.sewing.put_back.pending.is_empty(),
+    is_lost: number => @floor.sewing.any(it => it.number == number),
+  )
 
   <title>"Board"</title>
   <header>
@@ -29,7 +35,7 @@ view BoardScreen() at "/" in Shell {
   <Totals floor={@floor}/>
   <OrderCounts orders={@floor.orders}/>
   if @floor.next is some(offer) {
-    <section><h2>"Sew next"</h2> <Recommendation offer={offer}/></section>
+    <section><h2>"Sew next"</h2> <Recommendation offer={offer} guard={@guard}/></section>
   }
   if @floor.lots.is_empty() {
     <div class="empty">

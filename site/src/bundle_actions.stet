@@ -16,21 +16,15 @@ pub view CorrectionButton(ticket: Ticket) {
   if ticket.may_remove { <RemoveButton ticket={ticket}/> }
 }
 
-pub view ClaimButton(number: Int, children: view(), ...button) {
-  // Someone else's claim can change the recommendation just before a press. The page then says so,
-  // and doesn't claim a bundle that this sewer never looked at.
-  live decision = calls.deciding_on(number)
+pub fn claim_bundle(number: Int) {
+  await Server.sewing.start(number)
+  router.push("/sewing")
+  Window.scroll_into_view("own-bundles")
+}
 
-  <button
-    on.click={
-      await Server.sewing.start(@decision.seen)
-      router.push("/sewing")
-      Window.scroll_into_view("own-bundles")
-    }
-    ...
-  >
-    children()
-  </button>
+// For a row, which is always the same bundle's.
+pub view ClaimButton(number: Int) {
+  <button aria-label="Claim bundle {number}" on.click={await claim_bundle(number)}>"Claim"</button>
 }
 
 pub view PutBackButton(ticket: Ticket) {

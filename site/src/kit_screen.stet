@@ -94,9 +94,7 @@ view BundleRow(ticket: Ticket) {
     </div>
     <CorrectionButton ticket={ticket}/>
     if ticket.stage == :waiting {
-      <ClaimButton number={ticket.number} aria-label="Claim bundle {ticket.number}">
-        "Claim"
-      </ClaimButton>
+      <ClaimButton number={ticket.number}/>
     }
   </li>
 }

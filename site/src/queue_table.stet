@@ -62,9 +62,7 @@ pub view QueueTable(offers: [Offer]) {
             <DueDate due={order.due}/>
           </span>
         }
-        "actions" => <ClaimButton number={line.number} aria-label="Claim bundle {line.number}">
-          "Claim"
-        </ClaimButton>
+        "actions" => <ClaimButton number={line.number}/>
         else => "{@table.cell_text(line, field)}"
       }
     }

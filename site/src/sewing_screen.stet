@@ -10,7 +10,7 @@ import ./bundle_actions { PutBackButton, RecountButton }
 import ./layout { Field, Shell }
 import ./lot_name { LotName }
 import ./queue_table { QueueTable }
-import ./recommendation { Recommendation }
+import ./recommendation { Recommendation, press_guard }
 import ./ticket_card { TicketCard }
 
 // Many sewers only sew one part. Their choice is kept while they visit other screens.
@@ -19,6 +19,19 @@ var chosen_part: Part? = none
 view SewingScreen() at "/sewing" in Shell {
   live work = await Server.board.my_work()
   live offers = @work.offers.filter(it => @chosen_part is none or @chosen_part == it.ticket.part)
+  live saves = Server.sewing.start.pending.size
+    + Server.sewing.finish.pending.size
+    + Server.sewing.put_back.pending.size
+    + Server.sewing.recount.pending.size
+  live guard = press_guard(
+    @offers.first()?.ticket.number,
+    is_saving: @saves > 0,
+    is_lost: number => {
+      not @offers.any(it => it.ticket.number == number)
+        and not @work.sewing.any(it => it.number == number)
+    },
+    part: @chosen_part,
+  )
 
   <title>"My sewing"</title>
   <h1 id="own-bundles">"My sewing"</h1>
@@ -29,7 +42,7 @@ view SewingScreen() at "/sewing" in Shell {
   <section>
     <header><h2>"Sew next"</h2> <PartChoice/></header>
     if @offers.first() is some(best) {
-      <Recommendation offer={best}/>
+      <Recommendation offer={best} guard={@guard}/>
     } else {
       <p class="empty">"No {@chosen_part?.many else "bundles"} are waiting."</p>
     }
