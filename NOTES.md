@@ -36,6 +36,7 @@ Sets:
 Orders:
 - An order never has more sets released than it wants in any size, even with simultaneous releases and changes.
 - A release is for stock, or for one order that's open and has its lot's shade at that moment. It counts toward that order until it's taken back.
+- A shade matches itself in capitals and in small letters.
 - No set is counted toward two orders.
 - An order's list of releases has every release that was made for it, once, and no other.
 - In each size, the listed releases that haven't been taken back add up to the order's released sets.
@@ -74,7 +75,7 @@ What to sew next:
 
 Orders:
 - An order has a customer of 1 to 60 characters, a shade, a due date, and 1 to 50 different sizes, each wanting 1 to 9,999 sets. Orders are numbered from 1. The date may be past, and there needn't be a lot of that shade yet.
-- Any lot of its shade can fill it, even a closed one. Shades match whatever their case and spaces, so "Dusty rose" is "DUSTYROSE". Accents count.
+- Any lot of its shade can fill it, even a closed one. Shades match whatever their case and spaces, so "Dusty rose" is "DUSTYROSE". I, i, İ and ı are one letter, and other accents count. A shade is shown as it was typed.
 - Until it's cancelled, its date, sizes and counts can be changed, but never to less than has been released for it. Cancelling asks first, even if it's filled.
 - A change or a cancelling is stopped once if someone else has changed the order since it was shown. A release doesn't stop a change, unless the change would go below it.
 - It's filled while all its sets are released, and otherwise open, unless it's cancelled. So raising a count, or taking back a release, opens a filled order again.

@@ -38,7 +38,7 @@ Proved of the server's answers, whatever bundles are saved:
 
 The proofs have these limits:
 - They trust Stet's store and sign-in, and stop at the server's answer. What the page does with it is only tested.
-- Wherever a rule above depends on two shades matching, the matching itself is only tested. REVIEWS.md has a case that it gets wrong.
+- Wherever a rule above depends on two shades matching, the matching itself is only tested.
 - They say nothing of a call that stops with an internal error, which saves nothing. Only making a release is proved not to, apart from the store's own checks and a count past 2^56.
 - Data that another version of the app saved is checked at a start, but its orders aren't.
 
