@@ -1,19 +1,21 @@
 // The searches of the bundles, the queue, the releases and the filled orders.
 import test_tabs { BrowserTab, css }
-import server/scenarios { wait }
+import server/scenarios { TestClient, wait }
+import ../share/sets { Part }
 import ./account { joined }
 import ./bundles { Cutting }
-import ./floor { cut, open_floor, order, releasing, stock }
+import ./floor { cancelling, claiming, cut, open_floor, open_shades, order, releasing, sew, stock }
 import ./lots
 import ./main { play }
+import ./releases
 
 with scenarios, test_tabs
 
 // The first cell of each row that's found, on the first page.
-fn found(tab: BrowserTab, search: Str) -> List<Text> {
+fn found(tab: BrowserTab, search: Str, list: Str = "main") -> List<Text> {
   tab.type("Search", search)
   wait(1s)
-  tab.texts(css("tbody td:first-child :is(b, .row-link)"))
+  tab.texts(css("{list} tbody td:first-child :is(b, .row-link)"))
 }
 
 test "a bundle is found by its number, its shade or its stage" {
@@ -49,5 +51,86 @@ test "an order or a release is found by its number, and a release by its order, 
     tab = boss.open_tab("/releases")
     expect found(tab, "Release 1") == ["Release 1"] and found(tab, "ORDER 1") == ["Release 12"]
     expect found(tab, "Stock") == ["Release 13"] and found(tab, "Rose").size == 13
+  })
+}
+
+// ## Whatever is on the screen
+
+// Each list has 12 rows or more, of every kind that it can show.
+fn varied_floor() -> TestClient {
+  ((admin, sue), maria) = (open_shades(), joined("maria"))
+  admin.send(Server.lots.add("K-1", "Koyu kırmızı", "#8a1c2c"))
+  stock(sue, 20)
+  stock(admin, 5, "K-1")
+  sew(maria, cut(sue, 4, :cup, size: "36C"), 3)
+  maria.send(claiming(cut(sue, 1, :band, lot: "N-1")))
+  for day in 1..=11 { _ = sue.send(releasing(1, order(sue, [("34B", 1)], day))) }
+  _ = admin.send(releasing(2, order(sue, [("34B", 3)], shade: "KOYU KIRMIZI"), "K-1"))
+  sue.send(cancelling(sue, 12))
+  sue.send(Server.releases.take_back(sue.send(releasing(1, none))))
+  _ = (order(sue, [("36C", 2)], day: 1), order(sue, [("36C", 9)], day: 20))
+  for i in 0..14 {
+    _ = cut(sue, 1 + i, Part.all[i % 3], size: "36C", lot: if i < 9 { "R-1" } else { "K-1" })
+  }
+
+  wait(24h)  // Order 13 is now late.
+  sue
+}
+
+const counts_times_and_buttons: List<Text> = [
+  "Sets", "Good", "Wanted", "Released", "Sets it adds", "Sets it leads to", "When", "Correct",
+  "Claim",
+]
+
+// The words of one row, as a phone shows them, apart from its counts, times and buttons.
+fn words_in(tab: BrowserTab, list: Str, row: Int) -> List<Text> {
+  cells = "{list} tbody tr:nth-child({row + 1}) td"
+  (headings, times) = (tab.texts(css("{list} th")), tab.texts(css("{cells} time")))
+  var words = List<Text>()
+  for i, cell in tab.texts(css(cells)) {
+    if counts_times_and_buttons.has(headings[i]) { continue }
+    if headings[i] == "Bundle" { words.push("Bundle") }
+    text = if times.first() is some(time) { cell.replace(time, "") } else { copy cell }
+    for j, word in text.words().list() {
+      if headings[i] != "Pieces" or j > 0 { words.push(word) }
+    }
+  }
+
+  words
+}
+
+test "each search finds a row by any of its words, and just the rows that name a given number" {
+  set_time_limit(5m)
+  (address, list) = each(
+    ("/bundles", "main"),
+    ("/sewing", "main"),
+    ("/releases", "main"),
+    ("/orders", ".past-orders"),
+  )
+  play(() => {
+    tab = varied_floor().open_tab(address)
+    names = found(tab, "", list)
+    rows = List.filled_by(names.size, i => words_in(tab, list, i))
+    expect rows.size >= 12
+
+    for word in Set.of(rows.flat_map(it => it)) {
+      results = found(tab, word, list)
+      for i, words in rows {
+        if words.has(word) { expect results.has(names[i]) }
+      }
+    }
+
+    for i, words in rows { expect found(tab, words.join(" "), list).has(names[i]) }
+
+    for noun in ["Bundle", "Release", "Order"] {
+      for number in [1, 2, 4, 10, 12, 13, 14, 21, 34] {
+        naming = names.filter(name => {
+          words = rows[names.find(name) else panic("it's listed")]
+          " {words.join(" ").replace(",", "")} ".contains(" {noun} {number} ")
+        })
+
+        expect found(tab, " {noun.upper_ascii()}  {number}", list) == naming
+      }
+    }
   })
 }
