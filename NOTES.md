@@ -72,6 +72,8 @@ What to sew next:
 - A release takes pieces from the lowest-numbered bundles first. It's all or nothing: if too few sets are ready, none are released.
 - Once a release is 24 hours old, its pick list tells a supervisor that only an admin can take it back, in place of the button. The question that an admin is asked then says when it was made.
 - Closing a dye lot hides its odd pieces from the board, and doesn't write them off. Its ready sets and unfinished bundles stay there. It can be reopened, which brings the odd pieces back. No lot can be erased, and its code never changes.
+- The searches of the bundles, the queue, the releases and the filled or cancelled orders find a row by any of the words that it shows, apart from counts, times and buttons. A due date counts as words. A row needs all of a search's words, whole or in part, whatever their case and accents.
+- But a search that's only "Bundle", "Release" or "Order" and then a number finds just the rows that name that very one. So "Order 1" finds order 1's releases, or the waiting bundles that serve it, and no row of the bundles.
 
 Orders:
 - An order has a customer of 1 to 60 characters, a shade, a due date, and 1 to 50 different sizes, each wanting 1 to 9,999 sets. Orders are numbered from 1. The date may be past, and there needn't be a lot of that shade yet.
@@ -81,7 +83,7 @@ Orders:
 - It's filled while all its sets are released, and otherwise open, unless it's cancelled. So raising a count, or taking back a release, opens a filled order again.
 - Open orders rank by due date, and then by number. One is late after its date, in the viewer's time zone. A filled or cancelled order is never late.
 - Each size of an open order shows its sets as released, ready, on the way, waiting and to cut, which add up to the number wanted. "Waiting" is the further sets that the waiting bundles would complete. For each shade and size, sets are counted lot by lot, and given to the orders by rank: ready ones first, then those on the way, then waiting ones. What an order still lacks is to cut.
-- The Orders screen has the open orders by rank, each with its totals, and a search of the others by number, customer, shade or status. An order's own screen has its sizes. The board says how many orders are open, are late, and have sets to cut.
+- The Orders screen has the open orders by rank, each with its totals, and a search of the others. An order's own screen has its sizes. The board says how many orders are open, are late, and have sets to cut.
 - An order's **gap** in a size is what it and the higher-ranked orders still need in that shade and size, less all such sets that are ready or on the way. A lot's **target** for that order is its own ready and on-the-way sets plus the gap, but no more than it would have with all its waiting bundles sewn. A waiting bundle **serves** the first order of its shade and size for whose target its lot has too few finished or claimed pieces of that part. The recommendation and the queue name that order and its date.
 - The release form begins with the first order that needs that shade and size, and as many sets as it can take from that lot. If there's none, it begins with stock and all that are ready. Choosing another order leaves the count as it was typed.
 - Nothing is reserved. The form warns if a release would leave another order with fewer ready sets, and allows it. If the chosen order stops needing the sets while the form is open, it stays chosen, and the release is refused.

@@ -161,15 +161,23 @@ pub fn State.removed_from(self, first: Int) -> List<Int> {
   numbers
 }
 
-// The numbers of the bundles that have all the words, and are at one of the stages, newest first.
-pub fn State.find_bundles(self, caller: Caller, words: [Text], wanted: [Stage]) -> List<Int> {
+// The numbers of the bundles that the search finds, and that are at one of the stages, newest
+// first.
+pub fn State.find_bundles(self, caller: Caller, search: Search, wanted: [Stage]) -> List<Int> {
   var numbers = List<Int>()
   for row in @bundles.all().reversed() {
     bundle = row.value()
     if not wanted.has(bundle.stage) { continue }
-    sewer = @sewer_name(caller, bundle) else ""
-    texts: [Text] = ["{row.key()}", bundle.part.many, bundle.kit.size, bundle.kit.lot, sewer]
-    if searching.has_words(words, texts) { numbers.push(row.key()) }
+    is_found = search.finds([Name { noun: :bundle, number: row.key() }], () => [
+      bundle.part.many,
+      bundle.kit.size,
+      bundle.kit.lot,
+      lots.dye_lot(self, bundle.kit.lot).look.shade,
+      bundle.stage.title,
+      @sewer_name(caller, bundle) else "",
+    ])
+
+    if is_found { numbers.push(row.key()) }
   }
 
   numbers

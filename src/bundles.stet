@@ -3,6 +3,7 @@ import calls
 import extra/data_table { Query, ServerPage }
 import server/backend { Staff, Tx, User }
 import ../share/codes
+import ../share/searching { Search }
 import ../share/sets { Part }
 import ../share/stages { Stage }
 import ./state { Caller, Kit, State }
@@ -61,7 +62,7 @@ export query list(staff: Staff, db: State, query: Query) -> ServerPage<Ticket> {
   caller = Caller.of(User.of_staff(staff))
   ticked = query.filter_values("stage")
   wanted = Stage.all.filter(stage => ticked.is_empty() or ticked.has(stage.name))
-  page = query.page_of(db.find_bundles(caller, query.search_words(), wanted))
+  page = query.page_of(db.find_bundles(caller, Search(query.search_words()), wanted))
   rows = page.rows.map(number => db.ticket(caller, number))
   ServerPage { rows, total: page.total, query: page.query }
 }

@@ -2,14 +2,16 @@
 // them.
 import calls { Edit, Seen }
 import fields
+import locale
+import messages
 import time
 import extra/data_table { Query, ServerPage }
 import server/backend { Staff, User }
 import ../share/codes
 import ../share/order_status { Status }
+import ../share/searching { Name, Search }
 import ./board
 import ./planning { Progress }
-import ./searching
 import ./shares
 import ./state { Caller, Order, OrderLine, State }
 
@@ -105,13 +107,20 @@ export query open(user: User, db: State) -> List<Summary> {
 
 // The filled and the cancelled orders, newest first.
 export query history(_: User, db: State, query: Query) -> ServerPage<Summary> {
-  words = query.search_words()
+  search = Search(query.search_words())
   var numbers = List<Int>()
   for row in db.orders.all().reversed() {
     order = row.value()
     status = order.status()
-    texts: [Text] = ["{row.key()}", order.customer, order.shade, status.title]
-    if status != :open and searching.has_words(words, texts) { numbers.push(row.key()) }
+    if status == :open { continue }
+    is_found = search.finds([Name { noun: :order, number: row.key() }], () => [
+      status.title,
+      order.customer,
+      order.shade,
+      in_full(order.due),
+    ])
+
+    if is_found { numbers.push(row.key()) }
   }
 
   page = query.page_of(numbers)
@@ -127,6 +136,11 @@ export query history(_: User, db: State, query: Query) -> ServerPage<Summary> {
   })
 
   ServerPage { rows, total: page.total, query: page.query }
+}
+
+// The month's whole name has each short one that a browser may show, such as "Sep" or "Sept".
+fn in_full(date: time.Date) -> Text {
+  with Intl = messages.English {} { locale.date(date, :long) }
 }
 
 // Returns the order's number.

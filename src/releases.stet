@@ -4,6 +4,7 @@ import fields
 import extra/data_table { Query, ServerPage }
 import server/backend { Now, Staff, Tx, User }
 import ../share/codes { BraSize }
+import ../share/searching { Name, Search }
 import ../share/sets { Part }
 import ../share/takers { Demand, Taker }
 import ./account
@@ -11,7 +12,6 @@ import ./board
 import ./lots { DyeLot }
 import ./planning { Goods }
 import ./roles { Role }
-import ./searching
 import ./state { Caller, Kit, Release, Stamp, State }
 
 pub type SetCount = state.SetCount
@@ -219,16 +219,28 @@ fn order_release(db: State, user: User, number: Int) -> OrderRelease {
 
 // Newest first.
 export query history(_: Staff, db: State, query: Query) -> ServerPage<Slip> {
-  words = query.search_words()
+  search = Search(query.search_words())
   var numbers = List<Int>()
   for row in db.releases.all().reversed() {
-    kit = row.value().kit
-    if searching.has_words(words, ["{row.key()}", kit.size, kit.lot]) { numbers.push(row.key()) }
+    if is_found(db, search, row.key(), row.value()) { numbers.push(row.key()) }
   }
 
   page = query.page_of(numbers)
   rows = page.rows.map(number => slip(db, number, db.saved_release(number)))
   ServerPage { rows, total: page.total, query: page.query }
+}
+
+fn is_found(db: State, search: Search, number: Int, saved: Release) -> Bool {
+  var names: List<Name> = [Name { noun: :release, number }]
+  if saved.order is some(order) { names.push(Name { noun: :order, number: order }) }
+  search.finds(names, () => [
+    if saved.taken_back is none { "" } else { "Taken back" },
+    saved.kit.size,
+    saved.kit.lot,
+    lots.dye_lot(db, saved.kit.lot).look.shade,
+    if saved.order is none { "Stock" } else { "" },
+    account.name_of(db, saved.made.user_id),
+  ])
 }
 
 fn slip(db: State, number: Int, saved: Release) -> Slip {

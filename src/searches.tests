@@ -1,5 +1,6 @@
 // The searches of the bundles, the queue, the releases and the filled orders.
 import test_tabs { BrowserTab, css }
+import unicode
 import server/scenarios { TestClient, wait }
 import ../share/sets { Part }
 import ./account { joined }
@@ -33,7 +34,7 @@ test "a bundle is found by its number, its shade or its stage" {
     }
 
     queue = ann.open_tab("/sewing")
-    expect found(queue, "bundle 41") == ["41"]
+    expect found(queue, "bundle 41") == ["41"] and found(queue, "bundle 0141") == ["141"]
     expect found(queue, "bundle 152").is_empty() and queue.is_visible("No results")
     expect found(queue, "41")[0] == "2" and queue.is_visible("1–25 of 149")
   })
@@ -56,7 +57,7 @@ test "an order or a release is found by its number, and a release by its order, 
 
 // ## Whatever is on the screen
 
-// Each list has 12 rows or more, of every kind that it can show.
+// Each list has 12 rows or more, of every kind that it can show, and they fit on one page.
 fn varied_floor() -> TestClient {
   ((admin, sue), maria) = (open_shades(), joined("maria"))
   admin.send(Server.lots.add("K-1", "Koyu kırmızı", "#8a1c2c"))
@@ -111,7 +112,7 @@ test "each search finds a row by any of its words, and just the rows that name a
     tab = varied_floor().open_tab(address)
     names = found(tab, "", list)
     rows = List.filled_by(names.size, i => words_in(tab, list, i))
-    expect rows.size >= 12
+    expect rows.size >= 12 and rows.any(it => it.has("Late")) == (address == "/sewing")
 
     for word in Set.of(rows.flat_map(it => it)) {
       results = found(tab, word, list)
@@ -120,7 +121,9 @@ test "each search finds a row by any of its words, and just the rows that name a
       }
     }
 
-    for i, words in rows { expect found(tab, words.join(" "), list).has(names[i]) }
+    for i, words in rows {
+      expect found(tab, unicode.upper(words.join(" ")), list).has(names[i])
+    }
 
     for noun in ["Bundle", "Release", "Order"] {
       for number in [1, 2, 4, 10, 12, 13, 14, 21, 34] {

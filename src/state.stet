@@ -17,13 +17,13 @@ import server/store
 import ../share/codes { BraSize }
 import ../share/color { Color }
 import ../share/order_status { Status }
+import ../share/searching { Name, Search }
 import ../share/sets { Part, Pieces }
 import ../share/stages { Stage }
 import ../share/tally { Tally }
 import ./account
 import ./lots
 import ./roles { Role }
-import ./searching
 import ./tickets { LastRecount, Ticket }
 
 // A form shows the message that follows each `where`.
