@@ -1,7 +1,7 @@
 # Notes
 
 ## Open questions
-- Should a sewer see who sewed other people's bundles on an order's screen? The ticket for that list names each line's sewer, and gives the list to everyone. But a rule below, which the ticket doesn't mention, keeps a finished bundle's sewer from the other sewers, and each line links to the bundle's count of spoiled pieces. So the rule stands: supervisors see every name, and a sewer sees every line, but only their own name.
+- Should what someone does in another tab, or on another device, stop their press of "Claim this bundle" for three seconds? It isn't someone else's action, but the screen can't tell, and they may not have seen it change. For now it does.
 
 ## Rules that always hold
 Who may do what:
@@ -10,7 +10,7 @@ Who may do what:
 - A **sewer** sees the board, including who is sewing what, and every order. They claim waiting bundles, and finish, put back or recount their own, until a supervisor corrects the count.
 - A **supervisor** can do all that, and also keeps the dye lots, enters and removes bundles, enters, changes and cancels orders, puts back or recounts anyone's bundle, releases sets, takes a release back within 24 hours, and invites or disables sewers.
 - An **admin** is a supervisor who also gives out roles, and can take back a release of any age.
-- Once a bundle is finished, only its sewer and the supervisors are shown who sewed it.
+- Once a bundle is finished, only its sewer and the supervisors are shown who sewed it. So on an order's screen, a sewer sees only their own name.
 - Only a bundle's sewer and the supervisors are shown or sent its latest recount.
 - Only supervisors are shown other people's email addresses.
 

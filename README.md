@@ -32,7 +32,7 @@ Proved of the server's answers, whatever bundles are saved:
 - A line of that list names its finished bundle's sewer to that sewer and the supervisors, and to nobody else. Which lines a release has there is only tested.
 - Claiming a bundle is accepted just when it's waiting. Finishing one is accepted just when the caller is sewing the bundle and counts no more than were cut, and it saves that count.
 - Disabling someone leaves them sewing no bundle. Those that they held are waiting, the reply lists just those, and no other bundle changes. Enabling someone changes no bundle. It's Stet's sign-in that refuses a claim that arrives after the disabling, which is only tested.
-- Disabling someone takes every invitation that's recorded as theirs off the record. Changing their role does that to those that the new role couldn't send. Nobody else's goes. That the right sender is recorded, and that the invitee's account and link go too, is only tested.
+- Disabling someone takes every invitation that's recorded as theirs off the record. Changing their role does that to those that the new role couldn't send. Any other invitation to someone else stays as it was. That the right sender is recorded, and that the invitee's account and link go too, is only tested.
 - No finish or recount leaves a bundle with more good pieces than were cut, or fewer than have been released.
 - For any counts of pieces, the number of sets is the most that they make, and the shortage is just what would use them all up.
 
@@ -54,7 +54,7 @@ Only tested:
 - Simultaneous claims, releases, take-backs, recounts, removals, disablings, acceptances and changes to orders, and lost replies, crashes and restarts.
 - Accounts and searches, and everything on the page, including its filter of the queue by part, which bundle a press claims and when it's stopped, which orders are late, the release form's warning, which tickets it prints, and where each link leads.
 
-Run `stet prove --thorough` and `stet test --thorough --scripts` for all of that. One script needs Python 3.
+Run `stet prove --thorough` and `stet test --thorough --scripts` for all of that. One script needs Python 3, and another makes a release, so that a change can't break that unseen.
 
 ## Reading the code
 Start at src/state.stet, which has the data, and then src/rules.stet and src/access.stet. share/sets.stet and share/tally.stet have the arithmetic, src/picking.stet makes a release, and src/planning.stet shares the sets among the orders. The claims about counts are written in the terms of src/piles.stet, src/shares.stet and src/ranking.stet. The screens are in site/src/, and most of their tests are src/*_screen.tests. After changing a saved type, run `stet accept`.
@@ -64,9 +64,11 @@ The page uses Stet's look, data tables, dialogs, toasts, icons and avatars. It l
 ## Putting it online
 Stet's pages are experimental, and `stet doc KNOWN.pages` lists their known bugs.
 
-For a hosting service, run `stet release --verify --target x86_64-linux-gnu` and then `stet deploy docker`, which adds a Dockerfile and out/backup. Ship everything in out/, and give it these settings. `stet doc DEPLOY BACKUPS` has the rest.
+For a hosting service, run `stet release --verify --target x86_64-linux-gnu` and then `stet deploy docker`, which adds a Dockerfile and out/backup. Ship everything in out/, and give it the settings below. `stet doc DEPLOY BACKUPS` has the rest.
 - HOST=0.0.0.0 serves other machines, and PORT is 8080 by default. HOSTS lists the names that people call it by, separated by commas, such as notes.example.com or a router's nas.lan or nas.fritz.box. The server refuses any other, apart from an address or a local name such as localhost.
 - STET_BEHIND_PROXY=https says that a proxy in front of it handles TLS. With no proxy, as on a local network, set it to `none`. Passwords and cookies then travel unencrypted.
 - DATA is the folder that it saves in, which has to be on a disk that lasts. After the first start, set DATA_THERE=1, so that it won't start empty if that disk is missing. Back it up with `out/backup --from FOLDER --to NEW_FOLDER`, and never with cp.
 - ADMIN_EMAIL and ADMIN_PASSWORD add an admin. Use an address that's yours, since its mail can reset the password. If no admin can sign in, a new address adds another.
 - SMTP is the mail relay's HOST:PORT, and SMTP_LOGIN is user:password@HOST if it needs a login. MAIL_FROM is the sender's address, and SITE_URL is where a mail's links lead.
+
+Some copies of Stet lack the programs that `--verify` and `stet deploy` run. There the release is made but says "not verified", and `stet deploy` says that stet-service-files or stet-backup "isn't beside this stet". This app has only been built with such a copy, so the Dockerfile and out/backup are untried. Before you rely on a backup, run slow/online.py with a whole Stet. It follows these steps in a clean clone, and starts a server on the backup.
