@@ -72,7 +72,7 @@ What to sew next:
 - A release takes pieces from the lowest-numbered bundles first. It's all or nothing: if too few sets are ready, none are released.
 - Once a release is 24 hours old, its pick list tells a supervisor that only an admin can take it back, in place of the button. The question that an admin is asked then says when it was made.
 - Closing a dye lot hides its odd pieces from the board, and doesn't write them off. Its ready sets and unfinished bundles stay there. It can be reopened, which brings the odd pieces back. No lot can be erased, and its code never changes.
-- The searches of the bundles, the queue, the releases and the filled or cancelled orders find a row by any of the words that it shows, apart from counts, times and buttons. A due date counts as words. A row needs all of a search's words, whole or in part, whatever their case and accents.
+- The searches of the bundles, the queue, the releases and the filled or cancelled orders find a row by any of the words that it shows, apart from counts, times and buttons. A due date counts as words, but among the filled or cancelled orders a lone number of up to three digits isn't looked for in it. A row needs all of a search's words, whole or in part, whatever their case and accents.
 - But a search that's only "Bundle", "Release" or "Order" and then a number finds just the rows that name that very one. So "Order 1" finds order 1's releases, or the waiting bundles that serve it, and no row of the bundles.
 
 Orders:

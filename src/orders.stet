@@ -107,7 +107,11 @@ export query open(user: User, db: State) -> List<Summary> {
 
 // The filled and the cancelled orders, newest first.
 export query history(_: User, db: State, query: Query) -> ServerPage<Summary> {
-  search = Search(query.search_words())
+  words = query.search_words()
+  search = Search(words)
+
+  // Someone who types just "7" is after order 7, and not every order that's due in 2027.
+  skips_dates = words is [word] and word.size < 4 and word.parse_digits(10) is not none
   var numbers = List<Int>()
   for row in db.orders.all().reversed() {
     order = row.value()
@@ -117,7 +121,7 @@ export query history(_: User, db: State, query: Query) -> ServerPage<Summary> {
       status.title,
       order.customer,
       order.shade,
-      in_full(order.due),
+      if skips_dates { "" } else { in_full(order.due) },
     ])
 
     if is_found { numbers.push(row.key()) }

@@ -48,7 +48,9 @@ test "an order or a release is found by its number, and a release by its order, 
     for number in reverse 1..=12 { _ = boss.send(releasing(1, number)) }
     _ = boss.send(releasing(1, none))
 
-    expect found(boss.open_tab("/orders"), "Order 1") == ["Order 1"]
+    past = boss.open_tab("/orders")
+    expect found(past, "Order 1") == ["Order 1"] and found(past, "7") == ["Order 7"]
+    expect found(past, "Mar 10").size == 12 and found(past, "Mar 13").is_empty()
     tab = boss.open_tab("/releases")
     expect found(tab, "Release 1") == ["Release 1"] and found(tab, "ORDER 1") == ["Release 12"]
     expect found(tab, "Stock") == ["Release 13"] and found(tab, "Rose").size == 13
