@@ -4,6 +4,7 @@ import tasks
 import test_tabs { css }
 import server/scenarios { Reply, TestClient, anonymous, checkpoint, kill, start, wait }
 import ./account { mailed_code, signed_in }
+import ./floor { claiming, cut, open_floor, ticket_of }
 import ./main { play }
 import ./people { id_of, invited }
 import ./reset
@@ -78,6 +79,24 @@ test "a demotion withdraws the invitations that are theirs, and that the new rol
     expect tab.is_visible("Withdrew n's invitation to q@example.com.")
     tab.click("Make n@example.com admin")
     expect invitees(m) == ["r"] and not accept(q_link) and accept(r_link)
+  })
+}
+
+test "disabling a supervisor puts their bundle back, and withdraws the invitation that's left" {
+  play(() => {
+    (m, (s, _)) = (open_floor(), invited("s", :supervisor))
+    (x_link, y_link) = (invite(s, "x", :sewer), invite(s, "y", :sewer))
+    expect invite(s, "z", :supervisor) fails e and e.message == "You aren't allowed to do that."
+    tab = m.open_tab("/people")
+    tab.click("Delete x@example.com")
+    expect not accept(x_link)
+
+    s.send(claiming(cut(s, 10, :band)))
+    tab.click("Disable s@example.com")
+    expect tab.is_visible("This puts back bundle 1, which you'll need to collect from them.")
+    tab.click("Disable and put back")
+    expect tab.is_visible("Withdrew s's invitation to y@example.com.")
+    expect ticket_of(m, 1).stage == :waiting and not accept(y_link)
   })
 }
 

@@ -97,6 +97,41 @@ test "someone else's claim stops a press, even if it arrives with the answer to 
   })
 }
 
+test "her claim in another tab stops a press, and choosing a part lets the next one through" {
+  play(() => {
+    (boss, ann) = (open_floor(), joined("ann"))
+    for part in [Part.band, :band, :band, :cup] { _ = cut(boss, 10, part) }
+    (first, second) = (ann.open_tab("/sewing"), ann.open_tab("/sewing"))
+    second.click("Claim this bundle")
+    expect becomes_true(15s, () => recommended(first) == 2)
+    wait(1s)
+    first.click("Claim this bundle")
+    expect first.is_visible(changed) and ticket_of(boss, 2).sewer is none
+
+    boss.send(claiming(2))
+    expect becomes_true(15s, () => recommended(first) == 3)
+    first.click("Cups")
+    first.click("Claim this bundle")
+    expect [1, 2, 3, 4].map(it => ticket_of(boss, it).sewer) == ["ann", "Admin", none, "ann"]
+  })
+}
+
+test "the removal of a bundle that she's claiming stops her next press, on either screen" {
+  play(() => {
+    (boss, ann) = (open_floor(), joined("ann"))
+    for _ in 0..2 { _ = cut(boss, 10, :band) }
+    tab = ann.open_tab(each("/sewing", "/"))
+    tab.set_network(:late_request(2s))
+    tab.click("Claim this bundle")
+    tab.set_network(:ok)
+    boss.send(Server.bundles.remove(1))
+    expect becomes_true(15s, () => recommended(tab) == 2)
+    wait(2s)
+    tab.click("Claim this bundle")
+    expect tab.is_visible(changed) and ticket_of(boss, 2).sewer is none
+  })
+}
+
 test "her own claim, finish, recount or put-back changes the recommendation, and stops nothing" {
   play(() => {
     (boss, ann) = (open_floor(), joined("ann"))

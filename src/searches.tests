@@ -16,6 +16,10 @@ with scenarios, test_tabs
 fn found(tab: BrowserTab, search: Str, list: Str = "main") -> List<Text> {
   tab.type("Search", search)
   wait(1s)
+  first_cells(tab, list)
+}
+
+fn first_cells(tab: BrowserTab, list: Str = "main") -> List<Text> {
   tab.texts(css("{list} tbody td:first-child :is(b, .row-link)"))
 }
 
@@ -54,6 +58,68 @@ test "an order or a release is found by its number, and a release by its order, 
     tab = boss.open_tab("/releases")
     expect found(tab, "Release 1") == ["Release 1"] and found(tab, "ORDER 1") == ["Release 12"]
     expect found(tab, "Stock") == ["Release 13"] and found(tab, "Rose").size == 13
+  })
+}
+
+test "a lone short number finds a past order by its number, and other words by its date too" {
+  play(() => {
+    boss = open_floor()
+    stock(boss, 5)
+    _ = boss.send(releasing(2, order(boss, [("34B", 2)], day: 10)))
+    _ = boss.send(releasing(3, order(boss, [("34B", 4), ("36C", 6)], day: 21)))
+    boss.send(cancelling(boss, 2))
+
+    tab = boss.open_tab("/orders")
+    expect found(tab, each("21", "Order 21")).is_empty()
+    expect found(tab, "2027") == ["Order 2", "Order 1"]
+    expect found(tab, "2") == ["Order 2"] and found(tab, "March 21") == ["Order 2"]
+    expect tab.texts(css(".past-orders td"))
+      == ["Order 2 Cancelled", "Iris", "Rose", "Mar 21, 2027", "10", "3"]
+    tab.click("Order 2")
+    expect tab.texts(css("td")) == ["34B", "4", "3", "36C", "6", "0"]
+  })
+}
+
+test "the queue is searched for an order's bundles, however its number is typed" {
+  play(() => {
+    boss = open_floor()
+    for _ in 0..2 {
+      _ = (cut(boss, 10, :cup), cut(boss, 5, :band), cut(boss, 10, :strap))
+    }
+
+    _ = (cut(boss, 5, :band, size: "36C"), order(boss, [("34B", 10)]))
+
+    tab = joined("ann").open_tab("/sewing")
+    expect tab.texts(css(".recommended .bundle-number")) == ["Bundle 1"]
+    expect found(tab, "Order 01") == ["2", "3", "4", "5", "6"] and tab.value("Search") == "Order 01"
+    expect found(tab, "Order 1 bands") == ["2", "5"]
+    expect found(tab, "Bundle 1").is_empty() and found(tab, "Release 1").is_empty()
+    expect found(tab, "") == ["2", "3", "4", "5", "6", "7"]
+  })
+}
+
+test "a list's search and page are in its address" {
+  (path, search, noun) = each(
+    ("/bundles", "bands", ""),
+    ("/releases", "rose", "Release "),
+    ("/orders", "rose", "Order "),
+  )
+  play(() => {
+    boss = open_floor()
+    for _ in 0..30 { _ = cut(boss, 10, :band) }
+    _ = cut(boss, 10, :cup)
+    if path != "/bundles" {
+      stock(boss, 30)
+      for _ in 0..30 { _ = boss.send(releasing(1, order(boss, [("34B", 1)]))) }
+    }
+
+    tab = boss.open_tab(path)
+    expect found(tab, search).size == 25
+    tab.click("Next page")
+    expect tab.address() == "{path}?search={search}&page=2"
+    other = boss.open_tab(tab.address())
+    expect other.value("Search") == search and other.is_visible("26–30 of 30")
+    expect first_cells(other) == [5, 4, 3, 2, 1].map(it => "{noun}{it}")
   })
 }
 
