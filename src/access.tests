@@ -32,7 +32,9 @@ test "only a supervisor can tell what someone's email address is" with scenarios
       () => admin.post_call(Server.people.invite("Ann", "ann@example.com", :sewer)),
       () => admin.post_call(Server.people.invite("Ann", "amy@example.com", :sewer)),
     )
-    try_writes(bo, cut(admin, 10, :cup))
+    number = cut(admin, 10, :cup)
+    claim_and_put_back(bo, number)
+    try_writes(bo, number)
   })
 }
 
@@ -67,9 +69,7 @@ test "a sewer can't tell which of the others sewed a bundle that went into an or
     _ = admin.send(releasing(2, order(admin, [("34B", 5)])))
     expect bo.send(Server.releases.for_order(1))[0].lines[0].pick.bundle == number
     _ = bo.post_call(changing(bo, 1, [("34B", 1)]))
-    own = cut(admin, 10, :band)
-    bo.send(claiming(own))
-    bo.send(Server.sewing.put_back(Seen.of(ticket_of(bo, own))))
+    claim_and_put_back(bo, cut(admin, 10, :band))
     try_writes(bo, number)
   })
 }
@@ -96,6 +96,12 @@ test "a sewer can't tell that someone else's bundle was recounted" with scenario
 fn finish_as(sewer: TestClient, number: Int) -> Reply {
   sewer.send(claiming(number))
   sewer.post_call(Server.sewing.finish(number, 7))
+}
+
+// A put-back only works with the ticket of a claimed bundle, so two_worlds needs one to copy.
+fn claim_and_put_back(sewer: TestClient, number: Int) {
+  sewer.send(claiming(number))
+  sewer.send(Server.sewing.put_back(Seen.of(ticket_of(sewer, number))))
 }
 
 // Sends the writes whose arguments two_worlds can't make up, since a refusal could tell a secret.
