@@ -9,7 +9,6 @@
 .sign-in-again[open] { display: grid; gap: 1rem }
 .sign-in-again > .row { order: -1 }
 .sign-in-again::backdrop { background: var(--background) }
-fieldset[name=code] { display: contents }
 
 .entrance { padding-top: 10vh }
 .wordmark { display: flex; align-items: center; justify-content: center; gap: 0.5rem; font: 700 1.6rem var(--font-heading); color: var(--primary-text) }
