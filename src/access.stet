@@ -168,7 +168,7 @@ pub fn State.find_bundles(self, caller: Caller, search: Search, wanted: [Stage])
   for row in @bundles.all().reversed() {
     bundle = row.value()
     if not wanted.has(bundle.stage) { continue }
-    is_found = search.finds([Name { noun: :bundle, number: row.key() }], () => [
+    is_found = search.finds([Reference { noun: :bundle, number: row.key() }], () => [
       bundle.part.many,
       bundle.kit.size,
       bundle.kit.lot,

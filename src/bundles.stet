@@ -6,6 +6,7 @@ import ../share/codes
 import ../share/searching { Search }
 import ../share/sets { Part }
 import ../share/stages { Stage }
+import ./paging
 import ./state { Caller, Kit, State }
 import ./tickets { Ticket }
 
@@ -62,7 +63,6 @@ export query list(staff: Staff, db: State, query: Query) -> ServerPage<Ticket> {
   caller = Caller.of(User.of_staff(staff))
   ticked = query.filter_values("stage")
   wanted = Stage.all.filter(stage => ticked.is_empty() or ticked.has(stage.name))
-  page = query.page_of(db.find_bundles(caller, Search(query.search_words()), wanted))
-  rows = page.rows.map(number => db.ticket(caller, number))
-  ServerPage { rows, total: page.total, query: page.query }
+  numbers = db.find_bundles(caller, Search(query.search_words()), wanted)
+  paging.page_of(query, numbers, number => db.ticket(caller, number))
 }

@@ -9,8 +9,9 @@ import extra/data_table { Query, ServerPage }
 import server/backend { Staff, User }
 import ../share/codes
 import ../share/order_status { Status }
-import ../share/searching { Name, Search }
+import ../share/searching { Reference, Search }
 import ./board
+import ./paging
 import ./planning { Progress }
 import ./shares
 import ./state { Caller, Order, OrderLine, State }
@@ -107,39 +108,38 @@ export query open(user: User, db: State) -> List<Summary> {
 
 // The filled and the cancelled orders, newest first.
 export query history(_: User, db: State, query: Query) -> ServerPage<Summary> {
-  words = query.search_words()
-  search = Search(words)
+  numbers = find_past_orders(db, Search(query.search_words()))
+  paging.page_of(query, numbers, number => past_summary(number, db.listed_order(number)))
+}
 
-  // Someone who types just "7" is after order 7, and not every order that's due in 2027.
-  skips_dates = words is [word] and word.size < 4 and word.parse_digits(10) is not none
+// An order that isn't open has no share of the floor's sets.
+fn past_summary(number: Int, order: Order) -> Summary {
+  lines = order.lines.values()
+  total = Progress {
+    wanted: lines.sum(it => Int(it.wanted)),
+    released: lines.sum(it => Int(it.released)),
+  }
+
+  Summary(number, order, total)
+}
+
+fn find_past_orders(db: State, search: Search) -> List<Int> {
   var numbers = List<Int>()
   for row in db.orders.all().reversed() {
     order = row.value()
     status = order.status()
     if status == :open { continue }
-    is_found = search.finds([Name { noun: :order, number: row.key() }], () => [
+    is_found = search.finds([Reference { noun: :order, number: row.key() }], () => [
       status.title,
       order.customer,
       order.shade,
-      if skips_dates { "" } else { in_full(order.due) },
+      if search.looks_in_dates() { in_full(order.due) } else { "" },
     ])
 
     if is_found { numbers.push(row.key()) }
   }
 
-  page = query.page_of(numbers)
-  rows = page.rows.map(number => {
-    order = db.listed_order(number)
-    lines = order.lines.values()
-    total = Progress {
-      wanted: lines.sum(it => Int(it.wanted)),
-      released: lines.sum(it => Int(it.released)),
-    }
-
-    Summary(number, order, total)
-  })
-
-  ServerPage { rows, total: page.total, query: page.query }
+  numbers
 }
 
 // The month's whole name has each short one that a browser may show, such as "Sep" or "Sept".

@@ -4,12 +4,13 @@ import fields
 import extra/data_table { Query, ServerPage }
 import server/backend { Now, Staff, Tx, User }
 import ../share/codes { BraSize }
-import ../share/searching { Name, Search }
+import ../share/searching { Reference, Search }
 import ../share/sets { Part }
 import ../share/takers { Demand, Taker }
 import ./account
 import ./board
 import ./lots { DyeLot }
+import ./paging
 import ./planning { Goods }
 import ./roles { Role }
 import ./state { Caller, Kit, Release, Stamp, State }
@@ -219,28 +220,29 @@ fn order_release(db: State, user: User, number: Int) -> OrderRelease {
 
 // Newest first.
 export query history(_: Staff, db: State, query: Query) -> ServerPage<Slip> {
-  search = Search(query.search_words())
-  var numbers = List<Int>()
-  for row in db.releases.all().reversed() {
-    if is_found(db, search, row.key(), row.value()) { numbers.push(row.key()) }
-  }
-
-  page = query.page_of(numbers)
-  rows = page.rows.map(number => slip(db, number, db.saved_release(number)))
-  ServerPage { rows, total: page.total, query: page.query }
+  numbers = find_releases(db, Search(query.search_words()))
+  paging.page_of(query, numbers, number => slip(db, number, db.saved_release(number)))
 }
 
-fn is_found(db: State, search: Search, number: Int, saved: Release) -> Bool {
-  var names: List<Name> = [Name { noun: :release, number }]
-  if saved.order is some(order) { names.push(Name { noun: :order, number: order }) }
-  search.finds(names, () => [
-    if saved.taken_back is none { "" } else { "Taken back" },
-    saved.kit.size,
-    saved.kit.lot,
-    lots.dye_lot(db, saved.kit.lot).look.shade,
-    if saved.order is none { "Stock" } else { "" },
-    account.name_of(db, saved.made.user_id),
-  ])
+fn find_releases(db: State, search: Search) -> List<Int> {
+  var numbers = List<Int>()
+  for row in db.releases.all().reversed() {
+    saved = row.value()
+    var references: List<Reference> = [Reference { noun: :release, number: row.key() }]
+    if saved.order is some(number) { references.push(Reference { noun: :order, number }) }
+    is_found = search.finds(references, () => [
+      if saved.taken_back is none { "" } else { "Taken back" },
+      saved.kit.size,
+      saved.kit.lot,
+      lots.dye_lot(db, saved.kit.lot).look.shade,
+      if saved.order is none { "Stock" } else { "" },
+      account.name_of(db, saved.made.user_id),
+    ])
+
+    if is_found { numbers.push(row.key()) }
+  }
+
+  numbers
 }
 
 fn slip(db: State, number: Int, saved: Release) -> Slip {

@@ -17,7 +17,7 @@ import server/store
 import ../share/codes { BraSize }
 import ../share/color { Color }
 import ../share/order_status { Status }
-import ../share/searching { Name, Search }
+import ../share/searching { Reference, Search }
 import ../share/sets { Part, Pieces }
 import ../share/stages { Stage }
 import ../share/tally { Tally }

@@ -2,7 +2,7 @@
 import fields
 import locale
 import extra/data_table { DataTable, Query, column }
-import ../../share/searching { Name, Search }
+import ../../share/searching { Reference, Search }
 import ../../src/lots { DyeLot }
 import ../../src/ranking { Offer, Rank }
 import ./bundle_actions { ClaimButton }
@@ -39,7 +39,7 @@ fn Line.new(offer: Offer, is_late: Bool) -> Line {
   }
 }
 
-fn Line.has_name(self, name: Name) -> Bool {
+fn Line.has_name(self, name: Reference) -> Bool {
   match name.noun {
     :bundle => @number == name.number
     :order => @serves?.number == name.number
@@ -49,7 +49,7 @@ fn Line.has_name(self, name: Name) -> Bool {
 
 // The table matches parts of words, so it would find bundle 141 for "Bundle 41". For such a search
 // it's given just the right lines, named as the search was typed, which may be "bundle 041".
-fn narrowed(lines: [Line], name: Name, typed: Str) -> List<Line> {
+fn narrowed(lines: [Line], name: Reference, typed: Str) -> List<Line> {
   lines.filter(line => line.has_name(name)).map(line => Line { ..line, name: typed })
 }
 
@@ -57,7 +57,7 @@ pub view QueueTable(offers: [Offer]) {
   var query = Query {}
   live days = calendar()
   live lines = offers.map(it => Line(it, it.serves is some(order) and @days.is_late(order.due)))
-  live name = Search(@query.search_words()).name
+  live name = Search(@query.search_words()).reference
   live rows = if @name is some(name) { narrowed(@lines, name, @query.search) } else { @lines }
   live has_orders = offers.any(offer => offer.serves is not none)
   live columns = [
