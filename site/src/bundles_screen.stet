@@ -8,6 +8,7 @@ import ../../src/tickets { Ticket }
 import ./bundle_actions { CorrectionButton }
 import ./layout { Shell }
 import ./lot_name { LotName }
+import ./server_table { ServerTable }
 
 view BundlesScreen(
   edit search: Text = "",
@@ -22,7 +23,6 @@ view BundlesScreen(
     page_size: @page_size,
   })
 
-  live query = Query { search: @search, filter: @filter, page: @page, page_size: @page_size }
   live stage_options =
     Stage.all.map(stage => FilterOption { value: stage.name, label: stage.title })
   live columns = [
@@ -36,25 +36,25 @@ view BundlesScreen(
     column("released", "Released", sortable: false, numeric: true),
     data_table.actions_column("Correct", width: 112),
   ]
-  live table = data_table.table(
-    @found.rows,
-    ticket => "{ticket.number}",
-    @columns,
-    @query,
-    server_total: @found.total,
-    is_loading: @found.query != @query,
-    on.query: (@search, @filter, @page, @page_size) =
-      (value.search, value.filter, value.page, value.page_size),
-  )
 
   <title>"Bundles"</title>
   <header>
     <h1>"Bundles"</h1>
     <a class="button primary" href="/bundles/new"><Icon name={icons.plus}/>"Enter bundles"</a>
   </header>
-  <data_table.DataTable table={@table} label="Bundles" empty="No bundles have been entered yet.">
+  <ServerTable
+    found={@found}
+    number_of={it => it.number}
+    columns={@columns}
+    search={edit @search}
+    page={edit @page}
+    page_size={edit @page_size}
+    filter={edit @filter}
+    label="Bundles"
+    empty="No bundles have been entered yet."
+  >
     view cell(ticket, field) { <BundleCell ticket={ticket} field={field}/> }
-  </data_table.DataTable>
+  </ServerTable>
 }
 
 view BundleCell(ticket: Ticket, field: Str) {

@@ -7,6 +7,7 @@ import ../../src/orders { Summary }
 import ./due_date { DueDate }
 import ./layout { Shell }
 import ./order_progress { StatusBadge, figure, progress_columns }
+import ./server_table { ServerTable }
 
 view OrdersScreen(
   edit search: Text = "",
@@ -17,17 +18,7 @@ view OrdersScreen(
   live open = await Server.orders.open()
   live found =
     await Server.orders.history(Query { search: @search, page: @page, page_size: @page_size })
-  live query = Query { search: @search, page: @page, page_size: @page_size }
   live open_table = data_table.table(@open, order => "{order.number}", order_columns(is_open: true))
-  live past_table = data_table.table(
-    @found.rows,
-    order => "{order.number}",
-    order_columns(is_open: false),
-    @query,
-    server_total: @found.total,
-    is_loading: @found.query != @query,
-    on.query: (@search, @page, @page_size) = (value.search, value.page, value.page_size),
-  )
 
   <title>"Orders"</title>
   <header>
@@ -47,17 +38,19 @@ view OrdersScreen(
     <data_table.Footer table={@open_table}/>
   </section>
   <section class="past-orders">
-    <header>
-      <h2>"Filled or cancelled"</h2> <div><data_table.Search table={@past_table}/></div>
-    </header>
-    <data_table.Table
-      table={@past_table}
+    <ServerTable
+      found={@found}
+      number_of={it => it.number}
+      columns={order_columns(is_open: false)}
+      search={edit @search}
+      page={edit @page}
+      page_size={edit @page_size}
+      heading="Filled or cancelled"
       label="Filled or cancelled orders"
       empty="No order has been filled or cancelled yet."
     >
       view cell(order, field) { <OrderCell order={order} field={field}/> }
-    </data_table.Table>
-    <data_table.Footer table={@past_table}/>
+    </ServerTable>
   </section>
 }
 

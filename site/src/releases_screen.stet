@@ -6,6 +6,7 @@ import ../../src/releases { Slip }
 import ./layout { Shell }
 import ./lot_name { LotName }
 import ./ready_sets { ReadySets }
+import ./server_table { ServerTable }
 
 view ReleasesScreen(
   edit search: Text = "",
@@ -15,7 +16,6 @@ view ReleasesScreen(
   live floor = await Server.board.overview()
   live found =
     await Server.releases.history(Query { search: @search, page: @page, page_size: @page_size })
-  live query = Query { search: @search, page: @page, page_size: @page_size }
   live columns = [
     column("release", "Release", sortable: false),
     column("sets", "Sets", sortable: false, numeric: true),
@@ -25,25 +25,24 @@ view ReleasesScreen(
     column("by", "Released by", sortable: false),
     column("at", "When", sortable: false),
   ]
-  live table = data_table.table(
-    @found.rows,
-    slip => "{slip.number}",
-    @columns,
-    @query,
-    server_total: @found.total,
-    is_loading: @found.query != @query,
-    on.query: (@search, @page, @page_size) = (value.search, value.page, value.page_size),
-  )
 
   <title>"Releases"</title>
   <h1>"Releases"</h1>
   <section><h2>"Ready for assembly"</h2> <ReadySets stock={@floor.lots}/></section>
   <section>
-    <header><h2>"Released"</h2> <div><data_table.Search table={@table}/></div></header>
-    <data_table.Table table={@table} label="Releases" empty="Nothing has been released yet.">
+    <ServerTable
+      found={@found}
+      number_of={it => it.number}
+      columns={@columns}
+      search={edit @search}
+      page={edit @page}
+      page_size={edit @page_size}
+      heading="Released"
+      label="Releases"
+      empty="Nothing has been released yet."
+    >
       view cell(slip, field) { <SlipCell slip={slip} field={field}/> }
-    </data_table.Table>
-    <data_table.Footer table={@table}/>
+    </ServerTable>
   </section>
 }
 
