@@ -9,10 +9,10 @@ import ./bundle_actions { ClaimButton }
 import ./due_date { DueDate, calendar }
 import ./lot_name { LotName }
 
-// For the search, `name` is `number` in words, and `order` is `serves` in words.
+// For the table's search, `bundle` is `number` in words, and `order` is `serves` in words.
 data Line {
   number: Int,
-  name: Text,
+  bundle: Text,
   pieces: Text,
   size: Text,
   lot: DyeLot,
@@ -20,6 +20,7 @@ data Line {
   order: Text,
   adds: Int,
   leads_to: Int,
+  found_by: Text = "",  // the search, as it was typed, if that is a reference to this line
 }
 
 Line is fields.Fields
@@ -28,7 +29,7 @@ fn Line.new(offer: Offer, is_late: Bool) -> Line {
   (ticket, late) = (offer.ticket, if is_late { " Late" } else { "" })
   Line {
     number: ticket.number,
-    name: "Bundle {ticket.number}",
+    bundle: "Bundle {ticket.number}",
     pieces: ticket.part.counted(ticket.cut),
     size: ticket.size,
     lot: ticket.lot,
@@ -39,29 +40,30 @@ fn Line.new(offer: Offer, is_late: Bool) -> Line {
   }
 }
 
-fn Line.has_name(self, name: Reference) -> Bool {
-  match name.noun {
-    :bundle => @number == name.number
-    :order => @serves?.number == name.number
-    :release => false
-  }
+fn Line.references(self) -> List<Reference> {
+  var references: List<Reference> = [Reference { noun: :bundle, number: @number }]
+  if @serves is some(order) { references.push(Reference { noun: :order, number: order.number }) }
+  references
 }
 
-// The table matches parts of words, so it would find bundle 141 for "Bundle 41". For such a search
-// it's given just the right lines, named as the search was typed, which may be "bundle 041".
-fn narrowed(lines: [Line], name: Reference, typed: Str) -> List<Line> {
-  lines.filter(line => line.has_name(name)).map(line => Line { ..line, name: typed })
+// The table searches for words by itself, and that can't be turned off. It would find bundle 141
+// for "Bundle 41", and nothing for "Bundle 041". So for a reference it's given just the lines that
+// `Search` finds, and it reads `found_by` too.
+fn lines_for(lines: [Line], query: Query) -> List<Line> {
+  search = Search(query.search_words())
+  found = lines.filter(line => search.finds(line.references(), () => []))
+  found.map(line => Line { ..line, found_by: query.search })
 }
 
 pub view QueueTable(offers: [Offer]) {
   var query = Query {}
   live days = calendar()
   live lines = offers.map(it => Line(it, it.serves is some(order) and @days.is_late(order.due)))
-  live name = Search(@query.search_words()).reference
-  live rows = if @name is some(name) { narrowed(@lines, name, @query.search) } else { @lines }
+  live is_reference = Search(@query.search_words()).reference is not none
+  live rows = if @is_reference { lines_for(@lines, @query) } else { @lines }
   live has_orders = offers.any(offer => offer.serves is not none)
   live columns = [
-    column("number", "Bundle", also_shows: ["name"]),
+    column("number", "Bundle", also_shows: ["bundle", "found_by"]),
     column("pieces", "Pieces", cell_class: "card-top"),
     column("size", "Size", filter: true, cell_class: "card-top"),
     column("lot.code", "Dye lot", filter: true, also_shows: ["lot.look.shade"]),
