@@ -78,9 +78,6 @@ fn State.as_ticket(self, caller: Caller, number: Int, bundle: Bundle) -> Ticket 
   }
 }
 
-// For claims in other modules, whose code can't read the table.
-pub spec fn State.bundle(self, number: Int) -> Bundle? { @bundles.row(number) }
-
 fn State.saved_bundle(self, number: Int) -> Bundle {
   @bundles.get(number) else fail calls.not_found("Bundle {number} is no longer on the board.")
 }
@@ -94,96 +91,7 @@ pub fn State.sewn_by(self, caller: Caller, number: Int) -> Text? {
   @sewer_name(caller, @saved_bundle(number))
 }
 
-// The bundles that are unfinished, or that still have pieces on the shelf.
-pub fn State.floor(self, caller: Caller) -> List<Ticket> {
-  claim @is_whole_floor(result)
-  claim @lists_all_waiting(result)
-  claim every ticket in result { @has_ticket(ticket) }
-
-  // The index lists each bundle once, but it takes a Set for a proof to know that.
-  numbers = Set.of(@bundles.all_by(it => it.on_floor).keys()).into_list()
-  prove numbers.all_distinct(number => number)
-  prove every pile: Pile { @bundles_give(numbers, pile) == @pieces_in(pile) } by {
-    @adds_up(numbers, pile)
-  }
-
-  @as_tickets(caller, numbers)
-}
-
-pub fn State.floor_of_kit(self, caller: Caller, lot: Text, size: Text) -> List<Ticket> {
-  claim every pile: Pile {
-    if pile.lot == lot and pile.size == size { pieces_on(result, pile) == @pieces_in(pile) }
-  }
-
-  @as_tickets(caller, @numbers_of_kit(lot, size))
-}
-
-fn State.as_tickets(self, caller: Caller, numbers: [Int]) -> List<Ticket> {
-  proved require every number in numbers { @bundles.row(number) is not none }
-  claim every pile: Pile { pieces_on(result, pile) == @bundles_give(numbers, pile) }
-  claim result.size == numbers.size
-  claim every i in 0..numbers.size { result[i].number == numbers[i] and @has_ticket(result[i]) }
-
-  var shown = List<Ticket>()
-  for done, number in numbers {
-    invariant every pile: Pile {
-      pieces_on(shown, pile) == @bundles_give(numbers[..done], pile)
-    }
-
-    invariant shown.size == done
-
-    shown.push(@as_ticket(caller, number, @listed_bundle(number)))
-  }
-
-  shown
-}
-
-// The caller's own bundles at one stage, latest first.
-pub fn State.own_tickets(self, caller: Caller, stage: Stage, limit: Size) -> List<Ticket> {
-  rows = @bundles.all_by(it => it.sewer).under((caller.id, Int(stage))).reversed().limit(limit)
-  rows.map(row => @as_ticket(caller, row.key(), row.value()))
-}
-
-// The bundles that someone is sewing. Everyone may know that.
-pub fn State.numbers_held_by(self, user_id: Text) -> List<Int> {
-  claim every number: Int { result.has(number) == @is_sewing(user_id, number) }
-
-  @bundles.all_by(it => it.sewer).under((user_id, Int(Stage.sewing))).keys()
-}
-
-// The numbers from `first` on that were given out, and whose bundles have been removed.
-pub fn State.removed_from(self, first: Int) -> List<Int> {
-  var numbers = List<Int>()
-  for number in max(first, 1)..=@last_bundle_number {
-    if not @bundles.has(number) { numbers.push(number) }
-  }
-
-  numbers
-}
-
-// The numbers of the bundles that the search finds, and that are at one of the stages, newest
-// first.
-pub fn State.find_bundles(self, caller: Caller, search: Search, wanted: [Stage]) -> List<Int> {
-  var numbers = List<Int>()
-  for row in @bundles.all().reversed() {
-    bundle = row.value()
-    if not wanted.has(bundle.stage) { continue }
-    is_found = search.finds([Reference { noun: :bundle, number: row.key() }], () => [
-      bundle.part.many,
-      bundle.kit.size,
-      bundle.kit.lot,
-      lots.dye_lot(self, bundle.kit.lot).look.shade,
-      bundle.stage.title,
-      @sewer_name(caller, bundle) else "",
-    ])
-
-    if is_found { numbers.push(row.key()) }
-  }
-
-  numbers
-}
-
-// ## Changing bundles
+// ## Taking a step with a bundle
 
 pub table Step | from_stage: Stage {
   start        | :waiting
@@ -224,7 +132,7 @@ table step_rules(
 
 // Returns the bundle if the caller may take this step with it, and otherwise says why they may not.
 pub fn State.bundle_for(self, caller: Caller, step: Step, number: Int) -> Bundle {
-  // A release needs this for sewing.stet's guards, though `stet prove` doesn't.
+  // Building for deployment needs this to prove sewing.stet's guards. `stet prove` doesn't.
   claim if succeeds { result.stage == step.from_stage }
 
   bundle = @saved_bundle(number)
@@ -241,29 +149,6 @@ pub fn State.bundle_for(self, caller: Caller, step: Step, number: Int) -> Bundle
       "A supervisor has counted bundle {number}, so only a supervisor can change it."
     )
   }
-}
-
-pub fn State.put_bundle(edit self, number: Int, take bundle: Bundle) {
-  @bundles.put(number, bundle)
-}
-
-// Puts back every bundle that someone is sewing, and returns their numbers.
-pub fn State.put_back_all(edit self, user_id: Text, now: Moment) -> List<Int> {
-  claim @has_put_back_only(old self, user_id)
-  claim every number: Int { result.has(number) == (old self).is_sewing(user_id, number) }
-
-  numbers = @numbers_held_by(user_id)
-  for number in numbers { @bundles.put(number, @listed_bundle(number).put_back(now)) }
-  numbers
-}
-
-pub fn State.remove_bundle(edit self, number: Int) {
-  bundle = @bundles.get(number) else return
-  if bundle.stage != :waiting {
-    fail calls.invalid("Bundle {number} has been claimed, so it can't be removed.")
-  }
-
-  @bundles.remove(number)
 }
 
 // ## Taking releases back

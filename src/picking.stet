@@ -58,27 +58,6 @@ table too_few(ready: Size) -> Text {
   else => "Only {ready} sets are ready now, so nothing was released."
 }
 
-// The kit's bundles that are unfinished, or that still have pieces on the shelf, lowest first.
-fn State.numbers_of_kit(self, lot: Text, size: Text) -> List<Int> {
-  claim result.all_distinct(number => number)
-  claim every number in result {
-    @bundles.row(number) is some(bundle) and bundle.kit.lot == lot and bundle.kit.size == size
-  }
-
-  claim every pile: Pile {
-    if pile.lot == lot and pile.size == size { @bundles_give(result, pile) == @pieces_in(pile) }
-  }
-
-  numbers = @bundles.all_with_key(it => it.on_floor, (lot, size)).keys()
-  prove every pile: Pile {
-    if pile.lot == lot and pile.size == size { @bundles_give(numbers, pile) == @pieces_in(pile) }
-  } by {
-    @adds_up(numbers, pile)
-  }
-
-  numbers
-}
-
 fn State.on_shelf(self, kit: Kit) -> Pieces {
   claim every part: Part { result.count(part) == @pieces_in(kit.shelf(part)) }
 
@@ -94,12 +73,6 @@ fn State.on_shelf(self, kit: Kit) -> Pieces {
   }
 
   pieces
-}
-
-fn State.listed_bundle(self, number: Int) -> Bundle {
-  proved require @bundles.row(number) is not none
-
-  @bundles.get(number) else panic("it was just listed")
 }
 
 // Takes enough of one part for the sets, from the lowest-numbered bundles first.

@@ -2,6 +2,9 @@
 // that there is, and shares no code with the index, the board's tallies or a release's count.
 part of state
 
+// For claims in other modules, whose code can't read the table.
+pub spec fn State.bundle(self, number: Int) -> Bundle? { @bundles.row(number) }
+
 // The pieces of one part, size and dye lot that are at one stage.
 pub data Pile { lot: Text, size: Text, stage: Stage, part: Part }
 

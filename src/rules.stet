@@ -135,7 +135,7 @@ pub State is saved_state.Stored {
     }
   }
 
-  // These are about how rows agree, so a new release also tests them on the rows that it finds.
+  // These are about how rows agree, so a new version of the app also tests the rows that it finds.
   fn invariants(before: State, after: State, edit checks: saved_state.Checks) {
     lots_exist = after.bundles.all_new_values(
       before.bundles,

@@ -1,6 +1,8 @@
 // What the server saves. rules.stet has the rules that every change follows, and access.stet says
 // who may see and do what.
 part access
+part bundle_changes
+part bundle_lists
 part lemmas
 part ordering
 part picking
@@ -148,7 +150,7 @@ pub type State {
   pub invitations: store.Table<Text, OpenInvitation> = store.Table(),
   pub lots: store.Table<Text, Lot> = store.Table(),  // by code
 
-  // By number. This is private, so it's only read through access.stet.
+  // By number. This is private, so other modules only get what access.stet lets a caller see.
   bundles: store.Table<Int, Bundle, store.InMemory, BundleIndexes> = store.Table(),
   last_bundle_number: Int = 0,
 
@@ -171,11 +173,4 @@ pub const store_options: saved_state.Options = saved_state.Options {
     names: :confirmed_emails,
     top_role: Role.admin.rank(),  // so that an admin who leaves can be removed by another
   },
-}
-
-// Returns the new bundle's number.
-pub fn State.add_bundle(edit self, kit: Kit, part: Part, cut: CutCount, now: Moment) -> Int {
-  @last_bundle_number += 1
-  @bundles.insert(@last_bundle_number, Bundle { kit, part, cut, since: now })
-  @last_bundle_number
 }

@@ -42,7 +42,10 @@ fn Line.new(offer: Offer, is_late: Bool) -> Line {
 
 fn Line.references(self) -> List<Reference> {
   var references: List<Reference> = [Reference { noun: :bundle, number: @number }]
-  if @serves is some(order) { references.push(Reference { noun: :order, number: order.number }) }
+  if @serves is some(order) {
+    references.push(Reference { noun: :order, number: order.number })
+  }
+
   references
 }
 
