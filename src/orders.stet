@@ -13,7 +13,7 @@ import ../share/searching { Reference, Search }
 import ./board
 import ./paging
 import ./planning { Progress }
-import ./shares
+import ./plan_specs
 import ./state { Caller, Order, OrderLine, State }
 
 pub type Customer = state.Customer
@@ -58,7 +58,9 @@ pub SizeProgress is fields.Fields
 // In order of size. An order that isn't open only has what was wanted and what's released.
 export query progress(user: User, db: State, number: Int) -> List<SizeProgress> {
   claim if db.is_open(number) {
-    succeeds and every it in result { shares.is_true_progress(db, number, it.size, it.progress) }
+    succeeds and every it in result {
+      plan_specs.is_true_progress(db, number, it.size, it.progress)
+    }
   }
 
   order = db.saved_order(number)

@@ -1,7 +1,9 @@
 // Steps in the proofs of planning.stet. You needn't read these to know what's proved.
 import ../share/stages { Stage }
 import ./planning { Goods }
-import ./shares { lot_gives, needed_ahead, needs, needs_before, sets_given, sets_in_lot, sets_of }
+import ./plan_specs {
+  lot_gives, needed_ahead, needs, needs_before, sets_given, sets_in_lot, sets_of,
+}
 import ./state { State }
 
 // Two lists have the same sum, if neither repeats an item, and they differ only in items that give

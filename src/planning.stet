@@ -6,14 +6,15 @@ import ../share/supply { Supply }
 import ../share/tally { Tally }
 import ./lots
 import ./plan_lemmas
-import ./shares
+import ./plan_specs
 import ./state { OrderLine, Rank, State }
+import ./shades { shade_key }
 
 // Sets that can fill the same orders, whichever lot they're from. `shade` is a shade's key.
 pub data Goods { shade: Text, size: Text }
 
 pub fn Goods.in_lot(db: State, lot: Text, size: Text) -> Goods {
-  Goods { shade: state.shade_key(lots.dye_lot(db, lot).look.shade), size }
+  Goods { shade: shade_key(lots.dye_lot(db, lot).look.shade), size }
 }
 
 // One size of an open order. `ahead` is what higher-ranked orders still need of the same goods.
@@ -37,7 +38,7 @@ fn needs_in(db: State) -> List<Need> {
   numbers = db.open_orders()
   for done, number in numbers {
     invariant every goods: Goods {
-      (needed.get(goods) else 0) == numbers[..done].sum(it => shares.needs(db, it, goods))
+      (needed.get(goods) else 0) == numbers[..done].sum(it => plan_specs.needs(db, it, goods))
     }
 
     invariant every need in needs {
@@ -48,7 +49,7 @@ fn needs_in(db: State) -> List<Need> {
     invariant every it in numbers[..done] { lists_needs_of(db, needs, it) }
 
     prove every goods: Goods {
-      (needed.get(goods) else 0) == shares.needed_ahead(db, number, goods)
+      (needed.get(goods) else 0) == plan_specs.needed_ahead(db, number, goods)
     } by {
       plan_lemmas.earlier_orders_are_ahead(db, numbers, done, goods)
     }
@@ -63,17 +64,18 @@ fn needs_in(db: State) -> List<Need> {
 fn needs_of(db: State, number: Int, edit needed: Map<Goods, Size>) -> List<Need> {
   proved require db.is_open(number)
   proved require every goods: Goods {
-    (needed.get(goods) else 0) == shares.needed_ahead(db, number, goods)
+    (needed.get(goods) else 0) == plan_specs.needed_ahead(db, number, goods)
   }
 
   claim every need in result { need.is_true_of(db) and need.order.number == number }
   claim lists_needs_of(db, result, number)
   claim every goods: Goods {
-    (needed.get(goods) else 0) == ((old needed).get(goods) else 0) + shares.needs(db, number, goods)
+    (needed.get(goods) else 0)
+      == ((old needed).get(goods) else 0) + plan_specs.needs(db, number, goods)
   }
 
   order = db.listed_order(number)
-  (rank, shade) = (Rank { due: order.due, number }, state.shade_key(order.shade))
+  (rank, shade) = (Rank { due: order.due, number }, shade_key(order.shade))
   var needs = List<Need>()
   for size, line in order.lines {
     invariant every need in needs { need.is_true_of(db) and need.order.number == number }
@@ -84,7 +86,7 @@ fn needs_of(db: State, number: Int, edit needed: Map<Goods, Size>) -> List<Need>
     invariant every goods: Goods {
       (needed.get(goods) else 0)
         == ((old needed).get(goods) else 0)
-          + if _rest.has(goods.size) { 0 } else { shares.needs(db, number, goods) }
+          + if _rest.has(goods.size) { 0 } else { plan_specs.needs(db, number, goods) }
     }
 
     goods = Goods { shade, size }
@@ -116,7 +118,7 @@ fn supplies_in(db: State, by_kit: Map<(Text, Text), Tally>) -> Map<Goods, Supply
 
   prove every goods: Goods {
     every last: Stage {
-      plan_lemmas.kits_give(db, kits, goods, last) == shares.sets_of(db, goods, last)
+      plan_lemmas.kits_give(db, kits, goods, last) == plan_specs.sets_of(db, goods, last)
     }
   } by {
     plan_lemmas.kits_add_up(db, kits, goods, last)
@@ -138,7 +140,7 @@ pub data Progress {
 pub fn Plan.progress(self, need: Need) -> Progress {
   claim every db: State {
     if @is_true_of(db) and need.is_true_of(db) {
-      shares.is_true_progress(db, need.order.number, need.goods.size, result)
+      plan_specs.is_true_progress(db, need.order.number, need.goods.size, result)
     }
   }
 
@@ -217,7 +219,7 @@ fn Plan.first_served(
 ) -> Rank? {
   proved require are_true_supplies(db, @supplies) and db.has_tally(kit.0, kit.1, tally)
   proved require every goods: Goods { are_unmet_needs(db, by_goods.get(goods) else [], goods) }
-  claim shares.serves(db, kit.0, kit.1, part, result)
+  claim plan_specs.serves(db, kit.0, kit.1, part, result)
 
   goods = Goods.in_lot(db, kit.0, kit.1)
   needs = try by_goods.get(goods)
@@ -265,9 +267,9 @@ pub spec fn Need.is_true_of(self, db: State) -> Bool {
   db.orders.row(@order.number) is some(order)
     and not order.is_cancelled
     and order.due == @order.due
-    and state.shade_key(order.shade) == @goods.shade
+    and shade_key(order.shade) == @goods.shade
     and order.lines.get(@goods.size) == @line
-    and @ahead == shares.needed_ahead(db, @order.number, @goods)
+    and @ahead == plan_specs.needed_ahead(db, @order.number, @goods)
 }
 
 spec fn are_unmet_needs(db: State, needs: [Need], goods: Goods) -> Bool {
@@ -276,7 +278,7 @@ spec fn are_unmet_needs(db: State, needs: [Need], goods: Goods) -> Bool {
   })
     and is_by_rank(db, needs)
     and (every number: Int {
-      if shares.needs(db, number, goods) > 0 {
+      if plan_specs.needs(db, number, goods) > 0 {
         any need in needs { need.order.number == number }
       }
     })
@@ -288,7 +290,7 @@ proof fn unmet_needs_are_true(db: State, needs: [Need], goods: Goods) {
 }
 
 pub spec fn Served.is_true_of(self, db: State, lot: Text, size: Text) -> Bool {
-  every part: Part { shares.serves(db, lot, size, part, @by(part)) }
+  every part: Part { plan_specs.serves(db, lot, size, part, @by(part)) }
 }
 
 spec fn is_by_rank(db: State, needs: [Need]) -> Bool {
@@ -301,7 +303,7 @@ spec fn is_by_rank(db: State, needs: [Need]) -> Bool {
 
 spec fn lists_needs_of(db: State, needs: [Need], number: Int) -> Bool {
   every goods: Goods {
-    if shares.needs(db, number, goods) > 0 {
+    if plan_specs.needs(db, number, goods) > 0 {
       any need in needs { need.order.number == number and need.goods == goods }
     }
   }
@@ -310,7 +312,7 @@ spec fn lists_needs_of(db: State, needs: [Need], number: Int) -> Bool {
 spec fn are_true_supplies(db: State, supplies: Map<Goods, Supply>) -> Bool {
   every goods: Goods {
     every last: Stage {
-      sets_up_to(supplies.get(goods) else Supply {}, last) == shares.sets_of(db, goods, last)
+      sets_up_to(supplies.get(goods) else Supply {}, last) == plan_specs.sets_of(db, goods, last)
     }
   }
 }

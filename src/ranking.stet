@@ -1,7 +1,7 @@
 // The order in which waiting bundles are recommended.
 import ../share/sets { Part }
 import ../share/tally { Tally }
-import ./shares
+import ./plan_specs
 import ./state { Pile, State }
 import ./tickets { Ticket }
 
@@ -74,10 +74,13 @@ pub spec fn is_best(db: State, next: Offer?) -> Bool {
 spec fn Offer.is_as_good_as(self, db: State, other: Ticket) -> Bool {
   (lot, size, part) = (other.lot.code, other.size, other.part)
   (every number: Int {
-    if shares.could_serve(db, lot, size, part, number) {
+    if plan_specs.could_serve(db, lot, size, part, number) {
       @serves is some(rank) and not db.outranks(number, rank.number)
     }
-  }) and if shares.serves(db, lot, size, part, @serves) { sets_gained(db, other, false) <= @adds }
+  })
+    and if plan_specs.serves(db, lot, size, part, @serves) {
+      sets_gained(db, other, false) <= @adds
+    }
 }
 
 pub proof fn first_is_best(db: State, queue: [Offer]) {
@@ -101,8 +104,8 @@ proof fn first_is_as_good(db: State, best: Offer, offer: Offer, other: Ticket) {
   require db.has_ticket(other) and other.number == offer.ticket.number
   claim best.is_as_good_as(db, other)
 
-  prove shares.serves(db, other.lot.code, other.size, other.part, offer.serves)
-  prove if shares.serves(db, other.lot.code, other.size, other.part, best.serves) {
+  prove plan_specs.serves(db, other.lot.code, other.size, other.part, offer.serves)
+  prove if plan_specs.serves(db, other.lot.code, other.size, other.part, best.serves) {
     best.serves == offer.serves
   }
 }
@@ -141,7 +144,7 @@ pub spec fn Offer.is_true_of(self, db: State) -> Bool {
   @ticket.stage == :waiting
     and db.has_ticket(@ticket)
     and @is_worth_what_it_says(db)
-    and shares.serves(db, @ticket.lot.code, @ticket.size, @ticket.part, @serves)
+    and plan_specs.serves(db, @ticket.lot.code, @ticket.size, @ticket.part, @serves)
 }
 
 spec fn Offer.is_worth_what_it_says(self, db: State) -> Bool {

@@ -1,11 +1,9 @@
-// Which shades match.
 import test_tabs { css }
 import unicode
 import server/scenarios
 import ./floor { open_floor, order, reads, stock }
 import ./lots { Shade }
 import ./main { play }
-import ./state { shade_key }
 
 test "an order in capitals has the sets of its shade, and a release fills it"
     with scenarios, test_tabs {

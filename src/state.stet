@@ -3,11 +3,12 @@
 part access
 part bundle_changes
 part bundle_lists
+part bundle_specs
 part lemmas
-part ordering
+part order_specs
 part picking
-part piles
 part rules
+part saved_orders
 
 import calls
 import time
@@ -26,6 +27,7 @@ import ../share/tally { Tally }
 import ./account
 import ./lots
 import ./roles { Role }
+import ./shades { shade_key }
 import ./tickets { LastRecount, Ticket }
 
 // A form shows the message that follows each `where`.

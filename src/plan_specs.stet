@@ -5,7 +5,8 @@ import ../share/sets { Part }
 import ../share/stages { Stage }
 import ./planning { Goods, Progress }
 import ./plan_lemmas
-import ./state { Pile, Rank, State, shade_key }
+import ./shades { shade_key }
+import ./state { Pile, Rank, State }
 
 // ## What orders need
 
