@@ -2,8 +2,6 @@
 // that there is, and shares no code with the index, the board's tallies or a release's count.
 part of state
 
-import ./shades
-
 // For claims in other modules, whose code can't read the table.
 pub spec fn State.bundle(self, number: Int) -> Bundle? { @bundles.row(number) }
 

@@ -1,5 +1,5 @@
-// Steps in the proofs of bundle_lists.stet, picking.stet and releases.stet. You needn't read these
-// to know what's proved.
+// Steps in the proofs of bundle_lists.stet, picking.stet and order_releases.stet. You needn't read
+// these to know what's proved.
 part of state
 
 // ## Adding up bundles

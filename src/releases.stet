@@ -10,9 +10,9 @@ import ../share/takers { Demand, Taker }
 import ./account
 import ./board
 import ./lots { DyeLot }
+import ./order_releases { OrderRelease }
 import ./paging
 import ./planning { Goods }
-import ./roles { Role }
 import ./state { Caller, Kit, Release, Stamp, State }
 
 pub type SetCount = state.SetCount
@@ -104,118 +104,16 @@ export query pick_list(_: Staff, db: State, number: Int) -> PickList {
   PickList { slip: slip(db, number, db.saved_release(number)), lines: pick_lines(db, number) }
 }
 
-fn pick_lines(db: State, release: Int) -> List<PickLine> {
+pub fn pick_lines(db: State, release: Int) -> List<PickLine> {
   picks = db.picks.all().under(release).values().sorted_by(pick => Int(pick.part))
   picks.map(pick => PickLine { bundle: pick.bundle, part: pick.part, pieces: pick.pieces })
 }
 
-// `sewer` is a name, or none if the caller isn't to know.
-pub data SewnLine { pick: PickLine, sewer: Text? }
-
-// A release as its order's screen shows it. Sewers get this too, so unlike a Slip it doesn't say
-// who made the release or took it back.
-pub data OrderRelease {
-  key number: Int,
-  made_at: Moment,
-  size: Text,
-  lot: DyeLot,
-  sets: Int,
-  is_taken_back: Bool,
-  lines: List<SewnLine>,
-}
-
-// What went into an order, newest first.
+// What went into an order, newest first. Sewers may ask for this too.
 export query for_order(user: User, db: State, order: Int) -> List<OrderRelease> {
-  claim if succeeds { db.lists_releases_for(order, result.map(it => it.number)) }
-  claim if succeeds {
-    every it in result { is_as_saved(db, it) }
-  }
+  claim if succeeds { order_releases.is_true_list(db, user, order, result) }
 
-  // An empty floor has true counts, and rules.stet shows that every mutation keeps them so.
-  claim if succeeds and db.has_true_order_counts() {
-    every size: Text {
-      standing_sets(result, size) == (db.order_line(order, size)?.released else 0)
-    }
-  }
-
-  claim if succeeds {
-    every it in result {
-      every line in it.lines { names_its_sewer(db, user, line) }
-    }
-  }
-
-  _ = db.saved_order(order)
-  numbers = db.releases_for(order)
-  var listed = List<OrderRelease>()
-  for done, number in numbers {
-    invariant listed.map(it => it.number) == numbers[..done]
-
-    listed.push(order_release(db, user, number))
-  }
-
-  prove every size: Text { standing_sets(listed, size) == db.released_for(order, size) } by {
-    list_adds_up(db, order, listed, size)
-  }
-
-  listed
-}
-
-spec fn is_as_saved(db: State, shown: OrderRelease) -> Bool {
-  saved = db.releases.row(shown.number) else return false
-  shown.made_at == saved.made.at
-    and shown.size == saved.kit.size
-    and shown.lot.code == saved.kit.lot
-    and shown.sets == saved.sets
-    and shown.is_taken_back == (saved.taken_back is not none)
-}
-
-spec fn standing_sets(listed: [OrderRelease], size: Text) -> Int {
-  listed.sum(it => if it.size == size and not it.is_taken_back { it.sets } else { 0 })
-}
-
-proof fn list_adds_up(db: State, order: Int, listed: [OrderRelease], size: Text) {
-  require db.lists_releases_for(order, listed.map(it => it.number))
-  require every it in listed { is_as_saved(db, it) }
-  claim standing_sets(listed, size) == db.released_for(order, size)
-
-  db.releases_add_up(order, listed.map(it => it.number), size)
-  prove every it in listed { listed.map(shown => shown.number).has(it.number) }
-  sum_same(
-    listed,
-    it => if it.size == size and not it.is_taken_back { it.sets } else { 0 },
-    it => state.release_gives(db.releases.row(it.number), order, size),
-  )
-}
-
-// Who sewed a finished bundle is told to that sewer and the supervisors, and to nobody else.
-spec fn names_its_sewer(db: State, user: User, line: SewnLine) -> Bool {
-  bundle = db.bundle(line.pick.bundle) else return false
-  id = bundle.sewer_id else return line.sewer is none
-  may_know = bundle.stage != :finished or id == user.id or user.role >= Role.supervisor.rank()
-  line.sewer == if may_know { db.names.row(id) } else { none }
-}
-
-fn order_release(db: State, user: User, number: Int) -> OrderRelease {
-  claim if succeeds { result.number == number and is_as_saved(db, result) }
-  claim if succeeds {
-    every line in result.lines { names_its_sewer(db, user, line) }
-  }
-
-  (caller, saved) = (Caller.of(user), db.saved_release(number))
-  var lines = List<SewnLine>()
-  for pick in pick_lines(db, number) {
-    lines.push(SewnLine { pick, sewer: db.sewn_by(caller, pick.bundle) })
-  }
-
-  OrderRelease {
-    number,
-    made_at: saved.made.at,
-    size: saved.kit.size,
-    lot: lots.dye_lot(db, saved.kit.lot),
-    sets: saved.sets,
-    is_taken_back: saved.taken_back is not none,
-    lines,
-  }
+  order_releases.list(db, user, order)
 }
 
 // Newest first.

@@ -15,9 +15,10 @@ import ./floor {
 import ./lots
 import ./main { play }
 import ./model { Demand, Hue, Model, Person, Shelf }
+import ./order_releases { OrderRelease }
 import ./orders { WantedCount }
 import ./people { id_of, invited }
-import ./releases { OrderRelease }
+import ./releases
 import ./sewing
 import ./tickets { Ticket }
 import ./bundles

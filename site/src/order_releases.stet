@@ -1,6 +1,6 @@
 // What went into an order: its releases, and the bundles that their pieces came from.
 import locale
-import ../../src/releases { OrderRelease }
+import ../../src/order_releases { OrderRelease }
 import ./lot_name { LotName }
 import ./pick_line { PickedPieces }
 

@@ -1,3 +1,4 @@
+// Releasing sets for an order, and how that limits the changes to it.
 import calls { ExportCall }
 import server/scenarios { TestClient, kill, start }
 import ../share/order_status { Status }
