@@ -9,22 +9,19 @@ pub check Caller {
   pub readonly is_admin: Bool,
 }
 
-pub fn Caller.of(user: User) -> Caller {
+fn Caller.new(id: Str, rank: Int) -> Caller {
   Caller {
-    id: user.id,
-    is_supervisor: user.role >= Role.supervisor.rank(),
-    is_admin: user.role >= Role.admin.rank(),
+    id,
+    is_supervisor: roles.is_at_least(rank, :supervisor),
+    is_admin: roles.is_at_least(rank, :admin),
   }
 }
 
+pub fn Caller.of(user: User) -> Caller { Caller(user.id, user.role) }
+pub fn Caller.of_staff(staff: Staff) -> Caller { Caller.of(User.of_staff(staff)) }
+
 // In a mutation the caller comes from the transaction, since that's who the rules are about.
-pub fn Caller.making(tx: saved_state.Tx) -> Caller {
-  Caller {
-    id: tx.user_id,
-    is_supervisor: tx.role >= Role.supervisor.rank(),
-    is_admin: tx.role >= Role.admin.rank(),
-  }
-}
+pub fn Caller.making(tx: saved_state.Tx) -> Caller { Caller(tx.user_id, tx.role) }
 
 // ## Seeing bundles
 

@@ -1,8 +1,7 @@
 // Signing in, and a user's own account.
 import calls
 import server/backend { Password, Session, User }
-import ./roles { Role }
-import ./state { database, State }
+import ./state { Caller, database, State }
 
 pub type UserName = state.UserName
 
@@ -10,8 +9,8 @@ pub fn name_of(db: State, user_id: Str) -> Text { db.names.get(user_id) else "" 
 
 export query my_name(user: User, db: State) -> Text { name_of(db, user.id) }
 
-export query is_supervisor(user: User) -> Bool { user.role >= Role.supervisor.rank() }
-export query is_admin(user: User) -> Bool { user.role >= Role.admin.rank() }
+export query is_supervisor(user: User) -> Bool { Caller.of(user).is_supervisor }
+export query is_admin(user: User) -> Bool { Caller.of(user).is_admin }
 
 // People only join by invitation, so the page has no form for this, and a direct call is refused.
 // It takes what a sign-up would send, since a call with unknown fields gets a different message.

@@ -1,7 +1,7 @@
 // What a supervisor does with the bundles that come from the cutting room.
 import calls
 import extra/data_table { Query, ServerPage }
-import server/backend { Staff, Tx, User }
+import server/backend { Staff, Tx }
 import ../share/codes
 import ../share/searching { Search }
 import ../share/sets { Part }
@@ -38,7 +38,7 @@ export mutation enter(staff: Staff, edit db: State, edit tx: Tx, cutting: Cuttin
     fail calls.invalid("Enter a count of cups, bands or straps.")
   }
 
-  numbers.map(number => db.ticket(Caller.of(User.of_staff(staff)), number))
+  numbers.map(number => db.ticket(Caller.of_staff(staff), number))
 }
 
 fn open_kit(db: State, cutting: Cutting) -> Kit {
@@ -60,7 +60,7 @@ export query removed_from(_: Staff, db: State, first: Int) -> List<Int> { db.rem
 
 // Every bundle that has been entered, newest first.
 export query list(staff: Staff, db: State, query: Query) -> ServerPage<Ticket> {
-  caller = Caller.of(User.of_staff(staff))
+  caller = Caller.of_staff(staff)
   ticked = query.filter_values("stage")
   wanted = Stage.all.filter(stage => ticked.is_empty() or ticked.has(stage.name))
   numbers = db.find_bundles(caller, Search(query.search_words()), wanted)

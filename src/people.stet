@@ -4,7 +4,6 @@
 //
 // Nothing here sets a password or an address, since whoever can do that can sign in as anyone, and
 // read what's private to them. People choose their own passwords, by a link that's mailed to them.
-import calls
 import server/backend { After, Staff, Tx }
 import server/members
 import server/password_reset
@@ -13,7 +12,7 @@ import ./account { UserName }
 import ./account_mail
 import ./roles
 import ./roles { Role }
-import ./state { database, OpenInvitation, State }
+import ./state { Caller, database, OpenInvitation, State }
 
 // If the role went to whoever joined first, a stranger could take over a new server. If no admin
 // can sign in, a new ADMIN_EMAIL adds another, who can then disable the old ones.
@@ -38,6 +37,7 @@ pub data Person {
 }
 
 export query list(staff: Staff) -> List<Person> {
+  is_admin = Caller.of_staff(staff).is_admin
   database.members().list().items.map(member => Person {
     id: member.id,
     name: account.name_of(database.state(), member.id),
@@ -46,7 +46,7 @@ export query list(staff: Staff) -> List<Person> {
     is_invited: member.invited,
     is_disabled: member.disabled,
     may_change: member.role < staff.role
-      or (member.role == staff.role and staff.role >= Role.admin.rank() and member.id != staff.id),
+      or (member.role == staff.role and is_admin and member.id != staff.id),
   })
 }
 
@@ -62,10 +62,7 @@ data Invitation { name: UserName, email: Text, role: Role }
 
 Invitation is backend.Change {
   fn save(self, staff: Staff, edit db: State, edit tx: Tx) {
-    if not roles.with_rank(staff.role).may_invite(@role) {
-      fail calls.forbidden("You aren't allowed to do that.")
-    }
-
+    roles.check_at_least(staff.role, @role.lowest_inviter())
     member = password_reset.invite(edit tx, @email, members.as_staff(staff), database)
     _ = give_role(staff, edit db, edit tx, member.id, @role)
     db.names.put(member.id, @name)

@@ -43,7 +43,7 @@ pub data PickList { slip: Slip, lines: List<PickLine> }
 // The orders that a release from this lot could be for.
 export query demand(staff: Staff, db: State, lot: Text, size: BraSize) -> Demand {
   if not db.lots.has(lot) { fail calls.not_found("There's no such dye lot.") }
-  (plan, goods) = (board.plan_for(db, Caller.of(User.of_staff(staff))), Goods.in_lot(db, lot, size))
+  (plan, goods) = (board.plan_for(db, Caller.of_staff(staff)), Goods.in_lot(db, lot, size))
   needs = plan.needs.filter(need => need.goods == goods and need.line.needed() > 0)
   Demand {
     ready: plan.supply(goods).ready,
@@ -96,7 +96,7 @@ pub data Age { is_old: Bool, is_too_late: Bool }
 
 // This isn't in the pick list, which can be long, since a query that takes `now` is polled.
 export query age(staff: Staff, db: State, now: Now, number: Int) -> Age {
-  (caller, saved) = (Caller.of(User.of_staff(staff)), db.saved_release(number))
+  (caller, saved) = (Caller.of_staff(staff), db.saved_release(number))
   Age { is_old: saved.is_old(now), is_too_late: caller.is_too_late_for(saved, now) }
 }
 

@@ -15,12 +15,17 @@ pub fn with_rank(rank: Int) -> Role {
   Role.all.filter(role => role.rank() <= rank).max_by(role => role.rank()) else :sewer
 }
 
-pub table Role.may_invite(self, invitee: Role) -> Bool {
-  :admin      | _      => true
-  :supervisor | :sewer => true
-  _           | _      => false
-}
+// Whether someone of this rank has that role or a higher one.
+pub fn is_at_least(rank: Int, least: Role) -> Bool { rank >= least.rank() }
 
 pub fn check_at_least(rank: Int, least: Role) {
-  if rank < least.rank() { fail calls.forbidden("You aren't allowed to do that.") }
+  if not is_at_least(rank, least) { fail calls.forbidden("You aren't allowed to do that.") }
 }
+
+// The lowest role that may invite someone to have this one.
+pub table Role.lowest_inviter(self) -> Role {
+  :sewer                => :supervisor
+  :supervisor or :admin => :admin
+}
+
+pub fn Role.may_invite(self, invitee: Role) -> Bool { is_at_least(@rank(), invitee.lowest_inviter()) }

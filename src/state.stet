@@ -13,7 +13,7 @@ part saved_orders
 import calls
 import time
 import unicode
-import server/backend { User }
+import server/backend { Staff, User }
 import server/members
 import server/saved_state
 import server/store
