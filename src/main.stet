@@ -12,6 +12,7 @@ import server/earlier_pages
 import server/http
 import server/members
 import server/saved_state
+import ./invitations
 import ./people
 import ./routes
 import ./state { database }
@@ -19,7 +20,7 @@ import ./state { database }
 // Any other way to disable someone would have to put their bundles back too. That, or any other way
 // to give a role, would also have to keep track of invitations.
 claim never uses members.disable except [people.set_disabled]
-claim never uses members.set_role except [people.give_role]
+claim never uses members.set_role except [invitations.send, people.set_role]
 
 fn main() {
   system.private_file_modes()  // so that this machine's other users can't read what it saves

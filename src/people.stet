@@ -6,13 +6,11 @@
 // read what's private to them. People choose their own passwords, by a link that's mailed to them.
 import server/backend { After, Staff, Tx }
 import server/members
-import server/password_reset
-import ./account
 import ./account { UserName }
 import ./account_mail
-import ./roles
+import ./invitations { is_gone_if_unbacked }
 import ./roles { Role }
-import ./state { Caller, database, OpenInvitation, State }
+import ./state { Caller, database, State }
 
 // If the role went to whoever joined first, a stranger could take over a new server. If no admin
 // can sign in, a new ADMIN_EMAIL adds another, who can then disable the old ones.
@@ -50,67 +48,23 @@ export query list(staff: Staff) -> List<Person> {
   })
 }
 
-// Adds a member, and mails them a link. Until they've used it, inviting them again sends a new one.
 // Checking the mail settings needs a port, which a transaction can't use. So this returns `After`,
-// and Invitation's `save` is the transaction.
-export mutation invite(_: Staff, name: UserName, email: Text, role: Role) -> After<Invitation, ()> {
+// and Inviting's `save` is the transaction.
+export mutation invite(_: Staff, name: UserName, email: Text, role: Role) -> After<Inviting, ()> {
   account_mail.check_can_send()
-  After(Invitation { name, email, role })
+  After(Inviting { name, email, role })
 }
 
-data Invitation { name: UserName, email: Text, role: Role }
+data Inviting { name: UserName, email: Text, role: Role }
 
-Invitation is backend.Change {
+Inviting is backend.Change {
   fn save(self, staff: Staff, edit db: State, edit tx: Tx) {
-    roles.check_at_least(staff.role, @role.lowest_inviter())
-    member = password_reset.invite(edit tx, @email, members.as_staff(staff), database)
-    _ = give_role(staff, edit db, edit tx, member.id, @role)
-    db.names.put(member.id, @name)
+    invitations.send(staff, edit db, edit tx, @name, @email, @role)
   }
 }
 
 export mutation withdraw(staff: Staff, edit db: State, edit tx: Tx, id: Text) {
-  remove_invitee(staff, edit db, edit tx, id)
-}
-
-// Removes someone who hasn't accepted, which ends their link and frees their address.
-fn remove_invitee(staff: Staff, edit db: State, edit tx: Tx, id: Text) {
-  members.withdraw_invitation(edit tx, id, members.as_staff(staff), database)
-  db.names.remove(id)
-  db.invitations.remove(id)
-}
-
-// Withdraws the invitations that their sender couldn't send in this role, which is none if they're
-// disabled. Returns the addresses.
-fn withdraw_sent(
-  staff: Staff,
-  edit db: State,
-  edit tx: Tx,
-  sender_id: Text,
-  role: Role?,
-) -> List<Text> {
-  claim if succeeds {
-    every id: Text { is_gone_if_unbacked(old db, db, id, sender_id, role) }
-  }
-
-  var addresses = List<Text>()
-  ids = db.invitations.all().keys()
-  for done, id in ids {
-    invariant every other: Text {
-      if ids[..done].has(other) {
-        is_gone_if_unbacked(old db, db, other, sender_id, role)
-      } else {
-        db.invitations.row(other) == (old db).invitations.row(other)
-      }
-    }
-
-    invitation = db.invitations.get(id) else continue
-    if invitation.sender_id != sender_id or role?.may_invite(invitation.role) == true { continue }
-    addresses.push(tx.members.get(id)?.name else panic("an invitation goes with its account"))
-    remove_invitee(staff, edit db, edit tx, id)
-  }
-
-  addresses
+  invitations.withdraw(staff, edit db, edit tx, id)
 }
 
 // Returns the addresses whose invitations this withdraws.
@@ -123,23 +77,14 @@ export mutation set_role(
 ) -> List<Text> {
   claim if succeeds {
     every other: Text {
-      other == id or is_gone_if_unbacked(old db, db, other, id, role)
+      other == id or is_gone_if_unbacked(old db, db, other, id, :active(role))
     }
   }
 
   roles.check_at_least(staff.role, :admin)
-  give_role(staff, edit db, edit tx, id, role)
-}
-
-// If they haven't accepted yet, their invitation becomes the caller's. If they have, those of their
-// own that the role couldn't send are withdrawn, and this returns the addresses.
-pub fn give_role(staff: Staff, edit db: State, edit tx: Tx, id: Text, role: Role) -> List<Text> {
   members.set_role(edit tx, id, role.rank(), members.as_staff(staff), database)
-  withdrawn = withdraw_sent(staff, edit db, edit tx, id, role)
-  if tx.members.get(id)?.invited == true {
-    db.invitations.put(id, OpenInvitation { sender_id: tx.user_id, role })
-  }
-
+  withdrawn = invitations.withdraw_unbacked(staff, edit db, edit tx, id, :active(role))
+  invitations.record_sender(edit db, tx, id, role)
   withdrawn
 }
 
@@ -167,33 +112,17 @@ export mutation set_disabled(
   }
 
   claim if succeeds and is_disabled {
-    every other: Text { is_gone_if_unbacked(old db, db, other, id, none) }
+    every other: Text { is_gone_if_unbacked(old db, db, other, id, :disabled) }
   }
 
   claim if succeeds and not is_disabled { identical(db, old db) }
 
   if is_disabled {
     members.disable(edit tx, id, members.as_staff(staff), database)
-    withdrawn = withdraw_sent(staff, edit db, edit tx, id, none)
+    withdrawn = invitations.withdraw_unbacked(staff, edit db, edit tx, id, :disabled)
     Undone { put_back: db.put_back_all(id, tx.now), withdrawn }
   } else {
     members.enable(edit tx, id, members.as_staff(staff), database)
     Undone {}
   }
-}
-
-// Whether an invitation has gone if it's this sender's and their new role couldn't send it, and is
-// otherwise as it was.
-spec fn is_gone_if_unbacked(
-  before: State,
-  after: State,
-  id: Text,
-  sender_id: Text,
-  role: Role?,
-) -> Bool {
-  was = before.invitations.row(id)
-  is_lost = was is some(it)
-    and it.sender_id == sender_id
-    and not (role == :admin or (role == :supervisor and it.role == :sewer))
-  after.invitations.row(id) == if is_lost { none } else { was }
 }
