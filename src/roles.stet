@@ -28,4 +28,6 @@ pub table Role.lowest_inviter(self) -> Role {
   :supervisor or :admin => :admin
 }
 
-pub fn Role.may_invite(self, invitee: Role) -> Bool { is_at_least(@rank(), invitee.lowest_inviter()) }
+pub fn Role.may_invite(self, invitee: Role) -> Bool {
+  is_at_least(@rank(), invitee.lowest_inviter())
+}

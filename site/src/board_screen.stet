@@ -4,23 +4,22 @@ import icons { Icon }
 import widgets/relative_time { RelativeTime }
 import ../../src/account
 import ../../src/board { Board, LotStock, OpenOrders }
-import ../../src/sewing
 import ../../src/tickets { Ticket }
-import ./bundle_actions { PutBackButton }
+import ./bundle_actions { PutBackButton, claim_bundle }
 import ./due_date { calendar }
 import ./kit_card { KitCard, Legend }
 import ./layout { Shell }
 import ./lot_name { LotName }
-import ./recommendation { Recommendation, press_guard }
+import ./press_guard { press_guard }
+import ./recommendation { Recommendation }
 
 view BoardScreen() at "/" in Shell {
+  // press_guard.stet knows these saves, and would take any other for someone else's change.
+  claim never uses Server.mutations except [claim_bundle, PutBackButton]
+
   live floor = await Server.board.overview()
   live is_supervisor = await Server.account.is_supervisor()
-  live guard = press_guard(
-    @floor.next?.ticket.number,
-    is_saving: not Server.sewing.put_back.pending.is_empty(),
-    is_lost: number => @floor.sewing.any(it => it.number == number),
-  )
+  live guard = press_guard(:board(@floor))
 
   <title>"Board"</title>
   <header>

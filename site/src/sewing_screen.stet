@@ -6,32 +6,30 @@ import ../../share/sets { Part }
 import ../../src/board
 import ../../src/sewing { GoodCount }
 import ../../src/tickets { Ticket }
-import ./bundle_actions { PutBackButton, RecountButton }
+import ./bundle_actions { PutBackButton, RecountButton, claim_bundle }
 import ./layout { Field, Shell }
 import ./lot_name { LotName }
+import ./press_guard { press_guard }
 import ./queue_table { QueueTable }
-import ./recommendation { Recommendation, press_guard }
+import ./recommendation { Recommendation }
 import ./ticket_card { TicketCard }
 
 // Many sewers only sew one part. Their choice is kept while they visit other screens.
 var chosen_part: Part? = none
 
 view SewingScreen() at "/sewing" in Shell {
+  // press_guard.stet knows these saves, and would take any other for someone else's change.
+  claim never uses Server.mutations except [
+    claim_bundle,
+    finish,
+    PutBackButton,
+    QueueTable,
+    RecountButton,
+  ]
+
   live work = await Server.board.my_work()
   live offers = @work.offers.filter(it => @chosen_part is none or @chosen_part == it.ticket.part)
-  live saves = Server.sewing.start.pending.size
-    + Server.sewing.finish.pending.size
-    + Server.sewing.put_back.pending.size
-    + Server.sewing.recount.pending.size
-  live guard = press_guard(
-    @offers.first()?.ticket.number,
-    is_saving: @saves > 0,
-    is_lost: number => {
-      not @offers.any(it => it.ticket.number == number)
-        and not @work.sewing.any(it => it.number == number)
-    },
-    part: @chosen_part,
-  )
+  live guard = press_guard(:my_sewing(@offers, @work.sewing, @chosen_part))
 
   <title>"My sewing"</title>
   <h1 id="own-bundles">"My sewing"</h1>
