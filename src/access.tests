@@ -2,14 +2,14 @@ import calls { Edit, Seen }
 import server/access_test { Customer }
 import server/scenarios { Reply, TestClient, anonymous }
 import server/two_worlds
-import ./account { joined, signed_in }
+import ./account_helpers { invited, joined, signed_in }
 import ./bundles { Cutting }
-import ./floor {
+import ./floor_helpers {
   changing, claiming, cut, open_floor, order, recounting, releasing, stock, ticket_of,
 }
 import ./lots { Look }
 import ./main { play }
-import ./people { invited }
+import ./people
 import ./releases
 import ./sewing
 

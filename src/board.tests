@@ -1,18 +1,12 @@
 import server/scenarios { TestClient }
 import ../share/sets { Part }
-import ./account { joined }
-import ./floor { claiming, cut, open_floor, sew, stock }
+import ./account_helpers { joined }
+import ./floor_helpers { claiming, cut, open_floor, queue_worths, sew, stock }
 import ./main { play }
 import ./releases
 import ./sewing
 
 with scenarios
-
-// Each waiting bundle's number, the sets that it adds and the sets that it leads to.
-fn queue(sewer: TestClient) -> List<(Int, Int, Int)> {
-  sewer.send(Server.board.my_work()).offers
-    .map(it => (it.ticket.number, Int(it.adds), Int(it.leads_to)))
-}
 
 fn kits(viewer: TestClient) -> List<Text> {
   lots = viewer.send(Server.board.overview()).lots
@@ -26,7 +20,7 @@ test "a small bundle that completes sets comes before a big one that matches not
     sew(boss, cut(boss, 30, :strap), 30)
     _ = (cut(boss, 90, :band, lot: "R-2"), cut(boss, 90, :band, size: "34C"))
     _ = (cut(boss, 4, :band), cut(boss, 12, :band))
-    expect queue(boss) == [(6, 9, 9), (5, 4, 4), (3, 0, 0), (4, 0, 0)]
+    expect queue_worths(boss) == [(6, 9, 9), (5, 4, 4), (3, 0, 0), (4, 0, 0)]
     expect boss.send(Server.board.overview()).next?.ticket.number == 6
   })
 }
@@ -39,13 +33,13 @@ test "a second sewer isn't sent to a gap that the first is filling" {
     }
 
     _ = (cut(boss, 10, :band), cut(boss, 10, :band), cut(boss, 3, :band, size: "36C"))
-    expect queue(boss) == [(5, 10, 10), (6, 10, 10), (7, 3, 3)]
+    expect queue_worths(boss) == [(5, 10, 10), (6, 10, 10), (7, 3, 3)]
     ann.send(claiming(5))
-    expect queue(boss) == [(7, 3, 3), (6, 0, 0)]
+    expect queue_worths(boss) == [(7, 3, 3), (6, 0, 0)]
 
     // Ann spoils four bands, which opens the gap again.
     ann.send(Server.sewing.finish(5, 6))
-    expect queue(boss) == [(6, 4, 4), (7, 3, 3)]
+    expect queue_worths(boss) == [(6, 4, 4), (7, 3, 3)]
   })
 }
 
@@ -54,7 +48,7 @@ test "when nothing adds a set yet, the bundles that lead to the most come first"
     boss = open_floor()
     _ = cut(boss, 100, :cup, size: "32A")
     for part in Part.all { _ = cut(boss, 10, part) }
-    expect queue(boss) == [(2, 0, 5), (3, 0, 5), (4, 0, 5), (1, 0, 0)]
+    expect queue_worths(boss) == [(2, 0, 5), (3, 0, 5), (4, 0, 5), (1, 0, 0)]
   })
 }
 

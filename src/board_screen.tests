@@ -1,7 +1,7 @@
 import test_tabs { css }
 import server/scenarios { TestClient, becomes_true }
-import ./account { joined }
-import ./floor { claiming, cut, open_floor, sew, ticket_of }
+import ./account_helpers { joined }
+import ./floor_helpers { claiming, cut, open_floor, sew, ticket_of }
 import ./main { play }
 import ./releases
 

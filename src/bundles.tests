@@ -1,8 +1,8 @@
 import extra/data_table { Query }
 import server/scenarios { kill, start }
-import ./floor { cut, open_floor }
-import ./main { play }
+import ./floor_helpers { cut, open_floor }
 import ./lots
+import ./main { play }
 
 with scenarios
 

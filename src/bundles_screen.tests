@@ -1,7 +1,7 @@
 import test_tabs { css }
 import server/scenarios { wait }
-import ./account { joined }
-import ./floor { claiming, cut, open_floor, sew, stock }
+import ./account_helpers { joined }
+import ./floor_helpers { claiming, cut, open_floor, sew, stock }
 import ./main { play }
 import ./releases
 

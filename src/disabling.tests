@@ -1,20 +1,15 @@
 // What becomes of someone's bundles when they're disabled.
 import tasks
 import test_tabs { css }
-import server/scenarios { TestClient, wait }
-import ./account { joined }
+import server/scenarios { wait }
+import ./account_helpers { id_of, invited, joined }
 import ./board
-import ./floor { claiming, cut, open_floor, race, sew, ticket_of }
+import ./floor_helpers { claiming, cut, open_floor, queue_worths, race, sew, ticket_of }
 import ./main { play }
-import ./people { id_of, invited }
+import ./people
 import ./roles { Role }
 
 with scenarios, test_tabs
-
-// Each waiting bundle's number and the sets that it adds, best first.
-fn queue_of(sewer: TestClient) -> List<(Int, Int)> {
-  sewer.send(Server.board.my_work()).offers.map(it => (it.ticket.number, Int(it.adds)))
-}
 
 test "a disabled sewer's bundle waits again, and no longer spoils the recommendation" {
   play(() => {
@@ -23,22 +18,23 @@ test "a disabled sewer's bundle waits again, and no longer spoils the recommenda
     sew(bo, cut(boss, 20, :strap), 20)
     ann.send(claiming(cut(boss, 10, :band)))
     _ = cut(boss, 6, :band)
-    expect queue_of(bo) == [(4, 0)]
+    expect queue_worths(bo) == [(4, 0, 0)]
 
     tab = invited("sue", :supervisor).0.open_tab("/people")
     tab.click("Disable ann@example.com")
     expect tab.is_visible("This puts back bundle 3, which you'll need to collect from them.")
     tab.click("Cancel")
-    expect queue_of(bo) == [(4, 0)] and ticket_of(ann, 3).sewer == "ann"
+    expect queue_worths(bo) == [(4, 0, 0)] and ticket_of(ann, 3).sewer == "ann"
 
     tab.click("Disable ann@example.com")
     tab.click("Disable and put back")
-    expect queue_of(bo) == [(3, 10), (4, 6)] and not tab.has_text(css("body"), "Collect")
+    expect queue_worths(bo) == [(3, 10, 10), (4, 6, 6)] and not tab.has_text(css("body"), "Collect")
     tally = bo.send(Server.board.kit("R-1", "34B")).tally
     expect tally.ready() == 0 and tally.on_the_way() == 0
 
     tab.click("Enable ann@example.com")
-    expect tab.is_visible("Disable ann@example.com") and queue_of(bo) == [(3, 10), (4, 6)]
+    expect tab.is_visible("Disable ann@example.com")
+      and queue_worths(bo) == [(3, 10, 10), (4, 6, 6)]
   })
 }
 
@@ -114,6 +110,6 @@ test "a bundle that's claimed while the question is open is put back too, and is
     tab.click("Disable and put back")
     wait(1m)
     expect tab.is_visible("ann had just claimed more. Collect bundles 1 and 2 from them.")
-    expect queue_of(boss) == [(1, 0), (2, 0)]
+    expect queue_worths(boss) == [(1, 0, 0), (2, 0, 0)]
   })
 }

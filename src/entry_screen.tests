@@ -1,12 +1,11 @@
 import test_tabs { BrowserTab, css }
 import server/scenarios { becomes_true, consistently, kill, start, wait }
-import ./account { joined, signed_in }
+import ./account_helpers { invited, joined, signed_in }
 import ./board
 import ./bundles
-import ./floor { claiming, cut, open_floor }
+import ./floor_helpers { claiming, cut, open_floor }
 import ./lots
 import ./main { play }
-import ./people { invited }
 import ./sewing
 
 with scenarios, test_tabs

@@ -3,31 +3,15 @@ import random
 import tasks
 import test_tabs { css }
 import server/scenarios { Reply, TestClient, anonymous, checkpoint, kill, start, wait }
-import ./account { mailed_code, signed_in }
-import ./floor { claiming, cut, open_floor, ticket_of }
+import ./account
+import ./account_helpers { accept, id_of, invite, invited, signed_in }
+import ./floor_helpers { claiming, cut, open_floor, ticket_of }
 import ./main { play }
-import ./people { id_of, invited }
+import ./people
 import ./reset
 import ./roles { Role }
 
 with scenarios, test_tabs
-
-// Returns the code in the link that's mailed.
-fn invite(sender: TestClient, name: Str, role: Role) -> Text {
-  since = checkpoint()
-  sender.send(Server.people.invite(name, "{name}@example.com", role))
-  mailed_code(name, since)
-}
-
-// Returns whether the link worked.
-fn accept(code: Str) -> Bool {
-  anonymous().send(Server.reset.set_password(code, "a-password")) catch e {
-    expect e.code == "bad-link"
-    return false
-  }
-
-  true
-}
 
 fn invitees(viewer: TestClient) -> List<Text> {
   viewer.send(Server.people.list()).filter(it => it.is_invited).map(it => it.name)

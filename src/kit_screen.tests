@@ -1,8 +1,8 @@
 import test_tabs { css }
 import server/scenarios { TestClient }
 import ../share/sets { Part }
-import ./account { joined }
-import ./floor { claiming, cut, open_floor, sew }
+import ./account_helpers { joined }
+import ./floor_helpers { claiming, cut, open_floor, sew }
 import ./main { play }
 import ./releases
 

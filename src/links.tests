@@ -1,7 +1,7 @@
 import test_tabs { BrowserTab, css }
 import server/scenarios
-import ./account { joined }
-import ./floor { claiming, cut, open_floor, order, stock }
+import ./account_helpers { joined }
+import ./floor_helpers { claiming, cut, open_floor, order, stock }
 import ./main { play }
 import ./releases
 

@@ -1,6 +1,6 @@
 import test_tabs { css }
 import server/scenarios
-import ./account { joined, signed_in }
+import ./account_helpers { joined, signed_in }
 import ./main { play }
 
 test "a supervisor adds a dye lot, renames its shade and closes it" with scenarios, test_tabs {

@@ -2,13 +2,13 @@
 import calls { ExportCall }
 import server/scenarios { TestClient, kill, start }
 import ../share/order_status { Status }
-import ./floor {
+import ./board
+import ./floor_helpers {
   cancelling, changing, open_shades, order, race, reads, ready, releasing, reshade, stock,
 }
 import ./main { play }
 import ./orders
 import ./releases
-import ./board
 
 with scenarios
 

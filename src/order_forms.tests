@@ -1,7 +1,7 @@
 import test_tabs { BrowserTab, css }
 import server/scenarios { becomes_true, wait }
-import ./account { joined }
-import ./floor { cancelling, changing, open_shades, order, reads, releasing, stock }
+import ./account_helpers { joined }
+import ./floor_helpers { cancelling, changing, open_shades, order, reads, releasing, stock }
 import ./main { play }
 import ./orders
 

@@ -2,13 +2,12 @@
 import calls { Seen }
 import test_tabs { BrowserTab, css }
 import server/scenarios { TestClient, anonymous, becomes_true, kill, start, wait }
-import ../share/sets { Part }
-import ./account { joined }
-import ./floor {
+import ./account_helpers { id_of, invited, joined }
+import ./floor_helpers {
   cancelling, claiming, cut, open_floor, order, race, recounting, releasing, sew, stock, ticket_of,
 }
 import ./main { play }
-import ./people { id_of, invited }
+import ./people
 import ./releases
 import ./sewing
 
@@ -18,13 +17,6 @@ with scenarios, test_tabs
 fn open_shift() -> (TestClient, TestClient, TestClient) {
   _ = open_floor()
   (invited("sue", :supervisor).0, joined("ann"), joined("bo"))
-}
-
-// Bundles 1 to 3, which make 5 sets.
-fn sew_five_sets(sue: TestClient, sewer: TestClient, size: Str = "34B", lot: Str = "R-1") {
-  for part in Part.all {
-    sew(sewer, cut(sue, 5 * part.per_set, part, size, lot), 5 * part.per_set)
-  }
 }
 
 // Two sewers' bundles go into releases 1 and 3, for order 1. Release 2 is for stock.
@@ -96,8 +88,8 @@ test "an order lists its own releases, newest first, and keeps one that's taken 
 test "a filled order and a cancelled one each list their own releases" {
   play(() => {
     (sue, ann, _) = open_shift()
-    sew_five_sets(sue, ann)
-    sew_five_sets(sue, ann, "36C", "R-2")
+    stock(sue, 5, sewer: ann)
+    stock(sue, 5, "R-2", "36C", sewer: ann)
     _ = (order(sue, [("34B", 2), ("36C", 5)]), order(sue, [("34B", 4)]))
     _ = (sue.send(releasing(2, 1)), sue.send(releasing(3, 2)))
     _ = sue.send(Server.releases.release("R-2", "36C", 5, 1))
@@ -119,7 +111,7 @@ test "a filled order and a cancelled one each list their own releases" {
 test "a sewer sees a release arrive, with links to its bundles only, and a visitor sees nothing" {
   play(() => {
     (sue, ann, _) = open_shift()
-    sew_five_sets(sue, ann)
+    stock(sue, 5, sewer: ann)
     _ = order(sue, [("34B", 5)])
     tab = ann.open_tab("/orders/1")
     expect tab.is_visible("There are no releases for this order.")

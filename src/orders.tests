@@ -1,8 +1,7 @@
 import server/scenarios { TestClient, anonymous }
-import ./account { joined }
-import ./floor { cancelling, changing, march, open_floor, order, wanting }
+import ./account_helpers { invited, joined }
+import ./floor_helpers { cancelling, changing, march, open_floor, order, wanting }
 import ./main { play }
-import ./people { invited }
 
 with scenarios
 

@@ -1,11 +1,12 @@
 import test_tabs { css, open_blank_tab }
 import time
 import server/scenarios { anonymous, becomes_true, wait }
-import ./account { joined, sign_in_by_form }
-import ./floor { cancelling, changing, open_shades, order, releasing, stock, wanting }
+import ./account_helpers { joined, sign_in_by_form }
+import ./floor_helpers {
+  cancelling, changing, open_shades, order, releasing, stock, three_lots, wanting,
+}
 import ./main { play }
 import ./orders { NewOrder }
-import ./planning { three_lots }
 
 with scenarios, test_tabs
 

@@ -2,41 +2,17 @@ import time
 import extra/data_table { Query }
 import server/scenarios { TestClient }
 import ../share/sets { Part }
-import ./account { joined }
+import ./account_helpers { joined }
 import ./board
-import ./floor {
-  cancelling, changing, claiming, cut, in_figures, march, open_shades, order, reads, releasing,
-  reshade, sew, stock, wanting,
+import ./floor_helpers {
+  cancelling, changing, claiming, cut, eight_bundles, in_figures, march, open_shades, order,
+  queue_orders, reads, releasing, reshade, sew, stock, three_lots, wanting,
 }
 import ./main { play }
 import ./orders { NewOrder }
 import ./sewing
 
 with scenarios
-
-// In 34B, R-1 has 6 sets ready, and some odd pieces. R-2 has 4 ready, 2 on the way
-// and 2 waiting, in bundle 8. N-1 has 10 ready.
-pub fn three_lots(sue: TestClient, ann: TestClient) {
-  for (lot, cups, bands, straps) in [("R-1", 13, 7, 14), ("R-2", 9, 8, 16)] {
-    for (count, part) in [(cups, Part.cup), (bands, Part.band), (straps, Part.strap)] {
-      sew(ann, cut(sue, count, part, lot: lot), count)
-    }
-  }
-
-  ann.send(claiming(cut(sue, 4, :cup, lot: "R-2")))
-  _ = cut(sue, 10, :cup, lot: "R-2")
-  stock(sue, 10, "N-1")
-}
-
-// Each waiting bundle's number, and that of any order that it serves.
-fn queue(viewer: TestClient) -> List<Text> {
-  offers = viewer.send(Server.board.my_work()).offers
-  expect viewer.send(Server.board.overview()).next == offers.first()
-  offers.map(offer => match offer.serves {
-    some(rank) => "{offer.ticket.number} for {rank.number}"
-    none => "{offer.ticket.number}"
-  })
-}
 
 test "sets are counted lot by lot, and go to orders by due date and then by number" {
   play(() => {
@@ -45,12 +21,12 @@ test "sets are counted lot by lot, and go to orders by due date and then by numb
     _ = (order(sue, [("34B", 10)], day: 20), order(sue, [("34B", 7)], day: 10))
     expect [1, 2].map(it => reads(ann, it)) == ["0 / 3 / 2 / 2 / 3", "0 / 7 / 0 / 0 / 0"]
     expect ann.send(Server.orders.open()).map(it => it.number) == [2, 1]
-    expect queue(ann) == ["8 for 1"]
+    expect queue_orders(ann) == ["8 for 1"]
 
     _ = sue.send(changing(sue, 1, [("34B", 10)], day: 10))
     expect [1, 2].map(it => reads(ann, it)) == ["0 / 10 / 0 / 0 / 0", "0 / 0 / 2 / 2 / 3"]
     expect ann.send(Server.orders.open()).map(it => it.number) == [1, 2]
-    expect queue(ann) == ["8 for 2"]
+    expect queue_orders(ann) == ["8 for 2"]
   })
 }
 
@@ -99,29 +75,20 @@ test "an order's bundles come first until its sets are on the way, and again if 
       _ = cut(sue, count, part, size: "36C")
     }
 
-    expect queue(ann)[0] == "3" and ann.send(Server.board.overview()).next?.adds == 20
+    expect queue_orders(ann)[0] == "3" and ann.send(Server.board.overview()).next?.adds == 20
     _ = order(sue, [("36C", 10)])
-    expect queue(ann) == ["4 for 1", "5 for 1", "6 for 1", "7 for 1", "3"]
+    expect queue_orders(ann) == ["4 for 1", "5 for 1", "6 for 1", "7 for 1", "3"]
     ann.send(claiming(4))
-    expect queue(ann) == ["6 for 1", "7 for 1", "3", "5"]
+    expect queue_orders(ann) == ["6 for 1", "7 for 1", "3", "5"]
     for number in [6, 7] { ann.send(claiming(number)) }
-    expect queue(ann) == ["3", "5"] and reads(ann, 1) == "0 / 0 / 10 / 0 / 0"
+    expect queue_orders(ann) == ["3", "5"] and reads(ann, 1) == "0 / 0 / 10 / 0 / 0"
     for (number, good) in [(4, 17), (6, 10), (7, 20)] {
       ann.send(Server.sewing.finish(number, good))
     }
 
-    expect queue(ann) == ["5 for 1", "3"] and reads(ann, 1) == "0 / 8 / 0 / 2 / 0"
+    expect queue_orders(ann) == ["5 for 1", "3"] and reads(ann, 1) == "0 / 8 / 0 / 2 / 0"
     expect ann.send(Server.board.overview()).next?.adds == 2
   })
-}
-
-// Ann has claimed bundle 1, and the rest wait. R-1 34B has 1 to 4, N-1 34B has 5 to 7, and R-1 38D
-// has bundle 8.
-pub fn eight_bundles(sue: TestClient, ann: TestClient) {
-  _ = (cut(sue, 20, :cup), cut(sue, 20, :cup), cut(sue, 20, :band), cut(sue, 40, :strap))
-  for part in Part.all { _ = cut(sue, 30 * part.per_set, part, lot: "N-1") }
-  _ = cut(sue, 20, :cup, size: "38D")
-  ann.send(claiming(1))
 }
 
 test "a bundle serves the first order that it can help, and none once they're cancelled" {
@@ -130,7 +97,7 @@ test "a bundle serves the first order that it can help, and none once they're ca
     eight_bundles(sue, ann)
     without_orders = ann.send(Server.board.my_work()).offers
     for (size, day) in [("38D", 5), ("34B", 10), ("34B", 20)] { _ = order(sue, [(size, 10)], day) }
-    expect queue(ann) == ["3 for 2", "4 for 2", "2 for 3", "5", "6", "7", "8"]
+    expect queue_orders(ann) == ["3 for 2", "4 for 2", "2 for 3", "5", "6", "7", "8"]
     expect reads(ann, 1) == "0 / 0 / 0 / 0 / 10"
     for number in 1..=3 { sue.send(cancelling(sue, number)) }
     expect ann.send(Server.board.my_work()).offers == without_orders
@@ -150,6 +117,6 @@ test "the queue follows due dates of any year, and then numbers, whatever the bu
       _ = sue.send(Server.orders.enter(new))
     }
 
-    expect queue(sue) == ["12 for 4", "6 for 2", "9 for 3", "3 for 1"]
+    expect queue_orders(sue) == ["12 for 4", "6 for 2", "9 for 3", "3 for 1"]
   })
 }

@@ -4,12 +4,11 @@ import random { Rng }
 import test_tabs { BrowserTab, css }
 import server/scenarios { TestClient, becomes_true, wait }
 import ../share/sets { Part }
-import ./account { joined }
-import ./floor { claiming, cut, open_floor, sew, ticket_of }
-import ./main { play }
-import ./people { invited }
+import ./account_helpers { invited, joined }
 import ./board
 import ./bundles
+import ./floor_helpers { claiming, cut, open_floor, sew, ticket_of }
+import ./main { play }
 import ./sewing
 
 with scenarios, test_tabs

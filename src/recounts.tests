@@ -3,12 +3,12 @@ import tasks
 import test_tabs { css }
 import server/scenarios { TestClient, kill, start, wait }
 import ../share/sets { Part }
-import ./account { joined }
-import ./floor { cut, open_floor, race, ready, recounting, sew, ticket_of }
-import ./main { play }
-import ./people { invited }
-import ./sewing
+import ./account_helpers { invited, joined }
 import ./board
+import ./floor_helpers { cut, open_floor, race, ready, recounting, sew, ticket_of }
+import ./main { play }
+import ./people
+import ./sewing
 
 with scenarios, test_tabs
 

@@ -1,6 +1,6 @@
 import test_tabs { BrowserTab, css }
 import server/scenarios { becomes_true }
-import ./floor { cancelling, open_shades, order, reads, ready, releasing, stock }
+import ./floor_helpers { cancelling, open_shades, order, reads, ready, releasing, stock }
 import ./main { play }
 
 with scenarios, test_tabs

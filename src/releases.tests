@@ -1,9 +1,8 @@
 import tasks
 import server/scenarios { TestClient }
-import ./account { joined }
-import ./floor { claiming, cut, open_floor, race, recounting, sew, stock, ticket_of }
+import ./account_helpers { invited, joined }
+import ./floor_helpers { claiming, cut, open_floor, race, recounting, sew, stock, ticket_of }
 import ./main { play }
-import ./people { invited }
 import ./sewing
 
 with scenarios

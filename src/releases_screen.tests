@@ -1,11 +1,10 @@
 import test_tabs { css }
 import server/scenarios { becomes_true, kill, start, wait }
 import ../share/sets { Part }
-import ./account { joined }
+import ./account_helpers { invited, joined }
 import ./bundles { Cutting }
-import ./floor { cut, open_floor, sew, stock, ticket_of }
+import ./floor_helpers { cut, open_floor, sew, stock, ticket_of }
 import ./main { play }
-import ./people { invited }
 import ./releases
 
 with scenarios, test_tabs

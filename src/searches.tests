@@ -3,9 +3,11 @@ import test_tabs { BrowserTab, css }
 import unicode
 import server/scenarios { TestClient, wait }
 import ../share/sets { Part }
-import ./account { joined }
+import ./account_helpers { joined }
 import ./bundles { Cutting }
-import ./floor { cancelling, claiming, cut, open_floor, open_shades, order, releasing, sew, stock }
+import ./floor_helpers {
+  cancelling, claiming, cut, open_floor, open_shades, order, releasing, sew, stock,
+}
 import ./lots
 import ./main { play }
 import ./releases

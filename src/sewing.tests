@@ -1,10 +1,10 @@
 import tasks
 import server/scenarios
-import ./account { joined }
+import ./account_helpers { invited, joined }
 import ./bundles
-import ./floor { claiming, cut, open_floor, race, recounting, sew, ticket_of }
+import ./floor_helpers { claiming, cut, open_floor, race, recounting, sew, ticket_of }
 import ./main { play }
-import ./people { invited }
+import ./people
 
 with scenarios
 

@@ -2,10 +2,11 @@ import test_tabs { css }
 import server/scenarios { becomes_true, wait }
 import ../share/sets { Part }
 import ../share/stages { Stage }
-import ./account { joined }
-import ./floor { cancelling, claiming, cut, open_floor, open_shades, order, sew, ticket_of }
+import ./account_helpers { joined }
+import ./floor_helpers {
+  cancelling, claiming, cut, eight_bundles, open_floor, open_shades, order, sew, ticket_of,
+}
 import ./main { play }
-import ./planning { eight_bundles }
 
 with scenarios, test_tabs
 

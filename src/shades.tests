@@ -1,7 +1,7 @@
 import test_tabs { css }
 import unicode
 import server/scenarios
-import ./floor { open_floor, order, reads, stock }
+import ./floor_helpers { open_floor, order, reads, stock }
 import ./lots { Shade }
 import ./main { play }
 

@@ -7,9 +7,10 @@ import ../share/codes
 import ../share/sets { Part }
 import ../share/stages { Stage }
 import ../share/tally { Tally }
-import ./account { joined, signed_in }
+import ./account_helpers { id_of, invited, joined, signed_in }
 import ./board
-import ./floor {
+import ./bundles
+import ./floor_helpers {
   cancelling, changing, claiming, cut, march, open_floor, order, recounting, reshade, ticket_of,
 }
 import ./lots
@@ -17,11 +18,10 @@ import ./main { play }
 import ./model { Demand, Hue, Model, Person, Shelf }
 import ./order_releases { OrderRelease }
 import ./orders { WantedCount }
-import ./people { id_of, invited }
+import ./people
 import ./releases
 import ./sewing
 import ./tickets { Ticket }
-import ./bundles
 
 with scenarios
 

@@ -1,9 +1,9 @@
 // How long a release can be taken back, and by whom.
 import test_tabs { css }
 import server/scenarios { TestClient, becomes_true, move_clock, wait }
-import ./floor { open_floor, race, ready, stock }
+import ./account_helpers { invited }
+import ./floor_helpers { open_floor, race, ready, stock }
 import ./main { play }
-import ./people { invited }
 import ./releases
 
 with scenarios, test_tabs

@@ -71,7 +71,7 @@ fn Screen.recommended(self) -> Int? {
 fn Screen.has_lost(self, number: Int) -> Bool {
   match self {
     :board(floor) => floor.sewing.any(it => it.number == number)
-    :my_sewing(offers, held, _) => not offers.any(it => it.ticket.number == number)
-      and not held.any(it => it.number == number)
+    :my_sewing(offers, held, _) =>
+      not offers.any(it => it.ticket.number == number) and not held.any(it => it.number == number)
   }
 }

@@ -1,16 +1,16 @@
-// Helpers that put bundles on the floor, for the scenes in other files.
+// Helpers that put bundles and orders on a scene's floor, and read them back.
 import calls { Edit, ExportCall, Seen }
 import tasks
 import time
 import server/scenarios { Reply, TestClient }
 import ../share/sets { Part }
-import ./account { signed_in }
+import ./account_helpers { invited, signed_in }
 import ./board
 import ./bundles { CutCount, Cutting }
 import ./lots
 import ./orders { NewOrder, Terms, Wanted, WantedCount }
-import ./people { invited }
 import ./planning { Progress }
+import ./ranking { Offer }
 import ./releases { SetCount }
 import ./sewing { GoodCount, Recount }
 import ./tickets { Ticket }
@@ -61,11 +61,39 @@ pub fn recounting(number: Int, was: GoodCount, now: GoodCount) -> ExportCall<Rec
   Server.sewing.recount(number, Edit.of(Recount { good: was }, Recount { good: now }))
 }
 
-// Enters and finishes a bundle of each part, which make exactly that many sets of 34B.
-pub fn stock(boss: TestClient, sets: Int, lot: Str = "R-1") {
+// Enters and finishes a bundle of each part, which make exactly that many sets. With no `sewer`,
+// the boss sews them.
+pub fn stock(
+  boss: TestClient,
+  sets: Int,
+  lot: Str = "R-1",
+  size: Str = "34B",
+  sewer: TestClient? = none,
+) {
   for part in Part.all {
-    sew(boss, cut(boss, sets * part.per_set, part, lot: lot), sets * part.per_set)
+    count = sets * part.per_set
+    sew(sewer else boss, cut(boss, count, part, size, lot), count)
   }
+}
+
+// The waiting bundles, best first. The board has to recommend the same one.
+fn queue(viewer: TestClient) -> List<Offer> {
+  offers = viewer.send(Server.board.my_work()).offers
+  expect viewer.send(Server.board.overview()).next == offers.first()
+  offers
+}
+
+// Each waiting bundle's number, the sets that it adds and the sets that it leads to.
+pub fn queue_worths(viewer: TestClient) -> List<(Int, Int, Int)> {
+  queue(viewer).map(it => (it.ticket.number, Int(it.adds), Int(it.leads_to)))
+}
+
+// Each waiting bundle's number, and that of any order that it serves, as in "8 for 1".
+pub fn queue_orders(viewer: TestClient) -> List<Text> {
+  queue(viewer).map(offer => match offer.serves {
+    some(rank) => "{offer.ticket.number} for {rank.number}"
+    none => "{offer.ticket.number}"
+  })
 }
 
 // Makes two calls at once, and returns whether each succeeded. Neither may get a 500.
@@ -135,4 +163,29 @@ pub fn reads(viewer: TestClient, number: Int) -> Text {
 
 pub fn in_figures(it: Progress) -> Text {
   "{it.released} / {it.share.ready} / {it.share.on_the_way} / {it.share.waiting} / {it.to_cut}"
+}
+
+// ## Floors that several files begin with
+
+// In 34B, R-1 has 6 sets ready, and some odd pieces. R-2 has 4 ready, 2 on the way
+// and 2 waiting, in bundle 8. N-1 has 10 ready.
+pub fn three_lots(sue: TestClient, ann: TestClient) {
+  for (lot, cups, bands, straps) in [("R-1", 13, 7, 14), ("R-2", 9, 8, 16)] {
+    for (count, part) in [(cups, Part.cup), (bands, Part.band), (straps, Part.strap)] {
+      sew(ann, cut(sue, count, part, lot: lot), count)
+    }
+  }
+
+  ann.send(claiming(cut(sue, 4, :cup, lot: "R-2")))
+  _ = cut(sue, 10, :cup, lot: "R-2")
+  stock(sue, 10, "N-1")
+}
+
+// Ann has claimed bundle 1, and the rest wait. R-1 34B has 1 to 4, N-1 34B has 5 to 7, and R-1 38D
+// has bundle 8.
+pub fn eight_bundles(sue: TestClient, ann: TestClient) {
+  _ = (cut(sue, 20, :cup), cut(sue, 20, :cup), cut(sue, 20, :band), cut(sue, 40, :strap))
+  for part in Part.all { _ = cut(sue, 30 * part.per_set, part, lot: "N-1") }
+  _ = cut(sue, 20, :cup, size: "38D")
+  ann.send(claiming(1))
 }
