@@ -50,10 +50,12 @@ view BundlesScreen(
     page={edit @page}
     page_size={edit @page_size}
     filter={edit @filter}
-    label="Bundles"
-    empty="No bundles have been entered yet."
   >
-    view cell(ticket, field) { <BundleCell ticket={ticket} field={field}/> }
+    view parts(table) {
+      <data_table.DataTable table={table} label="Bundles" empty="No bundles have been entered yet.">
+        view cell(ticket, field) { <BundleCell ticket={ticket} field={field}/> }
+      </data_table.DataTable>
+    }
   </ServerTable>
 }
 

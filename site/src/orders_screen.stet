@@ -45,11 +45,20 @@ view OrdersScreen(
       search={edit @search}
       page={edit @page}
       page_size={edit @page_size}
-      heading="Filled or cancelled"
-      label="Filled or cancelled orders"
-      empty="No order has been filled or cancelled yet."
     >
-      view cell(order, field) { <OrderCell order={order} field={field}/> }
+      view parts(table) {
+        <header>
+          <h2>"Filled or cancelled"</h2> <div><data_table.Search table={table}/></div>
+        </header>
+        <data_table.Table
+          table={table}
+          label="Filled or cancelled orders"
+          empty="No order has been filled or cancelled yet."
+        >
+          view cell(order, field) { <OrderCell order={order} field={field}/> }
+        </data_table.Table>
+        <data_table.Footer table={table}/>
+      }
     </ServerTable>
   </section>
 }

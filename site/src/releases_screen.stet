@@ -37,11 +37,14 @@ view ReleasesScreen(
       search={edit @search}
       page={edit @page}
       page_size={edit @page_size}
-      heading="Released"
-      label="Releases"
-      empty="Nothing has been released yet."
     >
-      view cell(slip, field) { <SlipCell slip={slip} field={field}/> }
+      view parts(table) {
+        <header><h2>"Released"</h2> <div><data_table.Search table={table}/></div></header>
+        <data_table.Table table={table} label="Releases" empty="Nothing has been released yet.">
+          view cell(slip, field) { <SlipCell slip={slip} field={field}/> }
+        </data_table.Table>
+        <data_table.Footer table={table}/>
+      }
     </ServerTable>
   </section>
 }
