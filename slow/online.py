@@ -1,16 +1,12 @@
 #!/usr/bin/env python3
-# Follows README.md's "Putting it online" in a clean clone of the last commit: it makes the release,
+# Follows README.md's "Putting it online" in a clean clone of the last commit: it makes the build,
 # the Dockerfile and the backup program, backs up a running server, and starts another on the copy.
 # It takes some minutes, and needs x86-64 Linux and a Stet that can run `stet deploy`.
 import os, pathlib, socket, subprocess, sys, tempfile
 
-with socket.create_server(("127.0.0.1", 0)) as probe:
-    os.environ["PORT"] = str(probe.getsockname()[1])
-os.environ["URL"] = f"http://127.0.0.1:{os.environ['PORT']}"
-
 PROJECT = pathlib.Path(__file__).resolve().parent.parent
 sys.path.insert(0, str(PROJECT / "test"))
-from busy_floor import PASSWORD, Person, invite, serving, sign_in_when_ready
+from helpers.server import PASSWORD, Person, invite, serving, sign_in_when_ready
 
 
 def release_two_of_five(admin, log):
@@ -48,6 +44,9 @@ def follow_readme():
 
 
 if __name__ == "__main__":
+    with socket.create_server(("127.0.0.1", 0)) as probe:
+        os.environ["PORT"] = str(probe.getsockname()[1])
+    os.environ["URL"] = f"http://127.0.0.1:{os.environ['PORT']}"
     with tempfile.TemporaryDirectory() as folder:
         os.chdir(folder)
         follow_readme()

@@ -4,28 +4,9 @@
 # sewers are disabled in the middle of claiming more, and the supervisors race to fill and to lower
 # orders. It prints how long the largest reads take, with no orders and with 1,000 of the largest,
 # and for an order that has 2,000 releases.
-import collections, concurrent.futures, contextlib, itertools, json, os, pathlib, re, subprocess, tempfile, time
-import urllib.error, urllib.request, uuid
+import collections, concurrent.futures, itertools, os, pathlib, tempfile, time, urllib.error
 
-URL = os.environ["URL"]
-PASSWORD = "a-password"
-
-
-class Person:
-    """Someone with a browser of their own."""
-
-    def __init__(self, name):
-        self.name, self.email = name, f"{name}@example.com"
-        self.browser = urllib.request.build_opener(urllib.request.HTTPCookieProcessor())
-
-    def call(self, path, **arguments):
-        headers = {"content-type": "application/json", "idempotency-key": str(uuid.uuid4())}
-        request = urllib.request.Request(f"{URL}/_calls/{path}", json.dumps(arguments).encode(), headers)
-        with self.browser.open(request, timeout=60) as reply:
-            return json.load(reply)
-
-    def sign_in(self):
-        self.call("account/sign_in", email=self.email, password=PASSWORD)
+from helpers.server import PASSWORD, Person, invite, serving, sign_in_when_ready
 
 
 def race(people, path, calls, refusal):
@@ -42,29 +23,6 @@ def race(people, path, calls, refusal):
 
     with concurrent.futures.ThreadPoolExecutor(8) as threads:
         return [win for wins in threads.map(attempt, itertools.product(calls, people)) for win in wins]
-
-
-def sign_in_when_ready(admin):
-    for _ in range(300):
-        try:
-            return admin.sign_in()
-        except urllib.error.URLError:
-            time.sleep(0.1)
-    raise SystemExit("the server didn't start")
-
-
-def invite(admin, log, name, role):
-    """With SMTP=log, the server prints each mail in its log."""
-    start = log.stat().st_size
-    person = Person(name)
-    admin.call("people/invite", name=name, email=person.email, role=role)
-    for _ in range(600):
-        if link := re.search(rb"/reset#([\w.-]+)[^\w.-]", log.read_bytes()[start:]):
-            person.call("reset/set_password", code=link[1].decode(), password=PASSWORD)
-            person.sign_in()
-            return person
-        time.sleep(0.05)
-    raise SystemExit(f"no invitation was mailed to {name}")
 
 
 def enter_bundles(boss):
@@ -227,22 +185,7 @@ def play(admin, log):
     check_long_list(bosses, sewers[0])
 
 
-@contextlib.contextmanager
-def serving(program, log, **settings):
-    with log.open("w") as output:
-        server = subprocess.Popen([program], env=os.environ | {"SMTP": "log"} | settings, stdout=output, stderr=output)
-        try:
-            yield
-        except BaseException:
-            print(log.read_text()[-2000:])
-            raise
-        finally:
-            server.terminate()
-            server.wait()
-
-
-if __name__ == "__main__":
-    with tempfile.TemporaryDirectory() as folder:
-        admin, log = Person("admin"), pathlib.Path(folder, "log")
-        with serving(os.environ["PROGRAM"], log, DATA=f"{folder}/data", ADMIN_EMAIL=admin.email, ADMIN_PASSWORD=PASSWORD):
-            play(admin, log)
+with tempfile.TemporaryDirectory() as folder:
+    admin, log = Person("admin"), pathlib.Path(folder, "log")
+    with serving(os.environ["PROGRAM"], log, DATA=f"{folder}/data", ADMIN_EMAIL=admin.email, ADMIN_PASSWORD=PASSWORD):
+        play(admin, log)
