@@ -8,7 +8,7 @@ Who may do what:
 - A visitor sees nothing. People join only by invitation, and never by one that its sender could no longer send.
 - A **sewer** sees the board, including who is sewing what, and every order. They claim waiting bundles, and finish, put back or recount their own.
 - A **supervisor** can do all that, and also keeps the dye lots, enters and removes bundles, enters, changes and cancels orders, puts back or recounts anyone's bundle, makes and takes back releases, and invites or disables sewers.
-- An **admin** is a supervisor who also gives out roles.
+- An **admin** is a supervisor who also gives out roles, and can demote or disable any other admin.
 - Who sewed a finished bundle, and its latest recount, are shown or sent only to that sewer and the supervisors, on every screen.
 - Only supervisors are shown other people's email addresses.
 - Disabling someone, of any role, puts back every bundle that they're sewing, even one that they claim at that moment, and withdraws every invitation of theirs that hasn't been accepted. Lowering their role withdraws those that the new role couldn't send. Each is one step, which happens whole or not at all, and enabling or promoting them brings nothing back.
@@ -59,13 +59,13 @@ Bundles and dye lots:
 - A size is a band of two or three digits and a cup of up to three letters, such as 34B or 75DD. The factory uses one name for each size, so 34DD and 34E are never matched. A dye lot's code is up to 16 letters, digits and hyphens. Case and spaces don't matter in either, so "34 b" is 34B.
 - A bundle holds 1 to 9,999 pieces of one part, and can be finished with none of them good. One entry makes up to 50 bundles of each part. A recut's form begins with the whole shortage, and the supervisor has to split a larger one.
 - A removed bundle leaves "Just entered", and what's printed, without a reload.
-- A bundle's own screen shows its latest recount: who made it, when, and the count before. A recount that's refused, or that leaves the count as it was, records nothing and locks nothing.
+- A bundle's own screen shows its latest recount: who made it, when, and the count before. One that's refused, or that leaves the count as it was, isn't recorded. A bundle that was saved before recounts were recorded counts as never recounted.
 - "On the way" is the further sets that the bundles being sewn would complete. "Short of" is what would still have to be cut to use up every piece, counting the unfinished bundles as all good.
 - Closing a dye lot hides its odd pieces from the board until it's reopened. Its ready sets and unfinished bundles stay there. No lot can be erased, and its code never changes.
-- Editing a lot's shade changes the shade of its unreleased sets, and of any that are taken back. A pick list, or an order's list of releases, shows the lot as it's named now.
+- Editing a lot's shade changes the shade of its unreleased sets, and of any that are taken back.
 
 Orders:
-- An order has a customer of 1 to 60 characters, a shade, a due date, and 1 to 50 different sizes, each wanting 1 to 9,999 sets. Orders are numbered from 1. The date may be past, and there needn't be a lot of that shade yet.
+- An order has a customer of 1 to 60 characters, a shade, a due date, and 1 to 50 different sizes, each wanting 1 to 9,999 sets. Orders are numbered from 1. The date may be past.
 - Any lot of its shade can fill it, even a closed one. Shades match whatever their case and spaces, so "Dusty rose" is "DUSTYROSE". I, i, İ and ı are one letter, and other accents count. A shade is shown as it was typed.
 - Its date, sizes and counts can be changed. Cancelling asks first, even if it's filled. Either is stopped once if someone else has changed the order since it was shown. A release doesn't stop a change, unless the change would go below it.
 - It's filled while all its sets are released, and otherwise open, unless it's cancelled. So raising a count, or taking back a release, opens a filled order again.
@@ -74,7 +74,7 @@ Orders:
 - The Orders screen has the open orders by rank, each with its totals, and a search of the others. The board says how many orders are open, are late, and have sets to cut.
 
 Releases:
-- A release takes pieces from the lowest-numbered bundles first.
+- A release takes pieces from the lowest-numbered bundles first. One that was saved before there were orders is for stock.
 - The release form begins with the first order that needs that shade and size, and as many sets as it can take from that lot. If there's none, it begins with stock and all that are ready. Choosing another order leaves the count as it was typed.
 - Nothing is reserved. The form warns if a release would leave another order with fewer ready sets, and allows it. If the chosen order stops needing the sets while the form is open, it stays chosen, and the release is refused.
 - A release's pick list, and the list of releases, name its order, even once it's taken back. Only supervisors can open a pick list, which says who made the release or took it back.
@@ -84,7 +84,3 @@ Releases:
 Searches:
 - The searches of the bundles, the queue, the releases and the filled or cancelled orders find a row by any of the words that it shows, apart from counts, times and buttons. A due date counts as words, but among the filled or cancelled orders a lone number of up to three digits isn't looked for in it. A row needs all of a search's words, whole or in part, whatever their case and accents.
 - But a search that's only "Bundle", "Release" or "Order" and then a number finds just the rows that name that very one. So "Order 1" finds order 1's releases, or the waiting bundles that serve it, and no row of the bundles.
-
-Data that an earlier version saved:
-- Its bundles count as never recounted, and its releases are for stock, if that version didn't record those.
-- Bundles that it left with a disabled person stay claimed until a supervisor puts them back.
