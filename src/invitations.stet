@@ -39,7 +39,7 @@ pub fn withdraw(staff: Staff, edit db: State, edit tx: Tx, id: Text) {
 pub type Standing = disabled | active(Role)
 
 fn Standing.may_invite(self, invitee: Role) -> Bool {
-  self is :active(role) and role.may_invite(invitee)
+  self is :active(role) and roles.is_at_least(role.rank(), invitee.lowest_inviter())
 }
 
 // Withdraws the invitations that their sender could no longer send, and returns the addresses.

@@ -27,7 +27,3 @@ pub table Role.lowest_inviter(self) -> Role {
   :sewer                => :supervisor
   :supervisor or :admin => :admin
 }
-
-pub fn Role.may_invite(self, invitee: Role) -> Bool {
-  is_at_least(@rank(), invitee.lowest_inviter())
-}

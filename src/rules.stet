@@ -209,7 +209,13 @@ fn is_backed_if_accepted(
   (some(invitation), none) = (was, now) else return true
   invitee = everyone.get(id) else return true
   sender = everyone.get(invitation.sender_id) else return false
-  not sender.disabled and roles.with_rank(sender.role).may_invite(roles.with_rank(invitee.role))
+  not sender.disabled and could_send(roles.with_rank(sender.role), roles.with_rank(invitee.role))
+}
+
+table could_send(sender: Role, invitee: Role) -> Bool {
+  :admin      | _      => true
+  :supervisor | :sewer => true
+  _           | _      => false
 }
 
 fn keeps_its_cut(author: Author, was: Bundle?, now: Bundle?) -> Bool {
